@@ -1,0 +1,92 @@
+// A bill's numbers, and the layout that names them.
+
+// What a carrier's bills have in common. The summary's fields appear once on each bill.
+pub data Layout { summary: List<Text>, sections: List<Section> = [] }
+
+// An itemized part of the bill, such as its calls.
+pub data Section { name: Text, columns: List<Text> }
+
+// The numbers on one bill, in the layout's order. Money is in its smallest unit, such as cents.
+pub data Bill { summary: List<Int>, sections: List<Lines> = [] }
+
+// The lines of one section. They're kept end to end, so a section takes one allocation.
+pub type Lines { pub readonly width: Size, pub readonly size: Size, numbers: List<Int> }
+
+pub Lines is Equal
+
+pub fn Lines.new(width: Size) -> Lines { Lines { width, size: 0, numbers: [] } }
+
+pub fn Lines.add(edit self, line: [Int]) {
+  require line.size == @width
+
+  @numbers.extend(line)
+  @size += 1
+}
+
+pub fn Lines.line(self, index: Size) -> [Int] {
+  require index < @size
+
+  @numbers[index * @width..(index + 1) * @width]
+}
+
+// Whether the bill has a number for each of the layout's names, and no others.
+pub fn Layout.fits(self, bill: Bill) -> Bool {
+  bill.summary.size == @summary.size
+    and bill.sections.size == @sections.size
+    and @sections.size.all_below(i => bill.sections[i].width == @sections[i].columns.size)
+}
+
+// A column of a section or, with no section, of the summary, which counts as having one line.
+internal data Field { section: Size?, column: Size }
+
+internal fn Layout.fields_in(self, section: Size?) -> List<Field> {
+  width = if section is some(index) { @sections[index].columns.size } else { @summary.size }
+  List.filled_by(width, column => Field { section, column })
+}
+
+internal fn Layout.fields(self) -> List<Field> {
+  var fields = @fields_in(none)
+  for section in 0..@sections.size { fields.append(@fields_in(section)) }
+  fields
+}
+
+internal fn Layout.name(self, field: Field) -> Text {
+  section = field.section else return @summary[field.column]
+  "{@sections[section].name}.{@sections[section].columns[field.column]}"
+}
+
+// Returns a bill of zeros, with the given number of lines in each section.
+internal fn Layout.blank_bill(self, line_counts: [Size]) -> Bill {
+  sections = List.filled_by(@sections.size, i => {
+    (width, size) = (@sections[i].columns.size, line_counts[i])
+    Lines { width, size, numbers: List.filled(width * size, 0) }
+  })
+
+  Bill { summary: List.filled(@summary.size, 0), sections }
+}
+
+// A view of one field's values. A summary field has a stride of 0, so it's the same on every line.
+internal type Column { numbers: [Int], start: Size, stride: Size }
+
+internal inline fn Column.at(self, line: Int) -> Int { @numbers[@start + line * @stride] }
+
+internal fn Bill.column(self, field: Field) -> Column {
+  section = field.section else return Column { numbers: @summary, start: field.column, stride: 0 }
+  lines = @sections[section]
+  Column { numbers: lines.numbers, start: field.column, stride: lines.width }
+}
+
+internal fn Bill.line_count(self, section: Size?) -> Size {
+  if section is some(index) { @sections[index].size } else { 1 }
+}
+
+internal fn Bill.set_column(edit self, field: Field, values: [Int]) {
+  require values.size == @line_count(field.section)
+
+  if field.section is some(section) {
+    edit lines = @sections[section]
+    for line, value in values { lines.numbers[field.column + line * lines.width] = value }
+  } else {
+    @summary[field.column] = values[0]
+  }
+}
