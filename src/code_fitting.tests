@@ -1,0 +1,23 @@
+test "no number in the sample needs the escape" (sample: List<Int>) {
+  code = fit(sample)
+  for number in sample {
+    range = try code.ranges.last_where(range => range.low <= number)
+    expect i128(number) - range.low < i128(1) << range.width
+  }
+}
+
+test "a common number takes one bit, and two far clusters each get a range" {
+  clusters = List.filled_by(256, i => 1_000 + i % 16 + i / 128 * 1_000_000)
+  code = fit(List.filled(1_000, 7) + clusters)
+  expect code.ranges.map(range => (range.low, range.width)) == [(7, 0), (1_000, 4), (1_001_000, 4)]
+  expect code.bit_count(7) == 1
+}
+
+test "very uneven counts still give words that fit the table" {
+  counts = List.filled_by(40, i => 1 << i)
+  expect huffman_depths(counts).max() == 39
+  expect word_sizes(counts).max() == max_word_size
+}
+
+expect huffman_depths([1, 5, 1, 2]) == [3, 1, 3, 2]
+expect huffman_depths([1]) == [0]
