@@ -2,8 +2,10 @@
 // in that range. A number in none of the ranges is written as the escape word, six bits for a width
 // less one, and then its zigzagged distance from the center, in that width.
 
+import cursor { Cursor }
 import leb128
 import ./bit_stream { Reader, Width, Writer }
+import ./wire
 
 // This keeps a decoding table within 4 KB, so that a whole bill's tables stay in the cache.
 pub const max_word_size = 10
@@ -105,4 +107,30 @@ inline fn NumberCode.symbol_for(self, number: Int) -> Int? {
 fn NumberCode.escaped(self, number: Int) -> (u64, Width) {
   distance = leb128.zigzag(number -% @center)
   (distance, max(distance.bit_width(), 1))
+}
+
+pub fn NumberCode.save(self, edit out: List<u8>) {
+  wire.put_int(edit out, @center)
+  wire.put_size(edit out, @escape_size)
+  wire.put_size(edit out, @ranges.size)
+  var previous = @center
+  for range in @ranges {
+    wire.put_int(edit out, range.low -% previous)
+    wire.put_size(edit out, range.width)
+    wire.put_size(edit out, range.word_size)
+    previous = range.low
+  }
+}
+
+pub fn NumberCode.load(edit input: Cursor) -> NumberCode {
+  center = input.zigzag_varint()
+  escape_size = wire.read_size_up_to(edit input, max_word_size)
+  var low = center
+  ranges = List.filled_by(wire.read_list_size(edit input), _ => {
+    low +%= input.zigzag_varint()
+    width = wire.read_size_up_to(edit input, 64)
+    Range { low, width, word_size: wire.read_size_up_to(edit input, max_word_size) }
+  })
+
+  NumberCode.of(ranges, escape_size, center) else fail wire.Malformed {}
 }

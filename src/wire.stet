@@ -1,0 +1,30 @@
+// The pieces that a saved model is made of. Every number is a LEB128 varint, zigzagged if it's
+// signed. A list starts with its size, and an optional with 0 or 1.
+
+import cursor { Cursor }
+import leb128
+
+// The bytes could be read, but say something that this package never writes.
+pub data Malformed {}
+
+pub fn put_size(edit out: List<u8>, size: Size) { leb128.put(edit out, u64(size)) }
+
+pub fn put_int(edit out: List<u8>, number: Int) { leb128.put_zigzag(edit out, number) }
+
+pub fn put_optional(edit out: List<u8>, number: Int?) {
+  put_size(edit out, Int(number is not none))
+  if number is some(present) { put_int(edit out, present) }
+}
+
+pub fn read_size_up_to(edit input: Cursor, largest: Int) -> Size {
+  size = input.varint_size()
+  if size > largest { fail Malformed {} }
+  size
+}
+
+pub fn read_optional(edit input: Cursor) -> Int? {
+  if read_size_up_to(edit input, 1) == 1 { input.zigzag_varint() } else { none }
+}
+
+// Each item takes at least a byte, so a damaged size can't make a reader reserve much memory.
+pub fn read_list_size(edit input: Cursor) -> Size { read_size_up_to(edit input, input.remaining()) }
