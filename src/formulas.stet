@@ -5,6 +5,7 @@
 // and doesn't spoil the totals and balances that were worked out from it.
 
 import ./bills { Bill, Field, Layout }
+import ./rates { Rate }
 import ./sums { Sum, Term }
 
 pub type Formula =
@@ -12,6 +13,7 @@ pub type Formula =
   | free
   | sum(Sum)
   | running(Running)
+  | rate(Rate)
 
 // Each line is the one above plus a change. The first starts from the opening field, or from 0.
 pub data Running { opening: Field?, change: Sum }
@@ -20,6 +22,7 @@ pub fn Formula.inputs(self) -> List<Field> {
   match self {
     :free => []
     :sum(sum) => sum.inputs()
+    :rate(rate) => rate.inputs()
     :running(running) => {
       var inputs = running.change.inputs()
       if running.opening is some(opening) { inputs.push(opening) }
@@ -57,6 +60,7 @@ fn Formula.add_prediction(self, bill: Bill, sign: Int, edit amounts: [Int]) {
   match self {
     :free => {}
     :sum(sum) => sum.add_to(bill, sign, edit amounts)
+    :rate(rate) => rate.add_to(bill, sign, edit amounts)
     :running(running) => running.change.add_to(bill, sign, edit amounts)
   }
 }
@@ -70,6 +74,7 @@ pub fn Formula.describe(self, layout: Layout, field: Field) -> Text {
   match self {
     :free => "{name} is free"
     :sum(sum) => "{name} = {sum.describe(layout)}"
+    :rate(rate) => "{name} = {rate.describe(layout)}"
     :running(running) => {
       var sum = copy running.change
       sum.terms.insert(0, Term { source: :previous(field) })
