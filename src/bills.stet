@@ -39,6 +39,11 @@ pub fn Layout.fits(self, bill: Bill) -> Bool {
 // A column of a section or, with no section, of the summary, which counts as having one line.
 internal data Field { section: Size?, column: Size }
 
+// Whether this field has a value on each line that the other has.
+internal fn Field.lines_up_with(self, other: Field) -> Bool {
+  @section is none or @section == other.section
+}
+
 internal fn Layout.fields_in(self, section: Size?) -> List<Field> {
   width = if section is some(index) { @sections[index].columns.size } else { @summary.size }
   List.filled_by(width, column => Field { section, column })

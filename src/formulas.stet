@@ -18,7 +18,19 @@ pub type Formula =
 // Each line is the one above plus a change. The first starts from the opening field, or from 0.
 pub data Running { opening: Field?, change: Sum }
 
+// A running balance's own line above doesn't count, since that's restored before it's needed.
+pub spec fn Formula.reads(self, input: Field) -> Bool {
+  match self {
+    :free => false
+    :sum(sum) => sum.reads(input)
+    :rate(rate) => input == rate.quantity or rate.keys.has(input)
+    :running(running) => running.opening == input or running.change.reads(input)
+  }
+}
+
 pub fn Formula.inputs(self) -> List<Field> {
+  claim every input: Field { result.has(input) == @reads(input) }
+
   match self {
     :free => []
     :sum(sum) => sum.inputs()
@@ -28,6 +40,16 @@ pub fn Formula.inputs(self) -> List<Field> {
       if running.opening is some(opening) { inputs.push(opening) }
       inputs
     }
+  }
+}
+
+// Whether everything that it reads line by line has a value on each of the target's lines.
+pub fn Formula.lines_up_with(self, target: Field) -> Bool {
+  match self {
+    :free => true
+    :sum(sum) => sum.lines_up_with(target)
+    :rate(rate) => rate.inputs().all(input => input.lines_up_with(target))
+    :running(running) => running.opening?.section is none and running.change.lines_up_with(target)
   }
 }
 

@@ -73,14 +73,41 @@ fn total_where(bill: Bill, field: Field, is_counted: fn(Int) -> Bool) -> Int {
   total
 }
 
-pub fn Sum.inputs(self) -> List<Field> { @terms.flat_map(term => term.source.inputs()) }
+pub spec fn Sum.reads(self, input: Field) -> Bool {
+  any term in @terms { term.source.reads(input) }
+}
+
+spec fn Source.reads(self, input: Field) -> Bool {
+  match self {
+    :value(field) | :previous(field) | :first(field) | :last(field) | :total(field) =>
+      input == field
+    :subtotal(field, filter) => input == field or input == filter.key
+    :line_count(_) => false
+  }
+}
+
+pub fn Sum.inputs(self) -> List<Field> {
+  claim every input: Field { result.has(input) == @reads(input) }
+
+  @terms.flat_map(term => term.source.inputs())
+}
 
 pub fn Source.inputs(self) -> List<Field> {
+  claim every input: Field { result.has(input) == @reads(input) }
+
   match self {
     :value(field) | :previous(field) | :first(field) | :last(field) | :total(field) => [field]
     :subtotal(field, filter) => [field, filter.key]
     :line_count(_) => []
   }
+}
+
+pub fn Sum.lines_up_with(self, target: Field) -> Bool {
+  @terms.all(term => match term.source {
+    :value(field) | :previous(field) => field.lines_up_with(target)
+    :subtotal(field, filter) => filter.key.lines_up_with(field)
+    :first(_) | :last(_) | :total(_) | :line_count(_) => true
+  })
 }
 
 pub fn Sum.describe(self, layout: Layout) -> Text {
