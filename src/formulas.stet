@@ -43,13 +43,14 @@ pub fn Formula.inputs(self) -> List<Field> {
   }
 }
 
-// Whether everything that it reads line by line has a value on each of the target's lines.
-pub fn Formula.lines_up_with(self, target: Field) -> Bool {
+// Whether everything that it reads line by line has a value on each of the target's lines, and the
+// layout has each section that it counts.
+pub fn Formula.suits(self, layout: Layout, target: Field) -> Bool {
   match self {
     :free => true
-    :sum(sum) => sum.lines_up_with(target)
+    :sum(sum) => sum.suits(layout, target)
     :rate(rate) => rate.inputs().all(input => input.lines_up_with(target))
-    :running(running) => running.opening?.section is none and running.change.lines_up_with(target)
+    :running(running) => running.opening?.section is none and running.change.suits(layout, target)
   }
 }
 

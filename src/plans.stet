@@ -25,7 +25,7 @@ pub fn Plan.of(
 
   fields = Set.of(layout.fields())
   if steps.size != fields.size or not can_follow(steps) { return none }
-  if not steps.all(step => fields.has(step.field) and step.formula.lines_up_with(step.field)) {
+  if not steps.all(step => fields.has(step.field) and step.formula.suits(layout, step.field)) {
     return none
   }
 

@@ -50,3 +50,8 @@ test "the lines of two sections can't be read side by side" {
 
   expect not is_accepted([(call, :free), (total, :free), (payment, formula)])
 }
+
+test "only a section that exists can be counted" {
+  expect is_accepted([(total, copy_of(:line_count(1))), (call, :free), (payment, :free)])
+  expect not is_accepted([(total, copy_of(:line_count(2))), (call, :free), (payment, :free)])
+}

@@ -13,6 +13,7 @@ pub type Category = [Int; max_key_count]
 // The keys choose each line's tariff. A line with no tariff is predicted to be 0.
 pub data Rate { quantity: Field, keys: List<Field>, tariffs: Map<Category, Tariff> }
   where keys.size <= max_key_count
+    and tariffs.all((category, _) => category[keys.size..].all(padding => padding == 0))
 
 pub type Positive = Int where it > 0
 

@@ -102,11 +102,12 @@ pub fn Source.inputs(self) -> List<Field> {
   }
 }
 
-pub fn Sum.lines_up_with(self, target: Field) -> Bool {
+pub fn Sum.suits(self, layout: Layout, target: Field) -> Bool {
   @terms.all(term => match term.source {
     :value(field) | :previous(field) => field.lines_up_with(target)
     :subtotal(field, filter) => filter.key.lines_up_with(field)
-    :first(_) | :last(_) | :total(_) | :line_count(_) => true
+    :first(_) | :last(_) | :total(_) => true
+    :line_count(section) => section < layout.sections.size
   })
 }
 

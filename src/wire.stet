@@ -1,6 +1,7 @@
 // The pieces that a saved model is made of. Every number is a LEB128 varint, zigzagged if it's
 // signed. A list starts with its size, and an optional with 0 or 1.
 
+import crc
 import cursor { Cursor }
 import leb128
 
@@ -28,3 +29,9 @@ pub fn read_optional(edit input: Cursor) -> Int? {
 
 // Each item takes at least a byte, so a damaged size can't make a reader reserve much memory.
 pub fn read_list_size(edit input: Cursor) -> Size { read_size_up_to(edit input, input.remaining()) }
+
+// Returns all but the last four bytes, if those are its CRC-32C, continued from the seed.
+pub fn without_checksum(bytes: [u8], seed: u32) -> [u8]? {
+  body = try bytes.slice(0, bytes.size - 4)
+  if bytes.le32(body.size) == crc.crc32c(seed, body) { body } else { none }
+}
