@@ -32,6 +32,7 @@ pub fn select(field_count: Size, candidates: [Candidate]) -> List<Int?> {
 
 // Returns all the fields, each after the inputs of its pick.
 pub fn evaluation_order(candidates: [Candidate], picks: [Int?]) -> List<u32> {
+  // allow(slow-guard): checking the starts costs less than the walk from them.
   dependencies(candidates, picks).postorder(List.filled_by(picks.size, field => field))
 }
 
@@ -41,6 +42,8 @@ fn pick_in_turn(field_count: Size, candidates: [Candidate], priorities: [Int]) -
   for index in priorities {
     candidate = candidates[index]
     if picks[candidate.field] is not none { continue }
+
+    // allow(slow-guard): a formula has few inputs.
     is_needed_first = dependencies(candidates, picks).reached(candidate.inputs)
     if not is_needed_first[candidate.field] { picks[candidate.field] = index }
   }
