@@ -1,0 +1,60 @@
+import random
+import ./records
+import ./sums { Sum, Term }
+
+// Writes the model and the records out, so that it owes nothing to the planner's own counting.
+fn real_size(plan: Plan, sample: [Bill]) -> Int {
+  model_format.save(plan).size + sample.sum(bill => records.encode(plan, 0, bill).size)
+}
+
+fn each_formula_pays(plan: Plan, sample: [Bill]) -> Bool {
+  size = real_size(plan, sample)
+  plan.steps.size.all_below(i => {
+    if plan.steps[i].formula is :free { return true }
+    var steps = copy plan.steps
+    steps[i] = measure(sample, steps[i].field, :free).step
+    without_it =
+      Plan.of(plan.layout, plan.line_count_codes, steps) else panic("it's still in order")
+    size < real_size(without_it, sample)
+  })
+}
+
+const two_fields = Layout { summary: ["due", "slip"] }
+
+// The slip is a copy of what's due, except on the first few bills.
+fn copies(seed: Int, count: Size, exception_count: Size) -> List<Bill> {
+  var rng = random.new(seed)
+  List.filled_by(count, i => {
+    due = rng.below(4_000)
+    Bill { summary: [due, if i < exception_count { rng.below(4_000) } else { due }] }
+  })
+}
+
+fn plan_for_copies(sample: [Bill]) -> Plan {
+  fields = two_fields.fields()
+  plan_from(two_fields, sample, List.filled_by(2, i => {
+    Proposal {
+      field: fields[i],
+      formula: :sum(Sum { terms: [Term { source: :value(fields[1 - i]) }] }),
+    }
+  }))
+}
+
+fn formula_count(count: Size, exception_count: Size) -> Int {
+  plan_for_copies(copies(1, count, exception_count)).steps.count(step => step.formula is not :free)
+}
+
+test formula_count {
+  200, 0   => 1
+  200, 100 => 1
+  200, 195 => 0
+  1, 0     => 0
+  0, 0     => 0
+}
+
+test "an adopted formula makes the written bytes fewer" (seed: Int, count: u8, right_count: u8) {
+  sample = copies(seed, count, max(Int(count) - right_count, 0))
+  plan = plan_for_copies(sample)
+  expect each_formula_pays(plan, sample)
+  expect real_size(plan, sample) <= real_size(plan_from(two_fields, sample, []), sample)
+}
