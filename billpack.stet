@@ -1,10 +1,66 @@
 // Compresses itemized phone bills by leaving out the amounts that follow from others.
+//
+//     model = billpack.learn(layout, sample)
+//     record = model.encode(bill)
+//     same_bill = model.decode(record)
 
 pub module
 
+import system
 import ./src/bills
+import ./src/model_format
+import ./src/planning
+import ./src/plans { Plan }
+import ./src/records
 
 pub type Layout = bills.Layout
 pub type Section = bills.Section
 pub type Bill = bills.Bill
 pub type Lines = bills.Lines
+pub type BadModel = model_format.BadModel
+pub type BadRecord = records.BadRecord
+
+// A bill has more or fewer fields, sections or columns than the layout.
+pub data WrongShape {}
+
+WrongShape is Shown {
+  fn text(self) -> Text { "a bill doesn't have the fields that the layout names" }
+}
+
+// What was learned from a sample. A record can be decoded only by the model that wrote it.
+pub type Model { plan: Plan, fingerprint: u32 }
+
+fn Model.of(take plan: Plan) -> Model {
+  Model { fingerprint: model_format.fingerprint(plan), plan }
+}
+
+// Finds the formulas that make these bills smallest. The model can encode any bill of the layout.
+pub fn learn(layout: Layout, sample: [Bill]) -> Model fails WrongShape {
+  if not sample.all(bill => layout.fits(bill)) { fail WrongShape {} }
+  Model.of(planning.plan_from(layout, sample, []))
+}
+
+pub fn Model.encode(self, bill: Bill) -> List<u8> fails WrongShape {
+  if not @plan.layout.fits(bill) { fail WrongShape {} }
+  records.encode(@plan, @fingerprint, bill)
+}
+
+// A few forged bytes can stand for any number of lines, so set `max_numbers` if a record could come
+// from someone that you don't trust.
+pub fn Model.decode(self, record: [u8], max_numbers: Size = system.default_decode_limit) -> Bill
+    fails BadRecord {
+  records.decode(@plan, @fingerprint, record, max_numbers)
+}
+
+pub fn Model.to_bytes(self) -> List<u8> { model_format.save(@plan) }
+
+pub fn Model.from_bytes(saved: [u8]) -> Model fails BadModel { Model.of(model_format.load(saved)) }
+
+pub fn Model.layout(self) -> read Layout { @plan.layout }
+
+// Describes the adopted formulas, in the order that they're evaluated.
+pub fn Model.formulas(self) -> List<Text> {
+  @plan.steps.filter_map(step => {
+    if step.formula is :free { none } else { step.formula.describe(@plan.layout, step.field) }
+  })
+}

@@ -1,0 +1,55 @@
+import ./demo/carrier
+
+const small_layout = Layout {
+  summary: ["a", "b", "c"],
+  sections: [Section { name: "lines", columns: ["x", "y", "z"] }],
+}
+
+data Numbers { summary: [Int; 3], lines: List<[Int; 3]> }
+
+fn Numbers.bill(self) -> Bill {
+  var lines = Lines(3)
+  for line in @lines { lines.add(line) }
+  Bill { summary: @summary.list(), sections: [lines] }
+}
+
+test "whatever a model learned from, any bill comes back" (sample: [Numbers; 4], other: Numbers) {
+  sample_bills = sample.map(numbers => numbers.bill())
+  model = learn(small_layout, sample_bills)
+  loaded = Model.from_bytes(model.to_bytes())
+  for bill in sample_bills + [other.bill()] { expect loaded.decode(model.encode(bill)) == bill }
+}
+
+test "an empty sample, an empty layout and lines with no columns all work" {
+  bill = carrier.bills(1, 1)[0]
+  untaught = learn(carrier.layout, [])
+  expect untaught.decode(untaught.encode(bill)) == bill
+  expect untaught.formulas() == []
+
+  blank = Bill { summary: [] }
+  empty = learn(Layout { summary: [] }, [blank])
+  expect empty.decode(empty.encode(blank)) == blank
+
+  var ticks = Lines(0)
+  ticks.add([])
+  ticked = Bill { summary: [], sections: [ticks] }
+  narrow = learn(Layout { summary: [], sections: [Section { name: "", columns: [] }] }, [ticked])
+  expect narrow.decode(narrow.encode(ticked)) == ticked
+}
+
+test "a bill of another shape is refused" {
+  odd = Bill { summary: [1, 2, 3], sections: [Lines(2)] }
+  expect learn(small_layout, [odd]) fails WrongShape {}
+  expect learn(small_layout, []).encode(odd) fails WrongShape {}
+}
+
+test "a record opens alone, with a saved copy of its own model and no other" {
+  model = learn(carrier.layout, carrier.bills(1, 3))
+  later = carrier.bills(2, 5)
+  written = later.map(bill => model.encode(bill))
+  loaded = Model.from_bytes(model.to_bytes())
+  expect loaded.layout() == carrier.layout
+  for i in [3, 0, 3, 4] { expect loaded.decode(written[i]) == later[i] }
+  expect loaded.decode(written[0], max_numbers: 10) fails :too_large(10)
+  expect learn(carrier.layout, []).decode(written[0]) fails :damaged
+}
