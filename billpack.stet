@@ -12,6 +12,7 @@ import ./src/model_format
 import ./src/planning
 import ./src/plans { Plan }
 import ./src/records
+import ./src/sum_search
 
 pub type Layout = bills.Layout
 pub type Section = bills.Section
@@ -37,7 +38,7 @@ fn Model.of(take plan: Plan) -> Model {
 // Finds the formulas that make these bills smallest. The model can encode any bill of the layout.
 pub fn learn(layout: Layout, sample: [Bill]) -> Model fails WrongShape {
   if not sample.all(bill => layout.fits(bill)) { fail WrongShape {} }
-  Model.of(planning.plan_from(layout, sample, []))
+  Model.of(planning.plan_from(layout, sample, sum_search.propose(layout, sample)))
 }
 
 pub fn Model.encode(self, bill: Bill) -> List<u8> fails WrongShape {

@@ -38,3 +38,9 @@ pub fn draw(
 pub inline fn rough_bits(discrepancy: Int) -> Int {
   u64.wrap(discrepancy ^ (discrepancy >> 63)).bit_width() + 4 * Int(discrepancy != 0)
 }
+
+// Returns a column's distinct values, if they look like codes for a few kinds of line.
+pub fn categories(column: [Int], max_count: Size) -> List<Int>? {
+  values = Set.of(column).keys()
+  if 2 <= values.size <= min(max_count, column.size / 4) { values.sorted() } else { none }
+}

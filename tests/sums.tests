@@ -1,0 +1,105 @@
+import billpack { Bill, Layout, Lines, Section }
+import random { Rng }
+
+// Returns the formulas that are learned from some made-up bills, in alphabetical order.
+fn learned(layout: Layout, count: Size, make_bill: fn(edit Rng) -> Bill) -> List<Text> {
+  var rng = random.new(1)
+  sample = List.filled_by(count, _ => make_bill(edit rng))
+  model = billpack.learn(layout, sample)
+  for bill in sample {
+    if model.decode(model.encode(bill)) != bill { panic("a bill came back changed") }
+  }
+
+  model.formulas().sorted()
+}
+
+fn slip(edit rng: Rng, chance: F64) -> Int {
+  if rng.chance(chance) { 1 + rng.below(9) } else { 0 }
+}
+
+test "unrelated numbers get no formula" {
+  layout = Layout { summary: ["a", "b", "c"] }
+  expect learned(layout, 200, (edit rng) => Bill {
+    summary: List.filled_by(3, _ => rng.below(9_999)),
+  }) == []
+}
+
+test "of three copies of a date, one stays free" {
+  formulas = learned(Layout { summary: ["issued", "due", "printed"] }, 100, (edit rng) => {
+    day = rng.below(9_999)
+    Bill { summary: [day, day + 21, day] }
+  })
+
+  // Any of the three would do as the free one.
+  expect formulas.size == 2
+}
+
+test "a total of many charges is found, with a credit and a rare late fee" {
+  layout = Layout { summary: ["a", "b", "c", "d", "e", "f", "g", "credit", "late", "total"] }
+  formulas = learned(layout, 400, (edit rng) => {
+    charges = List.filled_by(7, _ => rng.below(5_000))
+    credit = rng.below(5_000)
+    late = if rng.chance(0.04) { 500 + rng.below(500) } else { 0 }
+    Bill { summary: charges + [credit, late, charges.sum() - credit + late + slip(edit rng, 0.03)] }
+  })
+
+  expect formulas == ["total = a + b + c + d + e + f + g + late - credit"]
+}
+
+test "a sum is found though a third of the bills get it wrong" {
+  formulas = learned(Layout { summary: ["net", "fees", "total"] }, 200, (edit rng) => {
+    (net, fees) = (rng.below(8_192), rng.below(8_192))
+    Bill { summary: [net, fees, net + fees + slip(edit rng, 0.33)] }
+  })
+
+  expect formulas == ["total = net + fees"]
+}
+
+test "a summary's count, total and subtotal are found" {
+  layout = Layout {
+    summary: ["count", "total", "abroad"],
+    sections: [Section { name: "calls", columns: ["kind", "charge"] }],
+  }
+
+  formulas = learned(layout, 100, (edit rng) => {
+    var calls = Lines(2), total = 1_999, abroad = 0
+    for _ in 0..rng.below(12) {
+      (kind, charge) = (rng.below(4), rng.below(512))
+      calls.add([kind, charge])
+      total += charge
+      if kind == 2 { abroad += charge }
+    }
+
+    Bill { summary: [calls.size, total, abroad], sections: [calls] }
+  })
+
+  expect formulas == [
+    "abroad = sum(calls.charge where calls.kind is 2)",
+    "count = count(calls)",
+    "total = sum(calls.charge) + 1999",
+  ]
+}
+
+test "a prepaid balance is found, with its opening and closing fields" {
+  layout = Layout {
+    summary: ["closing", "opening"],
+    sections: [Section { name: "log", columns: ["top_up", "charge", "balance"] }],
+  }
+
+  formulas = learned(layout, 100, (edit rng) => {
+    opening = rng.below(65_536)
+    var log = Lines(3), balance = opening
+    for _ in 0..=rng.below(6) {
+      (top_up, charge) = (1_000 * Int(rng.chance(0.1)), rng.below(512))
+      balance += top_up - charge + slip(edit rng, 0.02)
+      log.add([top_up, charge, balance])
+    }
+
+    Bill { summary: [balance, opening], sections: [log] }
+  })
+
+  expect formulas == [
+    "closing = last(log.balance)",
+    "log.balance = previous(log.balance) + log.top_up - log.charge, starting from opening",
+  ]
+}
