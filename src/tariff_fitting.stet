@@ -1,0 +1,110 @@
+// Recovers a tariff from what it charged, though some of the charges are wrong.
+//
+// For each billing step, it fits a line that ignores outliers. Then it tries the round prices near
+// that line's slope, and keeps the tariff that gets the most charges exactly right.
+
+import ./column_code { majority }
+import ./rates { Positive, Rounding, Tariff }
+
+pub data Point { quantity: Int, amount: Int }
+
+// What prices are quoted per: decimal fractions of a unit, of a minute's seconds and of a
+// megabyte's kilobytes or bytes. The simplest come first, and win ties.
+const denominators = [
+  1, 10, 60, 100, 600, 1_000, 1_024, 6_000, 10_000, 60_000, 100_000, 102_400, 1_000_000, 1_048_576,
+]
+
+const max_point_count = 512
+
+// Rounding keeps an amount within a cent of the true line. The rest allows for an imperfect fit.
+const tolerance = 1.5
+
+// Returns a tariff that explains most of the points. They have to be in order of quantity.
+pub fn fit(all_points: [Point], steps: [Positive]) -> Tariff? {
+  if all_points.size < 2 { return none }
+  points =
+    all_points.chunks(all_points.size.ceil_div(max_point_count)).map(run => run[run.size - 1])
+  amounts = points.map(point => point.amount)
+
+  // If there's a minimum charge, the smallest quantities show it.
+  smallest_charge = majority(amounts.first_items(5))
+  var candidates: List<Tariff> = [Tariff { price: 0, fee: majority(amounts) }]
+  for minimum in [none, some(smallest_charge)] {
+    sloped = points.filter(point => point.amount != minimum)
+    for step in steps { candidates.append(tariffs_near(sloped, step, minimum)) }
+  }
+
+  best = try candidates.min_by(tariff => miss_count(tariff, points))
+  if 2 * miss_count(best, points) < points.size { best } else { none }
+}
+
+fn miss_count(tariff: Tariff, points: [Point]) -> Int {
+  points.count(point => tariff.charge(point.quantity) != point.amount)
+}
+
+fn tariffs_near(points: [Point], step: Positive, minimum: Int?) -> List<Tariff> {
+  // Each count of steps gets one vote, or the many short calls would swamp the few long ones.
+  levels = points.chunks_by(point => point.quantity.ceil_div(step)).map(run => {
+    amount = majority(run.map(point => point.amount))
+    Level { steps: F64(run[0].quantity.ceil_div(step)), amount: F64(amount) }
+  })
+
+  line = fit_line(levels) else return []
+  var tariffs = List<Tariff>()
+  for (price, per) in prices_near(line) {
+    for rounding in Rounding.all {
+      bare = Tariff { step, price, per, rounding }
+      fee = majority(points.map(point => point.amount -% bare.charge(point.quantity)))
+      tariffs.push(Tariff { ..bare, fee, minimum })
+    }
+  }
+
+  tariffs
+}
+
+// Returns fractions, in their lowest terms, that stay close to the line from end to end.
+fn prices_near(line: Line) -> List<(Int, Int)> {
+  var fractions = List<(Int, Int)>()
+  for per in denominators {
+    for nudge in [0.0, -1.0, 1.0] {
+      nearby = (line.slope * F64(per)).round() + nudge
+      drift = (nearby / F64(per) - line.slope).abs() * line.span
+      if drift > 2.0 * tolerance { continue }
+      price = nearby.to_int(-Int.max_value(), Int.max_value()) else continue
+      common = price.gcd(per)
+      fractions.push_unique((price / common, per / common))
+    }
+  }
+
+  fractions
+}
+
+// The amount that's charged for some count of steps.
+data Level { steps: F64, amount: F64 }
+
+// The span is how many steps lie between the first and last levels on the line.
+data Line { slope: F64, span: F64 }
+
+// Medians give a rough line that outliers can't pull, and least squares then refines it on the
+// levels nearby. Returns none unless most levels are on the line.
+fn fit_line(levels: [Level]) -> Line? {
+  half = levels.size / 2
+  rough_slope = try median(List.filled_by(half, i => {
+    (levels[i + half].amount - levels[i].amount) / (levels[i + half].steps - levels[i].steps)
+  }))
+
+  height = try median(levels.map(level => level.amount - rough_slope * level.steps))
+  near =
+    levels.filter(level => (level.amount - rough_slope * level.steps - height).abs() <= tolerance)
+  if near.size <= half { return none }
+
+  middle = near.sum(level => level.steps) / F64(near.size)
+  covariance = near.sum(level => (level.steps - middle) * (level.amount - near[0].amount))
+  variance = near.sum(level => (level.steps - middle).powi(2))
+  Line { slope: covariance / variance, span: near[near.size - 1].steps - near[0].steps }
+}
+
+fn median(take values: List<F64>) -> F64? {
+  values.sort_by(value => value)
+  values.get(values.size / 2)
+}
