@@ -11,6 +11,8 @@ import ./src/bills
 import ./src/model_format
 import ./src/planning
 import ./src/plans { Plan }
+import ./src/rate_search
+import ./src/rates
 import ./src/records
 import ./src/sum_search
 
@@ -18,6 +20,7 @@ pub type Layout = bills.Layout
 pub type Section = bills.Section
 pub type Bill = bills.Bill
 pub type Lines = bills.Lines
+pub type Positive = rates.Positive
 pub type BadModel = model_format.BadModel
 pub type BadRecord = records.BadRecord
 
@@ -35,10 +38,18 @@ fn Model.of(take plan: Plan) -> Model {
   Model { fingerprint: model_format.fingerprint(plan), plan }
 }
 
-// Finds the formulas that make these bills smallest. The model can encode any bill of the layout.
-pub fn learn(layout: Layout, sample: [Bill]) -> Model fails WrongShape {
+// The sizes that quantities are usually rounded up to, in seconds, kilobytes or bytes.
+pub const usual_steps: List<Positive> = [
+  1, 60, 30, 6, 10, 15, 20, 5, 120, 180, 100, 1_000, 1_024, 1_000_000, 1_048_576,
+]
+
+// Finds formulas that make these bills smaller. The model can encode any bill of the layout. If a
+// carrier rounds quantities up to some other size, pass it among the `steps`.
+pub fn learn(layout: Layout, sample: [Bill], steps: [Positive] = usual_steps) -> Model
+    fails WrongShape {
   if not sample.all(bill => layout.fits(bill)) { fail WrongShape {} }
-  Model.of(planning.plan_from(layout, sample, sum_search.propose(layout, sample)))
+  proposals = sum_search.propose(layout, sample) + rate_search.propose(layout, sample, steps)
+  Model.of(planning.plan_from(layout, sample, proposals))
 }
 
 pub fn Model.encode(self, bill: Bill) -> List<u8> fails WrongShape {

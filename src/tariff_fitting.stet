@@ -15,6 +15,7 @@ const denominators = [
 ]
 
 const max_point_count = 512
+const fee_voter_count = 31
 
 // Rounding keeps an amount within a cent of the true line. The rest allows for an imperfect fit.
 const tolerance = 1.5
@@ -22,8 +23,7 @@ const tolerance = 1.5
 // Returns a tariff that explains most of the points. They have to be in order of quantity.
 pub fn fit(all_points: [Point], steps: [Positive]) -> Tariff? {
   if all_points.size < 2 { return none }
-  points =
-    all_points.chunks(all_points.size.ceil_div(max_point_count)).map(run => run[run.size - 1])
+  points = thinned(all_points, max_point_count)
   amounts = points.map(point => point.amount)
 
   // If there's a minimum charge, the smallest quantities show it.
@@ -34,12 +34,30 @@ pub fn fit(all_points: [Point], steps: [Positive]) -> Tariff? {
     for step in steps { candidates.append(tariffs_near(sloped, step, minimum)) }
   }
 
-  best = try candidates.min_by(tariff => miss_count(tariff, points))
-  if 2 * miss_count(best, points) < points.size { best } else { none }
+  var best: Tariff? = none, misses_to_beat = points.size.ceil_div(2)
+  for tariff in candidates {
+    misses = miss_count(tariff, points, misses_to_beat)
+    if misses < misses_to_beat { (best, misses_to_beat) = (tariff, misses) }
+  }
+
+  best
 }
 
-fn miss_count(tariff: Tariff, points: [Point]) -> Int {
-  points.count(point => tariff.charge(point.quantity) != point.amount)
+// Returns at most `count` of the points, evenly spaced.
+fn thinned(points: [Point], count: Positive) -> List<Point> {
+  kept = min(count, points.size)
+  List.filled_by(kept, i => points[(i + 1) * points.size / kept - 1])
+}
+
+// It stops counting at the limit, and starts with the largest quantities, where wrong prices miss.
+fn miss_count(tariff: Tariff, points: [Point], limit: Int) -> Int {
+  var misses = 0
+  for point in reverse points {
+    if misses == limit { break }
+    misses += Int(tariff.charge(point.quantity) != point.amount)
+  }
+
+  misses
 }
 
 fn tariffs_near(points: [Point], step: Positive, minimum: Int?) -> List<Tariff> {
@@ -50,11 +68,12 @@ fn tariffs_near(points: [Point], step: Positive, minimum: Int?) -> List<Tariff> 
   })
 
   line = fit_line(levels) else return []
+  voters = thinned(points, fee_voter_count)
   var tariffs = List<Tariff>()
   for (price, per) in prices_near(line) {
     for rounding in Rounding.all {
       bare = Tariff { step, price, per, rounding }
-      fee = majority(points.map(point => point.amount -% bare.charge(point.quantity)))
+      fee = majority(voters.map(point => point.amount -% bare.charge(point.quantity)))
       tariffs.push(Tariff { ..bare, fee, minimum })
     }
   }
@@ -96,7 +115,9 @@ fn fit_line(levels: [Level]) -> Line? {
   height = try median(levels.map(level => level.amount - rough_slope * level.steps))
   near =
     levels.filter(level => (level.amount - rough_slope * level.steps - height).abs() <= tolerance)
-  if near.size <= half { return none }
+
+  // Any two levels lie on some line, so they're no evidence of a price.
+  if near.size <= max(half, 2) { return none }
 
   middle = near.sum(level => level.steps) / F64(near.size)
   covariance = near.sum(level => (level.steps - middle) * (level.amount - near[0].amount))

@@ -37,5 +37,5 @@ test "amounts that don't follow from the quantity have no tariff" {
 
 test "a tariff that's found explains most of the points, however odd" (points: List<Point>) {
   found = fit(points.sorted_by(point => point.quantity), steps)
-  expect found.map(tariff => 2 * miss_count(tariff, points) < points.size) else true
+  expect found.map(tariff => 2 * miss_count(tariff, points, points.size) < points.size) else true
 }

@@ -1,21 +1,5 @@
 import billpack { Bill, Layout, Lines, Section }
-import random { Rng }
-
-// Returns the formulas that are learned from some made-up bills, in alphabetical order.
-fn learned(layout: Layout, count: Size, make_bill: fn(edit Rng) -> Bill) -> List<Text> {
-  var rng = random.new(1)
-  sample = List.filled_by(count, _ => make_bill(edit rng))
-  model = billpack.learn(layout, sample)
-  for bill in sample {
-    if model.decode(model.encode(bill)) != bill { panic("a bill came back changed") }
-  }
-
-  model.formulas().sorted()
-}
-
-fn slip(edit rng: Rng, chance: F64) -> Int {
-  if rng.chance(chance) { 1 + rng.below(9) } else { 0 }
-}
+import ./helpers { learned, slip }
 
 test "unrelated numbers get no formula" {
   layout = Layout { summary: ["a", "b", "c"] }

@@ -1,0 +1,175 @@
+// Proposes rates: for each pair of fields, it looks for the keys that choose a tariff, and then
+// fits a tariff to each category.
+
+import ./bills { Bill, Field, Layout }
+import ./planning { Proposal }
+import ./probes { rough_bits }
+import ./rates { Category, Positive, Rate, Tariff, max_key_count }
+import ./sums { Source }
+import ./tariff_fitting { Point }
+
+// It's large so that a rare destination still has enough calls to show its tariff.
+const probe_size = 16_384
+const max_values_per_key = 512
+
+const first_keys_tried = 3
+const proposals_per_field = 4
+
+// Roughly what one more tariff adds to a saved model.
+const bits_per_tariff = 64
+
+pub fn propose(layout: Layout, sample: [Bill], steps: [Positive]) -> List<Proposal> {
+  summary = layout.fields_in(none)
+  var proposals = propose_among(sample, summary, [], steps)
+  for section in 0..layout.sections.size {
+    proposals.append(propose_among(sample, layout.fields_in(section), summary, steps))
+  }
+
+  proposals
+}
+
+// Some lines of one section. Targets, quantities and keys are all indexes of its columns.
+data Probe { fields: List<Field>, columns: List<List<Int>>, single_keys: List<Grouping> }
+
+// Sorts a probe's rows by the values of some keys. The groups are numbered from 0.
+data Grouping { keys: List<Int>, group_of: List<Int>, count: Size }
+
+// A target and a quantity, with the rows that have some quantity, from least to most.
+data Pairing { target: Size, quantity: Size, rows: [Int] }
+
+data Scored { rate: Rate, saving: Int }
+
+fn propose_among(
+  sample: [Bill],
+  own: [Field],
+  further_keys: [Field],
+  steps: [Positive],
+) -> List<Proposal> {
+  [first_field, ..] = own else return []
+  probe = Probe.draw(sample, first_field.section, own + further_keys)
+  var found = List.filled(own.size, List<Scored>())
+  for quantity in 0..own.size {
+    quantities = probe.columns[quantity]
+    rows = quantities.sorted_indexes((a, b) => a < b).filter(row => quantities[row] != 0)
+    for target in 0..own.size {
+      if target == quantity { continue }
+      pairing = Pairing { target, quantity, rows }
+      for keys in probe.likely_keys(pairing) {
+        rate = probe.fit(pairing, keys, steps)
+        saving = probe.saving(pairing, keys, rate)
+        if saving > 0 { found[target].push(Scored { rate, saving }) }
+      }
+    }
+  }
+
+  var proposals = List<Proposal>()
+  for target, field in own {
+    found[target].sort_by(scored => -scored.saving)
+    for scored in found[target].first_items(proposals_per_field) {
+      proposals.push(Proposal { field, formula: :rate(scored.rate) })
+    }
+  }
+
+  proposals
+}
+
+fn Probe.draw(sample: [Bill], section: Size?, take fields: List<Field>) -> Probe {
+  columns = probes.draw(sample, section, fields.map(field => Source.value(field)), probe_size)
+  var single_keys = List<Grouping>()
+  for key, column in columns {
+    values = probes.categories(column, max_values_per_key) else continue
+    group_of = column.map(value => values.partition_point(other => other < value))
+    single_keys.push(Grouping { keys: [key], group_of, count: values.size })
+  }
+
+  Probe { fields, columns, single_keys }
+}
+
+// Starts from each of the best single keys, and adds more for as long as they help.
+fn Probe.likely_keys(self, pairing: Pairing) -> List<List<Int>> {
+  usable = List
+    .filled_by(@single_keys.size, i => i)
+    .filter(i => { not @single_keys[i].keys.has(pairing.target) })
+
+  ranked = usable.map(i => (@roughness(pairing, @single_keys[i]), i)).sorted()
+  var key_sets: List<List<Int>> = [[]]
+  for (first_roughness, first) in ranked.first_items(first_keys_tried) {
+    var grouping = @single_keys[first], roughness = first_roughness
+    loop {
+      key_sets.push_unique(grouping.keys.sorted())
+      if grouping.keys.size == max_key_count { break }
+      options = usable.map(i => grouping.split_by(@single_keys[i]))
+      finer = options.min_by(option => @roughness(pairing, option)) else break
+      finer_roughness = @roughness(pairing, finer)
+      if finer_roughness >= roughness { break }
+      (grouping, roughness) = (finer, finer_roughness)
+    }
+  }
+
+  key_sets
+}
+
+fn Grouping.split_by(self, other: Grouping) -> Grouping {
+  var numbers: List<Int?> = List.filled(@count * other.count, none), count = 0
+  group_of = List.filled_by(@group_of.size, row => {
+    edit number = numbers[@group_of[row] * other.count + other.group_of[row]]
+    if number is some(known) { return known }
+    number = count
+    count += 1
+    count - 1
+  })
+
+  Grouping { keys: @keys + other.keys, group_of, count }
+}
+
+// Estimates the bits that a rate would leave, with no tariff fitted. Under one tariff, an amount is
+// close to that of the next smaller quantity, either as it stands or scaled up. So each key that
+// matters lowers this, even while others are still missing.
+fn Probe.roughness(self, pairing: Pairing, grouping: Grouping) -> Int {
+  (amounts, quantities) = (@columns[pairing.target][..], @columns[pairing.quantity][..])
+  var latest = List.filled(grouping.count, Point { quantity: 1, amount: 0 })
+  var bits = bits_per_tariff * grouping.count
+  for row in pairing.rows {
+    point = Point { quantity: quantities[row], amount: amounts[row] }
+    below = replace(edit latest[grouping.group_of[row]], point)
+    scaled = (below.amount *% point.quantity).checked_div(below.quantity) else below.amount
+    bits += min(rough_bits(point.amount -% below.amount), rough_bits(point.amount -% scaled))
+  }
+
+  bits
+}
+
+fn Probe.fit(self, pairing: Pairing, keys: [Int], steps: [Positive]) -> Rate {
+  var tariffs = Map<Category, Tariff>()
+  for category, rows in pairing.rows.group_by(row => @category(keys, row)) {
+    points = rows.map(row => @point(pairing, row))
+    if tariff_fitting.fit(points, steps) is some(tariff) { tariffs[category] = tariff }
+  }
+
+  Rate {
+    quantity: @fields[pairing.quantity],
+    keys: keys.map(key => @fields[key]),
+    tariffs: Map.of_pairs(tariffs.into_list().sorted_by(((category, _)) => category)),
+  }
+}
+
+fn Probe.saving(self, pairing: Pairing, keys: [Int], rate: Rate) -> Int {
+  var bits = -bits_per_tariff * rate.tariffs.size
+  for row in pairing.rows {
+    tariff = rate.tariffs.get(@category(keys, row)) else continue
+    Point { quantity, amount } = @point(pairing, row)
+    bits += rough_bits(amount) - rough_bits(amount -% tariff.charge(quantity))
+  }
+
+  bits
+}
+
+fn Probe.point(self, pairing: Pairing, row: Int) -> Point {
+  Point { quantity: @columns[pairing.quantity][row], amount: @columns[pairing.target][row] }
+}
+
+fn Probe.category(self, keys: [Int], row: Int) -> Category {
+  var category: Category = [0; max_key_count]
+  for i, key in keys { category[i] = @columns[key][row] }
+  category
+}

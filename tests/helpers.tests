@@ -1,0 +1,18 @@
+import billpack { Bill, Layout }
+import random { Rng }
+
+// Returns the formulas that are learned from some made-up bills, in alphabetical order.
+pub fn learned(layout: Layout, count: Size, make_bill: fn(edit Rng) -> Bill) -> List<Text> {
+  var rng = random.new(1)
+  sample = List.filled_by(count, _ => make_bill(edit rng))
+  model = billpack.learn(layout, sample)
+  for bill in sample {
+    if model.decode(model.encode(bill)) != bill { panic("a bill came back changed") }
+  }
+
+  model.formulas().sorted()
+}
+
+pub fn slip(edit rng: Rng, chance: F64) -> Int {
+  if rng.chance(chance) { 1 + rng.below(9) } else { 0 }
+}

@@ -1,0 +1,50 @@
+import billpack { Bill, Layout, Lines, Section }
+import ./helpers { learned, slip }
+
+test "a tax and the total that includes it are both derived" {
+  formulas = learned(Layout { summary: ["total", "tax", "net"] }, 200, (edit rng) => {
+    net = rng.below(30_000)
+    tax = (net * 19 + 50) / 100 + slip(edit rng, 0.05)
+    Bill { summary: [net + tax + slip(edit rng, 0.05), tax, net] }
+  })
+
+  expect formulas == ["tax = round_nearest(net * 19 / 100)", "total = tax + net"]
+}
+
+test "a tariff can depend on the plan, the zone and the time of day" {
+  layout = Layout {
+    summary: ["plan"],
+    sections: [Section { name: "calls", columns: ["zone", "peak", "seconds", "charge"] }],
+  }
+
+  prices = [3, 8, 21, 13, 5, 34, 2, 55]
+  formulas = learned(layout, 30, (edit rng) => {
+    plan = rng.below(2)
+    var calls = Lines(4)
+    for _ in 0..30 {
+      (zone, peak, seconds) = (rng.below(2), rng.below(2), rng.below(900))
+      charge = (seconds + 59) / 60 * prices[4 * zone + 2 * peak + plan]
+      calls.add([zone, peak, seconds, charge + slip(edit rng, 0.02)])
+    }
+
+    Bill { summary: [plan], sections: [calls] }
+  })
+
+  expect formulas.join("\n") == """
+    calls.charge = by calls.zone, calls.peak, plan
+      0, 0, 0: ceil(calls.seconds / 60) * 3
+      0, 0, 1: ceil(calls.seconds / 60) * 8
+      0, 1, 0: ceil(calls.seconds / 60) * 21
+      0, 1, 1: ceil(calls.seconds / 60) * 13
+      1, 0, 0: ceil(calls.seconds / 60) * 5
+      1, 0, 1: ceil(calls.seconds / 60) * 34
+      1, 1, 0: ceil(calls.seconds / 60) * 2
+      1, 1, 1: ceil(calls.seconds / 60) * 55
+    """
+}
+
+test "a caller can name an unusual billing step" {
+  sample = List.filled_by(200, i => Bill { summary: [7 * i, (7 * i + 44) / 45 * 12] })
+  model = billpack.learn(Layout { summary: ["seconds", "charge"] }, sample, steps: [45])
+  expect model.formulas() == ["charge = ceil(seconds / 45) * 12"]
+}
