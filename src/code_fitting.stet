@@ -15,7 +15,8 @@ data Bin { low: Int, high: Int, count: Int }
 
 pub fn fit(take sample: List<Int>) -> NumberCode {
   sort_ints(edit sample)
-  bins = cheapest_merging(quantile_bins(sample))
+  var bins = cheapest_merging(quantile_bins(sample))
+  make_room_for_escape(edit bins, sample)
 
   // The escape counts as seen once, since later bills may have numbers that the sample lacks.
   sizes = word_sizes(bins.map(bin => bin.count) + [1])
@@ -25,6 +26,10 @@ pub fn fit(take sample: List<Int>) -> NumberCode {
 
   median = if sample.is_empty() { 0 } else { sample[sample.size / 2] }
   NumberCode.of(ranges, sizes[bins.size], median) else panic("a Huffman code is complete")
+}
+
+fn Bin.of(sorted: [Int]) -> Bin {
+  Bin { low: sorted[0], high: sorted[sorted.size - 1], count: sorted.size }
 }
 
 fn Bin.width(self) -> Width { u64.wrap(@high -% @low).bit_width() }
@@ -38,7 +43,7 @@ fn quantile_bins(sorted: [Int]) -> List<Bin> {
       bin.high = run[0]
       bin.count += run.size
     } else {
-      bins.push(Bin { low: run[0], high: run[0], count: run.size })
+      bins.push(Bin.of(run))
     }
   }
 
@@ -74,6 +79,19 @@ fn cheapest_merging(bins: [Bin]) -> List<Bin> {
   }
 
   chosen.reversed()
+}
+
+// The escape costs each number in the rarest bin one more bit, so halve that bin while it pays. If
+// that waste stayed, a formula could shrink an evenly spread field just by adding noise to it.
+fn make_room_for_escape(edit bins: List<Bin>, sorted: [Int]) {
+  while bins.find_min_by(bin => bin.count) is some(index) {
+    rarest = bins[index]
+    if rarest.width() == 0 or F64(rarest.count) <= 2.0 * bits_per_range { return }
+    middle = rarest.low + i128(u64(1) << (rarest.width() - 1))
+    members = sorted[sorted.partition_point(number => number < rarest.low)..][..rarest.count]
+    cut = members.partition_point(number => number < middle)
+    bins.replace_range(index, index + 1, [Bin.of(members[..cut]), Bin.of(members[cut..])])
+  }
 }
 
 // Returns the word sizes of a Huffman code, flattening the counts until no word is too long.

@@ -6,10 +6,11 @@ test "no number in the sample needs the escape" (sample: List<Int>) {
   }
 }
 
-test "a common number takes one bit, and two far clusters each get a range" {
+test "a common number takes one bit, and two far clusters don't share a range" {
   clusters = List.filled_by(256, i => 1_000 + i % 16 + i / 128 * 1_000_000)
   code = fit(List.filled(1_000, 7) + clusters)
-  expect code.ranges.map(range => (range.low, range.width)) == [(7, 0), (1_000, 4), (1_001_000, 4)]
+  expect code.ranges.map(range => (range.low, range.width))
+    == [(7, 0), (1_000, 3), (1_008, 3), (1_001_000, 4)]
   expect code.bit_count(7) == 1
 }
 
@@ -21,3 +22,9 @@ test "very uneven counts still give words that fit the table" {
 
 expect huffman_depths([1, 5, 1, 2]) == [3, 1, 3, 2]
 expect huffman_depths([1]) == [0]
+
+test "evenly spread bytes take hardly more than eight bits each" {
+  sample = List.filled_by(4_096, i => i % 256)
+  code = fit(sample)
+  expect sample.sum(number => code.bit_count(number)) == 8 * 4_096 + 64
+}
