@@ -13,7 +13,7 @@ const probe_size = 16_384
 const max_values_per_key = 512
 
 const first_keys_tried = 3
-const proposals_per_field = 4
+const proposals_per_field = 8
 
 // Roughly what one more tariff adds to a saved model.
 const bits_per_tariff = 64
@@ -64,13 +64,27 @@ fn propose_among(
 
   var proposals = List<Proposal>()
   for target, field in own {
-    found[target].sort_by(scored => -scored.saving)
-    for scored in found[target].first_items(proposals_per_field) {
-      proposals.push(Proposal { field, formula: :rate(scored.rate) })
+    for rate in shortlist(found[target]) {
+      proposals.push(Proposal { field, formula: :rate(rate) })
     }
   }
 
   proposals
+}
+
+// A worse rate is only of use if a better one would close a loop, so it has to do without at least
+// one input of each better one.
+fn shortlist(found: [Scored]) -> List<Rate> {
+  var kept = List<Rate>()
+  for scored in found.sorted_by(scored => -scored.saving) {
+    if kept.size == proposals_per_field { break }
+    inputs = scored.rate.inputs()
+    if kept.all(better => better.inputs().any(input => not inputs.has(input))) {
+      kept.push(scored.rate)
+    }
+  }
+
+  kept
 }
 
 fn Probe.draw(sample: [Bill], section: Size?, take fields: List<Field>) -> Probe {
@@ -92,11 +106,12 @@ fn Probe.likely_keys(self, pairing: Pairing) -> List<List<Int>> {
     .filter(i => { not @single_keys[i].keys.has(pairing.target) })
 
   ranked = usable.map(i => (@roughness(pairing, @single_keys[i]), i)).sorted()
-  var key_sets: List<List<Int>> = [[]]
+  ungrouped = Grouping { keys: [], group_of: List.filled(@columns[0].size, 0), count: 1 }
+  var tried: List<(List<Int>, Int)> = [([], @roughness(pairing, ungrouped))]
   for (first_roughness, first) in ranked.first_items(first_keys_tried) {
     var grouping = @single_keys[first], roughness = first_roughness
     loop {
-      key_sets.push_unique(grouping.keys.sorted())
+      tried.push_unique((grouping.keys.sorted(), roughness))
       if grouping.keys.size == max_key_count { break }
       options = usable.map(i => grouping.split_by(@single_keys[i]))
       finer = options.min_by(option => @roughness(pairing, option)) else break
@@ -106,7 +121,16 @@ fn Probe.likely_keys(self, pairing: Pairing) -> List<List<Int>> {
     }
   }
 
-  key_sets
+  // Fitting is slow, and most pairs of fields are unrelated.
+  promising = @scatter(pairing) * 7 / 8
+  tried.filter_map(((keys, roughness)) => if roughness < promising { keys } else { none })
+}
+
+// Estimates the bits that the amounts take with no formula, from neighbors in the probe's random
+// order.
+fn Probe.scatter(self, pairing: Pairing) -> Int {
+  amounts = @columns[pairing.target]
+  pairing.rows.sum(row => rough_bits(amounts[row] -% amounts[(row + 1) % amounts.size]))
 }
 
 fn Grouping.split_by(self, other: Grouping) -> Grouping {

@@ -48,3 +48,24 @@ test "a caller can name an unusual billing step" {
   model = billpack.learn(Layout { summary: ["seconds", "charge"] }, sample, steps: [45])
   expect model.formulas() == ["charge = ceil(seconds / 45) * 12"]
 }
+
+test "a charge is priced from its call, though it could be worked back from the gross" {
+  layout = Layout {
+    summary: [],
+    sections: [Section { name: "calls", columns: ["zone", "day", "seconds", "net", "gross"] }],
+  }
+
+  formulas = learned(layout, 30, (edit rng) => {
+    var calls = Lines(5)
+    for _ in 0..30 {
+      (zone, seconds) = (rng.below(4), rng.below(1_024))
+      net = (seconds + 29) / 30 * [7, 11, 30, 49][zone] + slip(edit rng, 0.02)
+      calls.add([zone, rng.below(8), seconds, net, (net * 12 + 5) / 10])
+    }
+
+    Bill { summary: [], sections: [calls] }
+  })
+
+  expect formulas.map(formula => formula.lines()[0])
+    == ["calls.gross = round_nearest(calls.net * 6 / 5)", "calls.net = by calls.zone"]
+}
