@@ -8,6 +8,15 @@ test "any formula reads back" (formula: Formula) {
   expect input.is_at_end()
 }
 
+test "a formula's bytes, worked by hand" {
+  field = Field { section: 1, column: 9 }
+  sources: List<Source> = [:previous(field), :first(field), :last(field)]
+  change = Sum { terms: sources.map(source => Term { source, is_subtracted: true }), constant: -3 }
+  var saved = List<u8>()
+  put_formula(edit saved, :running(Running { opening: none, change }))
+  expect saved == [2, 3, 1, 1, 2, 9, 1, 2, 1, 2, 9, 1, 3, 1, 2, 9, 1, 5]
+}
+
 fn small_plan() -> Plan {
   layout = Layout {
     summary: ["total"],

@@ -1,5 +1,8 @@
 import random
+import ../demo/carrier
+import ./rate_search
 import ./records
+import ./sum_search
 import ./sums { Sum, Term }
 
 // Writes the model and the records out, so that it owes nothing to the planner's own counting.
@@ -57,4 +60,14 @@ test "an adopted formula makes the written bytes fewer" (seed: Int, count: u8, r
   plan = plan_for_copies(sample)
   expect each_formula_pays(plan, sample)
   expect real_size(plan, sample) <= real_size(plan_from(two_fields, sample, []), sample)
+}
+
+// With so few bills, many formulas are close to breaking even.
+test "each formula learned from a carrier makes the written bytes fewer" {
+  set_time_limit(120s)
+  (layout, sample) = (carrier.layout, carrier.bills(1, each(2, 7, 16), each(0.0, 0.4)))
+  proposals = sum_search.propose(layout, sample) + rate_search.propose(layout, sample, [1, 6, 60])
+  plan = plan_from(layout, sample, proposals)
+  expect each_formula_pays(plan, sample)
+  expect real_size(plan, sample) < real_size(plan_from(layout, sample, []), sample)
 }
