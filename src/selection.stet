@@ -17,7 +17,7 @@ pub fn select(field_count: Size, candidates: [Candidate]) -> List<Int?> {
   while has_improved {
     has_improved = false
     for index, candidate in candidates {
-      if candidate.saving <= saving(candidates, [best[candidate.field]]) { continue }
+      if candidate.saving <= 0 or best[candidate.field] == index { continue }
       var promoted = priorities.filter(other => other != index)
       promoted.insert(0, index)
       picks = pick_in_turn(field_count, candidates, promoted)

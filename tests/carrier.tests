@@ -3,7 +3,7 @@ import ../demo/carrier
 
 test "a whole carrier's arithmetic is found, and later bills come back small and exact" {
   set_time_limit(120s)
-  model = billpack.learn(carrier.layout, carrier.bills(1, 150, slip_chance: 0.03))
+  model = billpack.learn(carrier.layout, carrier.bills(1, each(60, 150), slip_chance: 0.03))
   formulas = model.formulas()
   expected = [
     "calls.charge = by calls.kind, plan",
