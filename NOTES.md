@@ -13,3 +13,10 @@
 4. A formula is adopted only if it makes the sample smaller, after its exceptions are counted.
 5. A damaged record, or one that another model wrote, is refused, and isn't shown to me as a bill.
 6. A model and records that were saved years ago still open.
+
+## Other rules
+- The same layout, sample and steps give the same model, and the same model and bill give the same record.
+- An empty sample gives a model with no formulas, which still encodes any bill of the layout.
+- A formula reads the amounts as they were issued, so a wrong charge that was carried into the total is one exception.
+- A rate predicts 0 for a quantity of 0, and for a category that it has no tariff for.
+- A layout's names are only labels, and needn't differ.
