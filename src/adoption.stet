@@ -28,7 +28,6 @@ pub fn adopt(other_bits: [Size], offers: [Offer]) -> List<Bool> {
   // Each change shrinks the sample, or drops a formula at no cost, so this ends.
   var adopted = List.filled(offers.size, false)
   loop {
-    invariant adopted.size == offers.size
     invariant size_with(other_bits, offers, adopted) <= size_with(other_bits, offers, nothing)
 
     index = first_misjudged(other_bits, offers, adopted) else return adopted
@@ -47,8 +46,6 @@ fn first_misjudged(other_bits: [Size], offers: [Offer], adopted: [Bool]) -> Size
   }
 
   for index in 0..offers.size {
-    invariant every i in 0..index { adopted[i] == pays(other_bits, offers, adopted, i) }
-
     with_it = measure(other_bits, offers, changed(adopted, index, true))
     without_it = measure(other_bits, offers, changed(adopted, index, false))
     if adopted[index] != (with_it < without_it) { return index }

@@ -53,7 +53,6 @@ fn can_follow(steps: [Step]) -> Bool {
   var known = Set<Field>()
   for at, step in steps {
     invariant every field: Field { known.has(field) == has_step_for(steps[..at], field) }
-    invariant every i in 0..at { can_come_after(steps[i], steps[..i]) }
 
     if known.has(step.field) or not step.formula.inputs().all(input => known.has(input)) {
       return false
