@@ -53,3 +53,9 @@ test "a record opens alone, with a saved copy of its own model and no other" {
   expect loaded.decode(written[0], max_numbers: 10) fails :too_large(10)
   expect learn(carrier.layout, []).decode(written[0]) fails :damaged
 }
+
+test "failures say what's wrong" {
+  expect "{WrongShape {}}" == "a bill doesn't have the fields that the layout names"
+  expect "{BadModel.unknown_version(2)}" == "the model has version 2, and only 1 can be read"
+  expect "{BadRecord.too_large(10)}" == "the bill has more numbers than max_numbers, which is 10"
+}
