@@ -1,7 +1,7 @@
-// The model and the record here were written by the first version of the format. If this fails, a
+// The models and the records here were written by the first version of the format. If this fails, a
 // change would lock customers out of their old bills, so don't write them again to make it pass.
 
-import billpack { Bill, Lines, Model }
+import billpack { Bill, Layout, Lines, Model }
 import codec
 import crc
 
@@ -29,6 +29,59 @@ test "a bill that version 1 stored still opens" {
   model = Model.from_bytes(saved_model)
   expect model.decode(try codec.from_base64(saved_record)) == issued_bill()
   expect model.to_bytes() == saved_model
+}
+
+// This model was put together by hand, to have every kind of term, rounding and style of column.
+const every_formula: [u8] = embed "every_formula.model"
+
+// Each paragraph is a record in base64, and then the bill as it was issued. They have empty and
+// long sections, negative quantities, categories with no tariff, wrong sums, and amounts that
+// overflow.
+const archived_bills: [u8] = embed "every_formula.bills"
+
+fn printed(layout: Layout, bill: Bill) -> Text {
+  var text = "summary {bill.summary}"
+  for i, lines in bill.sections {
+    for line in 0..lines.size { text.add("\n{layout.sections[i].name} {lines.line(line)}") }
+  }
+
+  text
+}
+
+test "bills that version 1 stored with every kind of formula still open" {
+  model = Model.from_bytes(every_formula)
+  expect model.to_bytes() == every_formula
+
+  paragraphs = (try archived_bills.utf8()).trim().split_text("\n\n").list()
+  expect paragraphs.size == 10
+  for paragraph in paragraphs {
+    (record, issued) = paragraph.cut('\n')
+    expect printed(model.layout(), model.decode(try codec.from_base64(record))) == try issued
+  }
+}
+
+test "the archived model has the formulas that it was meant to" {
+  expect Model.from_bytes(every_formula).formulas().join("\n") == """
+    calls.start = previous(calls.end) + 1
+    first_start = first(calls.start)
+    calls.charge = by calls.zone, calls.peak, plan
+      0, 0, 1: round_down(ceil(calls.seconds / 6) * 7 / 10)
+      0, 1, 1: round_nearest(ceil(calls.seconds / 30) * 49 / 10) + 25
+      1, 0, 1: max(14, round_up(calls.seconds * 7 / 30))
+      1, 1, 1: max(0, ceil(calls.seconds / 60) * 25 - 75)
+      -1, 0, 1: 15
+      0, 0, 2: max(-200, round_nearest(calls.seconds * -2 / 3))
+      1, 0, 2: round_up(ceil(calls.seconds / 10) * -3 / 4)
+    calls.balance = previous(calls.balance) - calls.charge - 2, starting from opening
+    closing = last(calls.balance) - first(payments.amount)
+    count = count(calls) - count(notices)
+    abroad = sum(calls.charge where calls.zone is -1) - sum(payments.amount where plan is 2)
+    net = sum(calls.charge) - sum(payments.amount) + 999
+    tax = round_down(net * 19 / 100)
+    rebate = round_down(ceil(net / 10) * -3 / 20)
+    payments.so_far = previous(payments.so_far) + previous(payments.amount)
+    payments.left = net - previous(payments.so_far) - last(calls.charge)
+    """
 }
 
 test "a forged model is refused, or else still returns every amount" {
