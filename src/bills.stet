@@ -11,6 +11,7 @@ pub data Bill { summary: List<Int>, sections: List<Lines> = [] }
 
 // The lines of one section. They're kept end to end, so a section takes one allocation.
 pub type Lines { pub readonly width: Size, pub readonly size: Size, numbers: List<Int> }
+  claim @numbers.size == @size * @width
 
 pub Lines is Equal
 
@@ -70,6 +71,48 @@ internal fn Layout.blank_bill(self, line_counts: [Size]) -> Bill {
   Bill { summary: List.filled(@summary.size, 0), sections }
 }
 
+// What the bill says for a field on some line. A summary field is the same on every line.
+internal spec fn Bill.amount(self, field: Field, line: Int) -> Int {
+  claim result == Int.wrap(result)
+
+  section = field.section else return @summary.get(field.column) else 0
+  lines = @sections.get(section) else return 0
+  lines.numbers.get(field.column + line * lines.width) else 0
+}
+
+internal spec fn Bill.lines_in(self, section: Size?) -> Size {
+  if section is some(index) { @sections.get(index)?.size else 0 } else { 1 }
+}
+
+internal spec fn Bill.has(self, field: Field) -> Bool {
+  section = field.section else return field.column < @summary.size
+  section < @sections.size and field.column < @sections[section].width
+}
+
+// Whether two bills have the same fields, and as many lines in each section.
+internal spec fn Bill.is_shaped_like(self, other: Bill) -> Bool {
+  @summary.size == other.summary.size
+    and @sections.size == other.sections.size
+    and every i in 0..@sections.size {
+      @sections[i].width == other.sections[i].width and @sections[i].size == other.sections[i].size
+    }
+}
+
+internal spec fn Bill.agrees_on(self, field: Field, other: Bill) -> Bool {
+  @has(field) and every line in 0..@lines_in(field.section) {
+    @amount(field, line) == other.amount(field, line)
+  }
+}
+
+// They also agree on a line that the field's own section doesn't have.
+internal proof fn agree_on_any_line(a: Bill, b: Bill, field: Field, line: Int) {
+  require a.is_shaped_like(b), a.agrees_on(field, b), 0 <= line
+
+  claim a.amount(field, line) == b.amount(field, line)
+
+  prove if field.section is none { a.amount(field, 0) == b.amount(field, 0) }
+}
+
 // A view of one field's values. A summary field has a stride of 0, so it's the same on every line.
 internal type Column { numbers: [Int], start: Size, stride: Size }
 
@@ -82,6 +125,8 @@ internal fn Bill.column(self, field: Field) -> Column {
 }
 
 internal fn Bill.line_count(self, section: Size?) -> Size {
+  claim result == @lines_in(section)
+
   if section is some(index) { @sections[index].size } else { 1 }
 }
 

@@ -6,7 +6,7 @@
 
 import ./bills { Bill, Field, Layout }
 import ./rates { Rate }
-import ./sums { Sum, Term }
+import ./sums { Sign, Sum, Term, shifted }
 
 pub type Formula =
   // It predicts 0, so the field's own values are stored.
@@ -54,12 +54,67 @@ pub fn Formula.suits(self, layout: Layout, target: Field) -> Bool {
   }
 }
 
+// What's stored for a field on one line.
+pub spec fn Formula.discrepancy(self, bill: Bill, field: Field, line: Int) -> Int {
+  Int.wrap(bill.amount(field, line) - @carried(bill, field, line) - @prediction(bill, line))
+}
+
+// For a running balance, what's predicted is each line's change.
+spec fn Formula.prediction(self, bill: Bill, line: Int) -> Int {
+  opaque
+
+  match self {
+    :free => 0
+    :sum(sum) => sum.on(bill, line)
+    :rate(rate) => rate.on(bill, line)
+    :running(running) => running.change.on(bill, line)
+  }
+}
+
+// The balance that's carried into a line.
+spec fn Formula.carried(self, bill: Bill, field: Field, line: Int) -> Int {
+  if self is :running(_) and line > 0 { bill.amount(field, line - 1) } else { @opening(bill) }
+}
+
+spec fn Formula.opening(self, bill: Bill) -> Int {
+  if self is :running(running) and running.opening is some(field) {
+    bill.amount(field, 0)
+  } else {
+    0
+  }
+}
+
+// Whether a bill has the issued one's lines, and its amounts for the fields that the formula names.
+// Its other fields may hold anything.
+pub spec fn Formula.has_inputs(self, bill: Bill, issued: Bill) -> Bool {
+  bill.is_shaped_like(issued) and every input: Field {
+    if @reads(input) { bill.agrees_on(input, issued) }
+  }
+}
+
+pub spec fn Formula.leaves(self, bill: Bill, field: Field, discrepancies: [Int]) -> Bool {
+  discrepancies.size == bill.lines_in(field.section) and every line in 0..discrepancies.size {
+    discrepancies[line] == @discrepancy(bill, field, line)
+  }
+}
+
 pub fn Formula.discrepancies(self, bill: Bill, field: Field) -> List<Int> {
+  claim @leaves(bill, field, result)
+
   column = bill.column(field)
   var amounts = List.filled_by(bill.line_count(field.section), line => column.at(line))
   if self is :running(running) {
     var above = running.opening_balance(bill)
-    for edit amount in amounts { (amount, above) = (amount -% above, amount) }
+    for line, edit amount in amounts {
+      invariant above == @carried(bill, field, line)
+      invariant every i in 0..line {
+        amounts[i] == Int.wrap(bill.amount(field, i) - @carried(bill, field, i))
+      }
+
+      invariant every i in line..amounts.size { amounts[i] == bill.amount(field, i) }
+
+      (amount, above) = (amount -% above, amount)
+    }
   }
 
   @add_prediction(bill, -1, edit amounts)
@@ -68,18 +123,72 @@ pub fn Formula.discrepancies(self, bill: Bill, field: Field) -> List<Int> {
 
 // Turns a field's discrepancies back into its amounts. The bill only needs the formula's inputs.
 pub fn Formula.restore(self, bill: Bill, edit amounts: [Int]) {
+  claim every line in 0..amounts.size { amounts[line] == @restored(bill, old amounts, line) }
+
   @add_prediction(bill, 1, edit amounts)
   if self is :running(running) {
+    spec changes = amounts
     var balance = running.opening_balance(bill)
-    for edit amount in amounts {
+    for line, edit amount in amounts {
+      invariant balance == @restored(bill, old amounts, line - 1)
+      invariant every i in 0..line { amounts[i] == @restored(bill, old amounts, i) }
+      invariant every i in line..amounts.size { amounts[i] == changes[i] }
+
       balance +%= amount
       amount = balance
     }
   }
 }
 
-// For a running balance, what's predicted is each line's change.
-fn Formula.add_prediction(self, bill: Bill, sign: Int, edit amounts: [Int]) {
+// What `restore` makes of one line. Above the first line is the opening balance.
+pub spec fn Formula.restored(self, bill: Bill, discrepancies: [Int], line: Int) -> Int {
+  decreases line + 1
+
+  if line < 0 { return @opening(bill) }
+  above = if self is :running(_) { @restored(bill, discrepancies, line - 1) } else { 0 }
+  Int.wrap(above + @prediction(bill, line) + (discrepancies.get(line) else 0))
+}
+
+// Every amount is restored from its discrepancy, however wrong the bill's arithmetic was.
+pub proof fn restores_every_amount(
+  formula: Formula,
+  field: Field,
+  issued: Bill,
+  known: Bill,
+  discrepancies: [Int],
+  line: Size,
+) {
+  require formula.leaves(issued, field, discrepancies), formula.has_inputs(known, issued)
+  require line < discrepancies.size
+
+  claim formula.restored(known, discrepancies, line) == issued.amount(field, line)
+
+  depends_only_on_inputs(formula, known, issued, line)
+  if line > 0 {
+    restores_every_amount(formula, field, issued, known, discrepancies, line - 1)
+  }
+}
+
+// A formula predicts the same, whatever is in the fields that it doesn't name.
+pub proof fn depends_only_on_inputs(formula: Formula, a: Bill, b: Bill, line: Size) {
+  require formula.has_inputs(a, b)
+
+  claim formula.prediction(a, line) == formula.prediction(b, line)
+  claim formula.opening(a) == formula.opening(b)
+
+  if formula is :sum(sum) { sums.depends_only_on_inputs(sum, a, b, line) }
+  if formula is :rate(rate) { rates.depends_only_on_inputs(rate, a, b, line) }
+  if formula is :running(running) {
+    sums.depends_only_on_inputs(running.change, a, b, line)
+    if running.opening is some(field) { bills.agree_on_any_line(a, b, field, 0) }
+  }
+}
+
+fn Formula.add_prediction(self, bill: Bill, sign: Sign, edit amounts: [Int]) {
+  claim every line in 0..amounts.size {
+    amounts[line] == shifted((old amounts)[line], sign, @prediction(bill, line))
+  }
+
   match self {
     :free => {}
     :sum(sum) => sum.add_to(bill, sign, edit amounts)

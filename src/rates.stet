@@ -2,7 +2,7 @@
 // minute. A tax is a rate too, with a step of 1.
 
 import ./bills { Bill, Field, Layout }
-import ./sums
+import ./sums { Sign, shifted }
 
 // That's enough to price a call by its plan, its destination and the time of day.
 pub const max_key_count = 3
@@ -41,15 +41,56 @@ pub inline fn Tariff.charge(self, quantity: Int) -> Int {
   if quantity == 0 { 0 } else { max(charge, @minimum else charge) }
 }
 
+// What a rate charges on one line.
+pub spec fn Rate.on(self, bill: Bill, line: Int) -> Int {
+  tariff = @tariffs.get(@category_on(bill, line)) else return 0
+  tariff.charge(bill.amount(@quantity, line))
+}
+
+spec fn Rate.category_on(self, bill: Bill, line: Int) -> Category {
+  [@key_on(bill, line, 0), @key_on(bill, line, 1), @key_on(bill, line, 2)]
+}
+
+spec fn Rate.key_on(self, bill: Bill, line: Int, index: Int) -> Int {
+  if @keys.get(index) is some(key) { bill.amount(key, line) } else { 0 }
+}
+
 // Adds the charge, times the sign, to the amount for each line of a section.
-pub fn Rate.add_to(self, bill: Bill, sign: Int, edit amounts: [Int]) {
+pub fn Rate.add_to(self, bill: Bill, sign: Sign, edit amounts: [Int]) {
+  claim every line in 0..amounts.size {
+    amounts[line] == shifted((old amounts)[line], sign, @on(bill, line))
+  }
+
   quantities = bill.column(@quantity)
   keys = @keys.map(key => bill.column(key))
   var category: Category = [0; max_key_count]
   for line in 0..amounts.size {
-    for i, key in keys { category[i] = key.at(line) }
+    invariant every i in keys.size..max_key_count { category[i] == 0 }
+    invariant every i in 0..line { amounts[i] == shifted((old amounts)[i], sign, @on(bill, i)) }
+    invariant every i in line..amounts.size { amounts[i] == (old amounts)[i] }
+
+    for i, key in keys {
+      invariant every j in keys.size..max_key_count { category[j] == 0 }
+      invariant every j in 0..i { category[j] == @key_on(bill, line, j) }
+
+      category[i] = key.at(line)
+    }
+
+    prove category == @category_on(bill, line)
     tariff = @tariffs.get(category) else continue
     amounts[line] +%= sign *% tariff.charge(quantities.at(line))
+  }
+}
+
+pub proof fn depends_only_on_inputs(rate: Rate, a: Bill, b: Bill, line: Int) {
+  require a.is_shaped_like(b), 0 <= line
+  require a.agrees_on(rate.quantity, b), every key in rate.keys { a.agrees_on(key, b) }
+
+  claim rate.on(a, line) == rate.on(b, line)
+
+  bills.agree_on_any_line(a, b, rate.quantity, line)
+  prove every key in rate.keys { a.amount(key, line) == b.amount(key, line) } by {
+    bills.agree_on_any_line(a, b, key, line)
   }
 }
 

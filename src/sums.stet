@@ -24,15 +24,69 @@ pub type Source =
 // Picks the lines on which a field has some value, such as the calls of one kind.
 pub data Filter { key: Field, value: Int }
 
+// What a sum comes to on one line, before any wrapping.
+pub spec fn Sum.on(self, bill: Bill, line: Int) -> Int {
+  @constant + @terms.sum(term => term.on(bill, line))
+}
+
+spec fn Term.on(self, bill: Bill, line: Int) -> Int {
+  if @is_subtracted { -@source.on(bill, line) } else { @source.on(bill, line) }
+}
+
+spec fn Source.on(self, bill: Bill, line: Int) -> Int {
+  opaque
+
+  match self {
+    :value(field) => bill.amount(field, line)
+    :previous(field) => if line > 0 { bill.amount(field, line - 1) } else { 0 }
+    :first(field) => if bill.lines_in(field.section) > 0 { bill.amount(field, 0) } else { 0 }
+    :last(field) => {
+      count = bill.lines_in(field.section)
+      if count > 0 { bill.amount(field, count - 1) } else { 0 }
+    }
+    :total(field) => total_of(bill, field, none, bill.lines_in(field.section))
+    :subtotal(field, filter) => total_of(bill, field, filter, bill.lines_in(field.section))
+    :line_count(section) => bill.lines_in(section)
+  }
+}
+
+// Adds up those of the first `count` lines that pass the filter.
+spec fn total_of(bill: Bill, field: Field, filter: Filter?, count: Int) -> Int {
+  if count <= 0 { return 0 }
+  is_skipped = filter is some(only) and bill.amount(only.key, count - 1) != only.value
+  total_of(bill, field, filter, count - 1)
+    + if is_skipped { 0 } else { bill.amount(field, count - 1) }
+}
+
+// Whether a prediction is to be added to some amounts, or taken from them.
+pub type Sign = Int where it == 1 or it == -1
+
+pub spec fn shifted(amount: Int, sign: Int, prediction: Int) -> Int {
+  Int.wrap(if sign == 1 { amount + prediction } else { amount - prediction })
+}
+
 // Adds the sum, times the sign, to the amount for each line of a section.
-pub fn Sum.add_to(self, bill: Bill, sign: Int, edit amounts: [Int]) {
-  if @constant != 0 { add_to_all(sign *% @constant, edit amounts) }
-  for term in @terms {
+pub fn Sum.add_to(self, bill: Bill, sign: Sign, edit amounts: [Int]) {
+  claim every line in 0..amounts.size {
+    amounts[line] == shifted((old amounts)[line], sign, @on(bill, line))
+  }
+
+  if @constant != 0 { add_to_all(sign, @constant, edit amounts) }
+  for at, term in @terms {
+    invariant every line in 0..amounts.size {
+      so_far = @constant + @terms[..at].sum(earlier => earlier.on(bill, line))
+      amounts[line] == shifted((old amounts)[line], sign, so_far)
+    }
+
     term.source.add_to(bill, if term.is_subtracted { -sign } else { sign }, edit amounts)
   }
 }
 
-pub fn Source.add_to(self, bill: Bill, sign: Int, edit amounts: [Int]) {
+pub fn Source.add_to(self, bill: Bill, sign: Sign, edit amounts: [Int]) {
+  claim every line in 0..amounts.size {
+    amounts[line] == shifted((old amounts)[line], sign, @on(bill, line))
+  }
+
   match self {
     :value(field) => {
       column = bill.column(field)
@@ -45,32 +99,48 @@ pub fn Source.add_to(self, bill: Bill, sign: Int, edit amounts: [Int]) {
     :first(field) | :last(field) => {
       count = bill.line_count(field.section)
       line = if self is :first(_) { 0 } else { count - 1 }
-      if count > 0 {
-        add_to_all(sign *% bill.column(field).at(line), edit amounts)
-      }
+      if count > 0 { add_to_all(sign, bill.column(field).at(line), edit amounts) }
     }
-    :total(field) => add_to_all(sign *% total_where(bill, field, _ => true), edit amounts)
-    :subtotal(field, filter) => {
-      keys = bill.column(filter.key)
-      total = total_where(bill, field, line => keys.at(line) == filter.value)
-      add_to_all(sign *% total, edit amounts)
-    }
-    :line_count(section) => add_to_all(sign *% bill.line_count(section), edit amounts)
+    :total(field) => add_to_all(sign, total(bill, field), edit amounts)
+    :subtotal(field, filter) => add_to_all(sign, subtotal(bill, field, filter), edit amounts)
+    :line_count(section) => add_to_all(sign, bill.line_count(section), edit amounts)
   }
 }
 
-fn add_to_all(addend: Int, edit amounts: [Int]) {
-  for edit amount in amounts { amount +%= addend }
+fn add_to_all(sign: Sign, addend: Int, edit amounts: [Int]) {
+  claim every line in 0..amounts.size {
+    amounts[line] == shifted((old amounts)[line], sign, addend)
+  }
+
+  for edit amount in amounts { amount +%= sign *% addend }
 }
 
-fn total_where(bill: Bill, field: Field, is_counted: fn(Int) -> Bool) -> Int {
+fn total(bill: Bill, field: Field) -> Int {
+  claim result == Int.wrap(total_of(bill, field, none, bill.lines_in(field.section)))
+
   column = bill.column(field)
-  var total = 0
+  var sum = 0
   for line in 0..bill.line_count(field.section) {
-    total +%= Int(is_counted(line)) * column.at(line)
+    invariant sum == Int.wrap(total_of(bill, field, none, line))
+
+    sum +%= column.at(line)
   }
 
-  total
+  sum
+}
+
+fn subtotal(bill: Bill, field: Field, filter: Filter) -> Int {
+  claim result == Int.wrap(total_of(bill, field, filter, bill.lines_in(field.section)))
+
+  (column, keys) = (bill.column(field), bill.column(filter.key))
+  var sum = 0
+  for line in 0..bill.line_count(field.section) {
+    invariant sum == Int.wrap(total_of(bill, field, filter, line))
+
+    sum +%= Int(keys.at(line) == filter.value) * column.at(line)
+  }
+
+  sum
 }
 
 pub spec fn Sum.reads(self, input: Field) -> Bool {
@@ -83,6 +153,58 @@ spec fn Source.reads(self, input: Field) -> Bool {
       input == field
     :subtotal(field, filter) => input == field or input == filter.key
     :line_count(_) => false
+  }
+}
+
+pub proof fn depends_only_on_inputs(sum: Sum, a: Bill, b: Bill, line: Int) {
+  require a.is_shaped_like(b), 0 <= line
+  require every input: Field {
+    if sum.reads(input) { a.agrees_on(input, b) }
+  }
+
+  claim sum.on(a, line) == sum.on(b, line)
+
+  prove every term in sum.terms { term.on(a, line) == term.on(b, line) } by {
+    same_source(term.source, a, b, line)
+  }
+}
+
+proof fn same_source(source: Source, a: Bill, b: Bill, line: Int) {
+  require a.is_shaped_like(b), 0 <= line
+  require every input: Field {
+    if source.reads(input) { a.agrees_on(input, b) }
+  }
+
+  claim source.on(a, line) == source.on(b, line)
+
+  prove every input: Field {
+    if source.reads(input) {
+      every i in 0..=line + a.lines_in(input.section) { a.amount(input, i) == b.amount(input, i) }
+    }
+  } by {
+    prove every i in 0..=line + a.lines_in(input.section) {
+      a.amount(input, i) == b.amount(input, i)
+    } by {
+      bills.agree_on_any_line(a, b, input, i)
+    }
+  }
+
+  if source is :total(field) { same_total(a, b, field, none, a.lines_in(field.section)) }
+  if source is :subtotal(field, filter) {
+    same_total(a, b, field, filter, a.lines_in(field.section))
+  }
+}
+
+proof fn same_total(a: Bill, b: Bill, field: Field, filter: Filter?, count: Int) {
+  require a.is_shaped_like(b), a.agrees_on(field, b)
+  require if filter is some(only) { a.agrees_on(only.key, b) }
+
+  claim total_of(a, field, filter, count) == total_of(b, field, filter, count)
+
+  if count > 0 {
+    same_total(a, b, field, filter, count - 1)
+    bills.agree_on_any_line(a, b, field, count - 1)
+    if filter is some(only) { bills.agree_on_any_line(a, b, only.key, count - 1) }
   }
 }
 
