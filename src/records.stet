@@ -38,7 +38,7 @@ pub fn encode(plan: Plan, fingerprint: u32, bill: Bill) -> List<u8> {
     step.code.write(edit writer, step.formula.discrepancies(bill, step.field))
   }
 
-  var record = writer.finish()
+  var record = bit_stream.finish(writer)
   record.put_le32(crc.crc32c(fingerprint, record))
   record
 }
