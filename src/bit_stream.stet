@@ -29,7 +29,7 @@ pub inline fn put(edit writer: Writer, bits: u64, width: Width) {
   claim every bytes: List<u8> {
     if begins_with(bytes, writer) {
       begins_with(bytes, old writer)
-        and number_at(bytes, (old writer).position(), width) == bits & low_mask(width)
+        and (bits.bit_width() > width or number_at(bytes, (old writer).position(), width) == bits)
     }
   } by {
     if width > 32 {
@@ -45,7 +45,7 @@ pub inline fn put(edit writer: Writer, bits: u64, width: Width) {
 proof fn halves_add_up(bits: u64, width: Width) {
   low = u64(u32.wrap(bits)) & low_mask(min(width, 32))
   high = (bits >> 32) & low_mask(width - 32)
-  claim bits & low_mask(width) == low + (1 << 32) * high by bits
+  claim if bits.bit_width() <= width { bits == low + (1 << 32) * high } by bits
 }
 
 inline fn put_half(edit writer: Writer, bits: u32, width: Int) {

@@ -2,9 +2,12 @@
 // in that range. A number in none of the ranges is written as the escape word, six bits for a width
 // less one, and then its zigzagged distance from the center, in that width.
 
+part proofs/number_code
+
 import cursor { Cursor }
 import leb128
-import ./bit_stream { Reader, Width, Writer }
+import cursor/low_bits { number_at }
+import ./bit_stream { Reader, Width, Writer, begins_with }
 import ./wire
 
 // This keeps a decoding table within 4 KB, so that a whole bill's tables stay in the cache.
@@ -23,51 +26,163 @@ pub type NumberCode {
   words: List<u16>,
   slots: List<Slot>,
 } where words.size == ranges.size + 1 and slots.size.is_power_of_two()
+  // Whatever bits follow a word, the table gives that word's symbol.
+  claim every symbol in 0..@words.size {
+    size = word_size(@ranges, @escape_size, symbol)
+    leads_to(@slots, @words[symbol], size, slot_for(@ranges, symbol))
+  }
 
 // An entry in the decoding table. bit_count covers a word and its offset, so finding the next
 // number waits for only this lookup.
 data Slot { symbol: u16, bit_count: u8 }
 
+// The escape's own bit_count isn't known from its word, so its slot has more than any peek.
+spec fn slot_for(ranges: [Range], symbol: Int) -> (Int, Int) {
+  (symbol, if ranges.get(symbol) is some(range) { range.word_size + range.width } else { 255 })
+}
+
+spec fn word_size(ranges: [Range], escape_size: WordSize, symbol: Int) -> WordSize {
+  ranges.get(symbol)?.word_size else escape_size
+}
+
+spec fn leads_to(slots: [Slot], word: u16, size: WordSize, slot: (Int, Int)) -> Bool {
+  word < 1 << size <= slots.size <= 1 << max_word_size and every bits in 0..slots.size {
+    if starts_with_word(bits, word, size) {
+      slots[bits].symbol == slot.0 and slots[bits].bit_count == slot.1
+    }
+  }
+}
+
+spec fn starts_with_word(bits: Int, word: u16, size: WordSize) -> Bool {
+  opaque
+
+  bits % (1 << size) == word
+}
+
 // Returns none unless the ranges are in order, and every string of bits starts with just one word.
 pub fn NumberCode.of(take ranges: List<Range>, escape_size: WordSize, center: Int) -> NumberCode? {
-  var sizes = ranges.map(range => range.word_size)
+  var sizes: List<WordSize> = ranges.map(range => range.word_size)
   sizes.push(escape_size)
   if sizes.sum(size => 1 << (max_word_size - size)) != 1 << max_word_size { return none }
   if not ranges.is_sorted_by(range => range.low) { return none }
 
   words = canonical_words(sizes)
   longest = sizes.max() else panic("there's always an escape")
+  prove every symbol in 0..words.size { sizes[symbol] == word_size(ranges, escape_size, symbol) }
   var slots = List.filled(1 << longest, Slot { symbol: u16(ranges.size), bit_count: 255 })
   for symbol, range in ranges {
-    slot = Slot { symbol: u16(symbol), bit_count: u8(range.word_size + range.width) }
-    for rest in 0..1 << (longest - range.word_size) {
-      slots[(rest << range.word_size) + words[symbol]] = slot
+    invariant every done in 0..words.size {
+      if done < symbol or done == ranges.size {
+        leads_to(slots, words[done], sizes[done], slot_for(ranges, done))
+      }
     }
+
+    slot = Slot { symbol: u16(symbol), bit_count: u8(range.word_size + range.width) }
+    fill_slots(edit slots, words[symbol], range.word_size, slot)
   }
 
   NumberCode { ranges, escape_size, center, words, slots }
 }
 
+fn fill_slots(edit slots: [Slot], word: u16, size: WordSize, slot: Slot) {
+  proved require word < 1 << size
+
+  claim every bits in 0..slots.size {
+    slots[bits] == if starts_with_word(bits, word, size) { slot } else { (old slots)[bits] }
+  }
+
+  var next = Int(word)
+  while next < slots.size {
+    invariant next >= 0 and starts_with_word(next, word, size)
+    invariant every bits in 0..slots.size {
+      slots[bits]
+        == if bits < next and starts_with_word(bits, word, size) { slot } else { (old slots)[bits] }
+    }
+
+    prove every bits in next + 1..next + (1 << size) { not starts_with_word(bits, word, size) } by {
+      cases size
+    }
+
+    slots[next] = slot
+    next += 1 << size
+  }
+}
+
 // Numbers the words from shortest to longest, as DEFLATE does, with the first bit lowest.
-fn canonical_words(sizes: [Int]) -> List<u16> {
+fn canonical_words(sizes: [WordSize]) -> List<u16> {
+  claim is_prefix_free(result, sizes)
+  claim every symbol in 0..sizes.size { result[symbol] < 1 << sizes[symbol] }
+
   var words = List.filled(sizes.size, u16(0)), next = 0
-  for symbol in sizes.sorted_indexes((a, b) => a < b) {
-    words[symbol] = u16(next).reverse_bits()
+  order = sizes.sorted_indexes((a, b) => a < b)
+  for at, symbol in order {
+    invariant next >= 0
+    invariant every i in at..order.size { is_aligned(next, sizes[order[i]]) }
+    invariant every i in 0..at { ends_by(words[order[i]], sizes[order[i]], next) }
+    invariant every i in 0..at {
+      every j in 0..at {
+        i == j or are_apart(words[order[i]], sizes[order[i]], words[order[j]], sizes[order[j]])
+      }
+    }
+
+    start = u16(next)
+    prove every i in 0..at {
+      are_apart(words[order[i]], sizes[order[i]], start.reverse_bits(), sizes[symbol])
+        and are_apart(start.reverse_bits(), sizes[symbol], words[order[i]], sizes[order[i]])
+    } by {
+      later_word_is_apart(words[order[i]], sizes[order[i]], start, sizes[symbol])
+    }
+
+    proof next_word_fits(start, sizes[symbol])
+    prove every i in at..order.size {
+      is_aligned(next + (1 << (16 - sizes[symbol])), sizes[order[i]])
+    } by {
+      stays_aligned(next, sizes[symbol], sizes[order[i]])
+    }
+
+    words[symbol] = start.reverse_bits()
     next += 1 << (16 - sizes[symbol])
   }
 
   words
 }
 
-pub inline fn NumberCode.write(self, edit writer: Writer, number: Int) {
+// Whether the bits at this position are the ones for a number.
+pub spec fn NumberCode.is_at(self, bytes: [u8], position: Int, number: Int) -> Bool {
+  opaque
+
   if @symbol_for(number) is some(symbol) {
     range = @ranges[symbol]
-    writer.put(@words[symbol], range.word_size)
+    number_at(bytes, position, range.word_size) == @words[symbol]
+      and number_at(bytes, position + range.word_size, range.width) == u64.wrap(number -% range.low)
+  } else {
+    (distance, width) = @escaped(number)
+    number_at(bytes, position, @escape_size) == @words[@ranges.size]
+      and number_at(bytes, position + @escape_size, 6) == width - 1
+      and number_at(bytes, position + @escape_size + 6, width) == distance
+  }
+}
+
+pub inline fn NumberCode.write(self, edit writer: Writer, number: Int) {
+  claim writer.position() == (old writer).position() + @bit_count(number)
+  claim every bytes: List<u8> {
+    if begins_with(bytes, writer) {
+      begins_with(bytes, old writer) and @is_at(bytes, (old writer).position(), number)
+    }
+  }
+
+  prove every symbol in 0..@words.size {
+    u64(@words[symbol]).bit_width() <= word_size(@ranges, @escape_size, symbol)
+  }
+
+  if @symbol_for(number) is some(symbol) {
+    range = @ranges[symbol]
+    bit_stream.put(edit writer, @words[symbol], range.word_size)
     bit_stream.put(edit writer, u64.wrap(number -% range.low), range.width)
   } else {
     (distance, width) = @escaped(number)
-    writer.put(@words[@ranges.size], @escape_size)
-    writer.put(width - 1, 6)
+    bit_stream.put(edit writer, @words[@ranges.size], @escape_size)
+    bit_stream.put(edit writer, u64(width - 1), 6)
     bit_stream.put(edit writer, distance, width)
   }
 }
@@ -79,11 +194,31 @@ pub fn NumberCode.bit_count(self, number: Int) -> Size {
 }
 
 pub inline fn NumberCode.read(self, edit reader: Reader) -> Int {
+  claim reader.bytes == old reader.bytes
+  claim every number: Int {
+    if @is_at(reader.bytes, old reader.position, number) {
+      result == number and reader.position == old reader.position + @bit_count(number)
+    }
+  }
+
   bits = reader.peek()
   slot = @slots[Int(u16.wrap(bits)) & (@slots.size - 1)]
+  prove every symbol in 0..@words.size {
+    if number_at(reader.bytes, reader.position, word_size(@ranges, @escape_size, symbol))
+        == @words[symbol] {
+      slot.symbol == symbol and slot.bit_count == slot_for(@ranges, symbol).1
+    }
+  } by {
+    finds_slot(self, bits, reader.bytes, reader.position, symbol)
+  }
+
   if slot.bit_count <= bit_stream.peek_size {
-    reader.skip(slot.bit_count)
     range = @ranges[slot.symbol]
+    proof if range.word_size + range.width <= bit_stream.peek_size {
+      bit_stream.field_of_peek(bits, reader.bytes, reader.position, range.word_size, range.width)
+    }
+
+    reader.skip(slot.bit_count)
     return range.low +% Int.wrap(bit_stream.lowest(bits >> range.word_size, range.width))
   }
 
