@@ -53,6 +53,8 @@ pub fn learn(layout: Layout, sample: [Bill], steps: [Positive] = usual_steps) ->
 }
 
 pub fn Model.encode(self, bill: Bill) -> List<u8> fails WrongShape {
+  claim succeeds == @layout().fits(bill)
+
   if not @plan.layout.fits(bill) { fail WrongShape {} }
   records.encode(@plan, @fingerprint, bill)
 }

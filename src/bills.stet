@@ -1,5 +1,7 @@
 // A bill's numbers, and the layout that names them.
 
+part proofs/bills
+
 // What a carrier's bills have in common. The summary's fields appear once on each bill.
 pub data Layout { summary: List<Text>, sections: List<Section> = [] }
 
@@ -20,6 +22,9 @@ pub fn Lines.new(width: Size) -> Lines { Lines { width, size: 0, numbers: [] } }
 pub fn Lines.add(edit self, line: [Int]) {
   require line.size == @width
 
+  claim @size == old @size + 1 and @line(old @size) == line
+  claim every index in 0..old @size { @line(index) == (old self).line(index) }
+
   @numbers.extend(line)
   @size += 1
 }
@@ -37,6 +42,10 @@ pub fn Layout.fits(self, bill: Bill) -> Bool {
     and @sections.size.all_below(i => bill.sections[i].width == @sections[i].columns.size)
 }
 
+pub spec fn Bill.number_count(self) -> Int {
+  @summary.size + @sections.sum(lines => lines.size * lines.width)
+}
+
 // A column of a section or, with no section, of the summary, which counts as having one line.
 internal data Field { section: Size?, column: Size }
 
@@ -45,14 +54,37 @@ internal fn Field.lines_up_with(self, other: Field) -> Bool {
   @section is none or @section == other.section
 }
 
+internal spec fn Layout.has(self, field: Field) -> Bool {
+  section = field.section else return field.column < @summary.size
+  section < @sections.size and field.column < @sections[section].columns.size
+}
+
 internal fn Layout.fields_in(self, section: Size?) -> List<Field> {
+  claim result.all_distinct(field => field)
+  claim every field: Field {
+    result.has(field) == (field.section == section and @has(field))
+  } by {
+    prove if field.section == section and @has(field) { result[field.column] == field }
+  }
+
   width = if section is some(index) { @sections[index].columns.size } else { @summary.size }
   List.filled_by(width, column => Field { section, column })
 }
 
 internal fn Layout.fields(self) -> List<Field> {
+  claim result.all_distinct(field => field)
+  claim every field: Field { result.has(field) == @has(field) }
+
   var fields = @fields_in(none)
-  for section in 0..@sections.size { fields.append(@fields_in(section)) }
+  for section in 0..@sections.size {
+    invariant fields.all_distinct(field => field)
+    invariant every field: Field {
+      fields.has(field) == (@has(field) and not (field.section is some(index) and index >= section))
+    }
+
+    fields.append(@fields_in(section))
+  }
+
   fields
 }
 
@@ -63,6 +95,9 @@ internal fn Layout.name(self, field: Field) -> Text {
 
 // Returns a bill of zeros, with the given number of lines in each section.
 internal fn Layout.blank_bill(self, line_counts: [Size]) -> Bill {
+  claim @fits(result)
+  claim every i in 0..@sections.size { line_counts.get(i) == result.sections[i].size }
+
   sections = List.filled_by(@sections.size, i => {
     (width, size) = (@sections[i].columns.size, line_counts[i])
     Lines { width, size, numbers: List.filled(width * size, 0) }
@@ -77,7 +112,7 @@ internal spec fn Bill.amount(self, field: Field, line: Int) -> Int {
 
   section = field.section else return @summary.get(field.column) else 0
   lines = @sections.get(section) else return 0
-  lines.numbers.get(field.column + line * lines.width) else 0
+  lines.at(field.column, line)
 }
 
 internal spec fn Bill.lines_in(self, section: Size?) -> Size {
@@ -104,15 +139,6 @@ internal spec fn Bill.agrees_on(self, field: Field, other: Bill) -> Bool {
   }
 }
 
-// They also agree on a line that the field's own section doesn't have.
-internal proof fn agree_on_any_line(a: Bill, b: Bill, field: Field, line: Int) {
-  require a.is_shaped_like(b), a.agrees_on(field, b), 0 <= line
-
-  claim a.amount(field, line) == b.amount(field, line)
-
-  prove if field.section is none { a.amount(field, 0) == b.amount(field, 0) }
-}
-
 // A view of one field's values. A summary field has a stride of 0, so it's the same on every line.
 internal type Column { numbers: [Int], start: Size, stride: Size }
 
@@ -132,11 +158,40 @@ internal fn Bill.line_count(self, section: Size?) -> Size {
 
 internal fn Bill.set_column(edit self, field: Field, values: [Int]) {
   require values.size == @line_count(field.section)
+  proved require @has(field)
+
+  claim @is_shaped_like(old self)
+  claim every line in 0..values.size { @amount(field, line) == values[line] }
+  claim every other: Field {
+    if other != field and @has(other) { @agrees_on(other, old self) }
+  }
 
   if field.section is some(section) {
-    edit lines = @sections[section]
-    for line, value in values { lines.numbers[field.column + line * lines.width] = value }
+    @sections[section].set_column(field.column, values)
   } else {
     @summary[field.column] = values[0]
   }
+}
+
+fn Lines.set_column(edit self, column: Size, values: [Int]) {
+  proved require column < @width, values.size == @size
+
+  claim @width == old @width and @size == old @size
+  claim every line in 0..@size { @at(column, line) == values[line] }
+  claim every other in 0..@width {
+    other == column or every line in 0..@size { @at(other, line) == (old self).at(other, line) }
+  }
+
+  for line, value in values {
+    invariant every i in 0..line { @at(column, i) == values[i] }
+    invariant every other in 0..@width {
+      other == column or every i in 0..@size { @at(other, i) == (old self).at(other, i) }
+    }
+
+    @numbers[column + line * @width] = value
+  }
+}
+
+spec fn Lines.at(self, column: Int, line: Int) -> Int {
+  @numbers.get(column + line * @width) else 0
 }

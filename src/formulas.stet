@@ -92,14 +92,18 @@ pub spec fn Formula.has_inputs(self, bill: Bill, issued: Bill) -> Bool {
   }
 }
 
-pub spec fn Formula.leaves(self, bill: Bill, field: Field, discrepancies: [Int]) -> Bool {
-  discrepancies.size == bill.lines_in(field.section) and every line in 0..discrepancies.size {
-    discrepancies[line] == @discrepancy(bill, field, line)
-  }
+// A field's discrepancy on each of its lines.
+pub spec fn Formula.stored(self, bill: Bill, field: Field) -> [Int] {
+  opaque
+
+  claim result.size == bill.lines_in(field.section)
+  claim every line in 0..result.size { result[line] == @discrepancy(bill, field, line) }
+
+  range_list(0, bill.lines_in(field.section)).map(line => @discrepancy(bill, field, line))
 }
 
 pub fn Formula.discrepancies(self, bill: Bill, field: Field) -> List<Int> {
-  claim @leaves(bill, field, result)
+  claim result == @stored(bill, field)
 
   column = bill.column(field)
   var amounts = List.filled_by(bill.line_count(field.section), line => column.at(line))
@@ -158,7 +162,7 @@ pub proof fn restores_every_amount(
   discrepancies: [Int],
   line: Size,
 ) {
-  require formula.leaves(issued, field, discrepancies), formula.has_inputs(known, issued)
+  require discrepancies == formula.stored(issued, field), formula.has_inputs(known, issued)
   require line < discrepancies.size
 
   claim formula.restored(known, discrepancies, line) == issued.amount(field, line)

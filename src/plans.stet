@@ -1,11 +1,16 @@
 // A plan says how each field is predicted and coded, in an order that a reader can follow.
 
-import ./bills { Field, Layout }
+import ./bills { Bill, Field, Layout }
 import ./column_code { ColumnCode }
 import ./formulas { Formula }
 import ./number_code { NumberCode }
 
 pub data Step { field: Field, formula: Formula, code: ColumnCode }
+
+// The bits that a step adds to a bill's record.
+pub spec fn Step.bits_for(self, bill: Bill) -> Int {
+  @code.bits_above(@formula.stored(bill, @field), bill.lines_in(@field.section))
+}
 
 pub type Plan {
   pub readonly layout: Layout,
@@ -13,6 +18,7 @@ pub type Plan {
   pub readonly steps: List<Step>,
 } where line_count_codes.size == layout.sections.size
   claim is_in_order(@steps)
+  claim every field: Field { has_step_for(@steps, field) == @layout.has(field) }
 
 // Returns none unless each of the layout's fields has one step, which can be worked out in its
 // turn.
@@ -23,12 +29,14 @@ pub fn Plan.of(
 ) -> Plan? {
   require line_count_codes.size == layout.sections.size
 
-  fields = Set.of(layout.fields())
-  if steps.size != fields.size or not can_follow(steps) { return none }
+  all_fields = layout.fields()
+  fields = Set.of(all_fields)
+  if steps.size != all_fields.size or not can_follow(steps) { return none }
   if not steps.all(step => fields.has(step.field) and step.formula.suits(layout, step.field)) {
     return none
   }
 
+  proof pigeonhole(steps, step => step.field, all_fields)
   Plan { layout, line_count_codes, steps }
 }
 

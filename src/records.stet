@@ -8,10 +8,11 @@
 // Nearly any bits would decode to a plausible bill. The checksum is what stops a damaged record, or
 // one from another plan, from showing a customer amounts that were never issued.
 
-import crc
-import ./bills { Bill, Layout }
-import ./bit_stream { Reader, Writer }
-import ./plans { Plan }
+import ./bills { Bill, Field, Layout }
+import ./bit_stream { Reader, Writer, begins_with }
+import ./formulas
+import ./number_code { NumberCode }
+import ./plans { Plan, Step }
 import ./wire
 
 pub type BadRecord =
@@ -29,47 +30,247 @@ pub BadRecord is Shown {
   }
 }
 
+// Whether these bytes are a bill's record, in the format at the top of this file.
+pub spec fn is_record_of(plan: Plan, fingerprint: u32, record: [u8], bill: Bill) -> Bool {
+  wire.without_checksum(record, fingerprint) is some(body) and is_body_of(plan, body, bill)
+}
+
+spec fn is_body_of(plan: Plan, body: [u8], bill: Bill) -> Bool {
+  plan.layout.fits(bill)
+    and has_counts(plan.line_count_codes, body, bill, plan.line_count_codes.size)
+    and has_columns(plan, body, bill, plan.steps.size)
+    and bit_stream.ends_at(body, step_start(plan, bill, plan.steps.size))
+}
+
+spec fn has_counts(codes: [NumberCode], body: [u8], bill: Bill, count: Int) -> Bool {
+  require 0 <= count <= codes.size <= 1 << 56
+
+  every i in 0..count {
+    codes[i].is_at(body, count_bits(codes, bill, i), bill.lines_in(i))
+  }
+}
+
+spec fn has_columns(plan: Plan, body: [u8], bill: Bill, count: Int) -> Bool {
+  require 0 <= count <= plan.steps.size
+
+  every i in 0..count {
+    step = plan.steps[i]
+    step.code.is_at(body, step_start(plan, bill, i), step.formula.stored(bill, step.field))
+  }
+}
+
+// The bits that the counts of lines take, for the first `count` sections.
+pub spec fn count_bits(codes: [NumberCode], bill: Bill, count: Int) -> Int {
+  require 0 <= count <= codes.size <= 1 << 56
+
+  if count == 0 { return 0 }
+  count_bits(codes, bill, count - 1) + codes[count - 1].bit_count(bill.lines_in(count - 1))
+}
+
+spec fn step_start(plan: Plan, bill: Bill, index: Int) -> Int {
+  require 0 <= index <= plan.steps.size
+
+  claim result
+    == count_bits(plan.line_count_codes, bill, plan.line_count_codes.size)
+      + plan.steps[..index].sum(step => step.bits_for(bill))
+
+  if index == 0 {
+    return count_bits(plan.line_count_codes, bill, plan.line_count_codes.size)
+  }
+
+  step_start(plan, bill, index - 1) + plan.steps[index - 1].bits_for(bill)
+}
+
+pub spec fn record_size(plan: Plan, bill: Bill) -> Int {
+  step_start(plan, bill, plan.steps.size).ceil_div(8) + 4
+}
+
 pub fn encode(plan: Plan, fingerprint: u32, bill: Bill) -> List<u8> {
   require plan.layout.fits(bill)
 
+  claim is_record_of(plan, fingerprint, result, bill)
+  claim result.size == record_size(plan, bill)
+
+  wire.with_checksum(write_body(plan, bill), fingerprint)
+}
+
+fn write_body(plan: Plan, bill: Bill) -> List<u8> {
+  proved require plan.layout.fits(bill)
+
+  claim is_body_of(plan, result, bill)
+
+  spec codes = plan.line_count_codes
   var writer = Writer.new()
-  for section, code in plan.line_count_codes { code.write(edit writer, bill.line_count(section)) }
-  for step in plan.steps {
+  for section, code in plan.line_count_codes {
+    invariant writer.position() == count_bits(codes, bill, section)
+    invariant every body: List<u8> {
+      if begins_with(body, writer) { has_counts(codes, body, bill, section) }
+    }
+
+    code.write(edit writer, bill.line_count(section))
+  }
+
+  for at, step in plan.steps {
+    invariant writer.position() == step_start(plan, bill, at)
+    invariant every body: List<u8> {
+      if begins_with(body, writer) {
+        has_counts(codes, body, bill, codes.size) and has_columns(plan, body, bill, at)
+      }
+    }
+
     step.code.write(edit writer, step.formula.discrepancies(bill, step.field))
   }
 
-  var record = bit_stream.finish(writer)
-  record.put_le32(crc.crc32c(fingerprint, record))
-  record
+  bit_stream.finish(writer)
 }
 
 pub fn decode(plan: Plan, fingerprint: u32, record: [u8], max_numbers: Size) -> Bill
     fails BadRecord {
-  var reader = Reader(wire.without_checksum(record, fingerprint) else fail :damaged)
-  line_counts = plan.line_count_codes.map(code => {
-    Size.of(code.read(edit reader)) else fail BadRecord.damaged
-  })
+  claim every issued: Bill {
+    if is_record_of(plan, fingerprint, record, issued) {
+      if issued.number_count() <= max_numbers {
+        succeeds and result == issued
+      } else {
+        fails :too_large(_)
+      }
+    }
+  }
 
+  claim if wire.without_checksum(record, fingerprint) is none { fails :damaged }
+
+  body = wire.without_checksum(record, fingerprint) else fail :damaged
+  var reader = Reader(body)
+  line_counts = read_line_counts(plan, edit reader)
   if has_more_than(max_numbers, plan.layout, line_counts) { fail :too_large(max_numbers) }
 
   var bill = plan.layout.blank_bill(line_counts), scratch = List<Int>()
-  for step in plan.steps {
-    count = bill.line_count(step.field.section)
+  for at in 0..plan.steps.size {
+    invariant reader.bytes == body and plan.layout.fits(bill)
+    invariant every issued: Bill {
+      if is_body_of(plan, body, issued) { has_reached(plan, at, reader, bill, issued) }
+    }
+
+    count = bill.line_count(plan.steps[at].field.section)
     scratch.grow_to(count, 0)
-    step.code.read(edit reader, edit scratch[..count]) catch _ { fail :damaged }
-    step.formula.restore(bill, edit scratch[..count])
-    bill.set_column(step.field, scratch[..count])
+    read_step(plan, at, edit reader, edit bill, edit scratch[..count])
   }
 
   if not reader.is_at_end() { fail :damaged }
+  prove every issued: Bill {
+    if is_body_of(plan, body, issued) { bill == issued }
+  } by {
+    bills.equal_if_all_agree(bill, issued)
+  }
+
   bill
+}
+
+spec fn has_line_counts(bill: Bill, counts: [Size]) -> Bool {
+  counts.size <= bill.sections.size and every i, count in counts { bill.sections[i].size == count }
+}
+
+fn read_line_counts(plan: Plan, edit reader: Reader) -> List<Size> fails BadRecord {
+  proved require reader.position == 0
+
+  claim reader.bytes == old reader.bytes
+  claim if succeeds { result.size == plan.layout.sections.size }
+  claim every issued: Bill {
+    if is_body_of(plan, reader.bytes, issued) {
+      succeeds
+        and has_line_counts(issued, result)
+        and reader.position == step_start(plan, issued, 0)
+    }
+  }
+
+  var counts = List<Size>()
+  for section, code in plan.line_count_codes {
+    invariant reader.bytes == old reader.bytes and counts.size == section
+    invariant every issued: Bill {
+      if is_body_of(plan, reader.bytes, issued) {
+        has_line_counts(issued, counts)
+          and reader.position == count_bits(plan.line_count_codes, issued, section)
+      }
+    }
+
+    counts.push(Size.of(code.read(edit reader)) else fail :damaged)
+  }
+
+  counts
+}
+
+// Whether the first `count` steps have been read, and gave the amounts that were issued.
+spec fn has_reached(plan: Plan, count: Int, reader: Reader, bill: Bill, issued: Bill) -> Bool {
+  require 0 <= count <= plan.steps.size
+
+  reader.position == step_start(plan, issued, count)
+    and bill.is_shaped_like(issued)
+    and every i in 0..count { bill.agrees_on(plan.steps[i].field, issued) }
+}
+
+fn read_step(plan: Plan, at: Size, edit reader: Reader, edit bill: Bill, edit scratch: [Int])
+    fails BadRecord {
+  proved require at < plan.steps.size, plan.layout.fits(bill)
+  proved require scratch.size == bill.lines_in(plan.steps[at].field.section)
+
+  claim reader.bytes == old reader.bytes and bill.is_shaped_like(old bill)
+  claim every issued: Bill {
+    if is_body_of(plan, reader.bytes, issued)
+        and has_reached(plan, at, old reader, old bill, issued) {
+      succeeds and has_reached(plan, at + 1, reader, bill, issued)
+    }
+  }
+
+  step = plan.steps[at]
+  prove plan.layout.has(step.field)
+  prove every issued: Bill {
+    if is_body_of(plan, reader.bytes, issued) and has_reached(plan, at, reader, bill, issued) {
+      step.code.comes_next(reader, step.formula.stored(issued, step.field), scratch.size)
+        and step.formula.has_inputs(bill, issued)
+    }
+  }
+
+  step.code.read(edit reader, edit scratch) catch _ { fail :damaged }
+  spec discrepancies = scratch
+  prove every issued: Bill {
+    if is_body_of(plan, reader.bytes, issued) and has_reached(plan, at, old reader, bill, issued) {
+      discrepancies == step.formula.stored(issued, step.field)
+        and reader.position == step_start(plan, issued, at + 1)
+    }
+  }
+
+  step.formula.restore(bill, edit scratch)
+  prove every issued: Bill {
+    if is_body_of(plan, reader.bytes, issued) and has_reached(plan, at, old reader, bill, issued) {
+      every line, amount in scratch { amount == issued.amount(step.field, line) }
+    }
+  } by {
+    prove every line, amount in scratch { amount == issued.amount(step.field, line) } by {
+      formulas.restores_every_amount(step.formula, step.field, issued, bill, discrepancies, line)
+    }
+  }
+
+  bill.set_column(step.field, scratch)
 }
 
 // A line whose every number is predicted takes no bits, so a record's size doesn't limit its
 // bill's.
 fn has_more_than(max_numbers: Size, layout: Layout, line_counts: [Size]) -> Bool {
+  proved require line_counts.size == layout.sections.size
+
+  claim every bill: Bill {
+    if layout.fits(bill) and has_line_counts(bill, line_counts) {
+      result == (bill.number_count() > max_numbers)
+    }
+  }
+
   var count = i128(layout.summary.size)
   for i, section in layout.sections {
+    invariant every bill: Bill {
+      if layout.fits(bill) and has_line_counts(bill, line_counts) {
+        count == bill.summary.size + bill.sections[..i].sum(lines => lines.size * lines.width)
+      }
+    }
+
     if count > max_numbers { break }
     count += i128(line_counts[i]) * section.columns.size
   }

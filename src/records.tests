@@ -1,8 +1,8 @@
+import crc
 import ./bills { Lines, Section }
 import ./code_fitting
 import ./column_code { ColumnCode }
 import ./formulas { Running }
-import ./plans { Step }
 import ./rates { Category, Rate, Tariff }
 import ./sums { Sum, Term }
 

@@ -30,6 +30,13 @@ pub fn read_optional(edit input: Cursor) -> Int? {
 // Each item takes at least a byte, so a damaged size can't make a reader reserve much memory.
 pub fn read_list_size(edit input: Cursor) -> Size { read_size_up_to(edit input, input.remaining()) }
 
+pub fn with_checksum(take body: List<u8>, seed: u32) -> List<u8> {
+  claim without_checksum(result, seed) == body and result.size == body.size + 4
+
+  body.put_le32(crc.crc32c(seed, body))
+  body
+}
+
 // Returns all but the last four bytes, if those are its CRC-32C, continued from the seed.
 pub fn without_checksum(bytes: [u8], seed: u32) -> [u8]? {
   body = try bytes.slice(0, bytes.size - 4)
