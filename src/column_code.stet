@@ -370,7 +370,19 @@ fn ColumnCode.read_repeats(self, edit reader: Reader, edit column: [Int]) {
   }
 }
 
+pub spec fn ColumnCode.saved(self) -> [u8] {
+  opaque
+
+  match @style {
+    :plain => wire.size_bytes(0) + @numbers.saved()
+    :exceptions => wire.size_bytes(1) + wire.int_bytes(@usual) + @marks.saved() + @numbers.saved()
+    :repeats => wire.size_bytes(2) + @marks.saved() + @numbers.saved()
+  }
+}
+
 pub fn ColumnCode.save(self, edit out: List<u8>) {
+  claim out == old out + @saved()
+
   wire.put_size(edit out, Int(@style))
   if @style is :exceptions { wire.put_int(edit out, @usual) }
   if @style is not :plain { @marks.save(edit out) }

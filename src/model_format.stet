@@ -6,8 +6,11 @@
 //   the steps in order, each a field, a formula and a ColumnCode
 //   4 bytes: the CRC-32C of all that, lowest byte first
 
+part model_bytes
+
 import crc
 import cursor { Cursor }
+import leb128
 import ./bills { Field, Layout, Section }
 import ./column_code { ColumnCode }
 import ./formulas { Formula, Running }
@@ -15,10 +18,12 @@ import ./number_code { NumberCode }
 import ./plans { Plan, Step }
 import ./rates { Category, Positive, Rate, Rounding, Tariff, max_key_count }
 import ./sums { Filter, Source, Sum, Term }
-import ./wire { Malformed }
+import ./wire { Malformed, int_bytes, optional_bytes, size_bytes }
 
 const magic = "BPM"
 const version: u8 = 1
+
+type KeyCount = Int where 0 <= it <= max_key_count
 
 pub type BadModel = not_a_model | unknown_version(u8) | damaged
 
@@ -33,9 +38,19 @@ pub BadModel is Shown {
 }
 
 pub fn save(plan: Plan) -> List<u8> {
-  var out = contents(plan)
-  out.put_le32(crc.crc32c(0, out))
-  out
+  claim result.size
+    == overhead(plan.layout, plan.line_count_codes, plan.steps.size)
+      + plan.steps.sum(step => step_bytes(step).size)
+
+  proof steps_add_up(plan.steps)
+  wire.with_checksum(contents(plan), 0)
+}
+
+// The bytes that a saved plan has besides its steps.
+pub spec fn overhead(layout: Layout, codes: [NumberCode], step_count: Size) -> Int {
+  opaque
+
+  heading_bytes(layout, codes).size + size_bytes(step_count).size + 4
 }
 
 // Tells plans apart, so that a record can be tied to the one that wrote it.
@@ -43,6 +58,8 @@ pub fn fingerprint(plan: Plan) -> u32 { crc.crc32c(0, contents(plan)) }
 
 // Returns how many bytes a step adds to a saved plan.
 pub fn saved_size(step: Step) -> Size {
+  claim result == step_bytes(step).size
+
   var out = List<u8>()
   put_step(edit out, step)
   out.size
@@ -56,18 +73,14 @@ pub fn load(saved: [u8]) -> Plan fails BadModel {
 }
 
 fn contents(plan: Plan) -> List<u8> {
+  claim result == plan_bytes(plan)
+
   var out = copy magic.bytes
   out.push(version)
   put_names(edit out, plan.layout.summary)
-  wire.put_size(edit out, plan.layout.sections.size)
-  for section in plan.layout.sections {
-    cursor.put_length_prefixed(edit out, section.name)
-    put_names(edit out, section.columns)
-  }
-
-  for code in plan.line_count_codes { code.save(edit out) }
-  wire.put_size(edit out, plan.steps.size)
-  for step in plan.steps { put_step(edit out, step) }
+  put_sections(edit out, plan.layout.sections)
+  put_codes(edit out, plan.line_count_codes)
+  put_steps(edit out, plan.steps)
   out
 }
 
@@ -85,9 +98,27 @@ fn read_plan(bytes: [u8]) -> Plan {
   Plan.of(Layout { summary, sections }, line_count_codes, steps) else fail Malformed {}
 }
 
+fn put_sections(edit out: List<u8>, sections: [Section]) {
+  claim out == old out + sections_bytes(sections)
+
+  wire.put_size(edit out, sections.size)
+  for at, section in sections {
+    invariant out == old out + size_bytes(sections.size) + sections[..at].flat_map(section_bytes)
+
+    cursor.put_length_prefixed(edit out, section.name)
+    put_names(edit out, section.columns)
+  }
+}
+
 fn put_names(edit out: List<u8>, names: [Text]) {
+  claim out == old out + names_bytes(names)
+
   wire.put_size(edit out, names.size)
-  for name in names { cursor.put_length_prefixed(edit out, name) }
+  for at, name in names {
+    invariant out == old out + size_bytes(names.size) + names[..at].flat_map(name_bytes)
+
+    cursor.put_length_prefixed(edit out, name)
+  }
 }
 
 fn read_names(edit input: Cursor) -> List<Text> {
@@ -96,7 +127,30 @@ fn read_names(edit input: Cursor) -> List<Text> {
 
 fn read_name(edit input: Cursor) -> Text { input.length_prefixed().utf8() else fail Malformed {} }
 
+fn put_codes(edit out: List<u8>, codes: [NumberCode]) {
+  claim out == old out + codes.flat_map(code_bytes)
+
+  for at, code in codes {
+    invariant out == old out + codes[..at].flat_map(code_bytes)
+
+    code.save(edit out)
+  }
+}
+
+fn put_steps(edit out: List<u8>, steps: [Step]) {
+  claim out == old out + steps_bytes(steps)
+
+  wire.put_size(edit out, steps.size)
+  for at, step in steps {
+    invariant out == old out + size_bytes(steps.size) + steps[..at].flat_map(step_bytes)
+
+    put_step(edit out, step)
+  }
+}
+
 fn put_step(edit out: List<u8>, step: Step) {
+  claim out == old out + step_bytes(step)
+
   put_field(edit out, step.field)
   put_formula(edit out, step.formula)
   step.code.save(edit out)
@@ -108,6 +162,8 @@ fn read_step(edit input: Cursor) -> Step {
 }
 
 fn put_field(edit out: List<u8>, field: Field) {
+  claim out == old out + field_bytes(field)
+
   wire.put_optional(edit out, field.section)
   wire.put_size(edit out, field.column)
 }
@@ -118,6 +174,8 @@ fn read_field(edit input: Cursor) -> Field {
 }
 
 fn put_formula(edit out: List<u8>, formula: Formula) {
+  claim out == old out + formula_bytes(formula)
+
   match formula {
     :free => out.push(0)
     :sum(sum) => {
@@ -152,13 +210,22 @@ fn put_tagged(edit out: List<u8>, tag: u8, field: Field) {
 }
 
 fn put_sum(edit out: List<u8>, sum: Sum) {
-  wire.put_size(edit out, sum.terms.size)
-  for term in sum.terms {
+  claim out == old out + sum_bytes(sum)
+
+  put_terms(edit out, sum.terms)
+  wire.put_int(edit out, sum.constant)
+}
+
+fn put_terms(edit out: List<u8>, terms: [Term]) {
+  claim out == old out + terms_bytes(terms)
+
+  wire.put_size(edit out, terms.size)
+  for at, term in terms {
+    invariant out == old out + size_bytes(terms.size) + terms[..at].flat_map(term_bytes)
+
     put_source(edit out, term.source)
     wire.put_size(edit out, Int(term.is_subtracted))
   }
-
-  wire.put_int(edit out, sum.constant)
 }
 
 fn read_sum(edit input: Cursor) -> Sum {
@@ -171,6 +238,8 @@ fn read_sum(edit input: Cursor) -> Sum {
 }
 
 fn put_source(edit out: List<u8>, source: Source) {
+  claim out == old out + source_bytes(source)
+
   match source {
     :value(field) => put_tagged(edit out, 0, field)
     :previous(field) => put_tagged(edit out, 1, field)
@@ -206,13 +275,44 @@ fn read_source(edit input: Cursor) -> Source {
 }
 
 fn put_rate(edit out: List<u8>, rate: Rate) {
+  claim out == old out + rate_bytes(rate)
+
   put_field(edit out, rate.quantity)
-  wire.put_size(edit out, rate.keys.size)
-  for key in rate.keys { put_field(edit out, key) }
-  wire.put_size(edit out, rate.tariffs.size)
-  for category, tariff in rate.tariffs {
-    for value in category[..rate.keys.size] { wire.put_int(edit out, value) }
-    put_tariff(edit out, tariff)
+  put_keys(edit out, rate.keys)
+  put_tariffs(edit out, rate.tariffs, rate.keys.size)
+}
+
+fn put_keys(edit out: List<u8>, keys: [Field]) {
+  claim out == old out + keys_bytes(keys)
+
+  wire.put_size(edit out, keys.size)
+  for at, key in keys {
+    invariant out == old out + size_bytes(keys.size) + keys[..at].flat_map(field_bytes)
+
+    put_field(edit out, key)
+  }
+}
+
+fn put_tariffs(edit out: List<u8>, tariffs: Map<Category, Tariff>, key_count: KeyCount) {
+  claim out == old out + tariffs_bytes(tariffs, key_count)
+
+  wire.put_size(edit out, tariffs.size)
+  for at, entry in tariffs.entry_list() {
+    invariant out
+      == old out + size_bytes(tariffs.size) + entries_bytes(tariffs.entry_list()[..at], key_count)
+
+    put_category(edit out, entry.key, key_count)
+    put_tariff(edit out, entry.value)
+  }
+}
+
+fn put_category(edit out: List<u8>, category: Category, key_count: KeyCount) {
+  claim out == old out + category_bytes(category, key_count)
+
+  for i in 0..key_count {
+    invariant out == old out + category_bytes(category, i)
+
+    wire.put_int(edit out, category[i])
   }
 }
 
@@ -230,7 +330,11 @@ fn read_rate(edit input: Cursor) -> Rate {
 }
 
 fn put_tariff(edit out: List<u8>, tariff: Tariff) {
-  for number in [tariff.step, tariff.price, tariff.per] { wire.put_int(edit out, number) }
+  claim out == old out + tariff_bytes(tariff)
+
+  wire.put_int(edit out, tariff.step)
+  wire.put_int(edit out, tariff.price)
+  wire.put_int(edit out, tariff.per)
   wire.put_size(edit out, Int(tariff.rounding))
   wire.put_int(edit out, tariff.fee)
   wire.put_optional(edit out, tariff.minimum)

@@ -8,7 +8,7 @@ import cursor { Cursor }
 import leb128
 import cursor/low_bits { number_at }
 import ./bit_stream { Reader, Width, Writer, begins_with }
-import ./wire
+import ./wire { int_bytes, size_bytes }
 
 // This keeps a decoding table within 4 KB, so that a whole bill's tables stay in the cache.
 pub const max_word_size = 10
@@ -244,12 +244,41 @@ fn NumberCode.escaped(self, number: Int) -> (u64, Width) {
   (distance, max(distance.bit_width(), 1))
 }
 
+pub spec fn NumberCode.saved(self) -> [u8] {
+  opaque
+
+  @saved_header() + @saved_ranges(0)
+}
+
+spec fn NumberCode.saved_header(self) -> [u8] {
+  int_bytes(@center) + size_bytes(@escape_size) + size_bytes(@ranges.size)
+}
+
+// The bytes for the ranges from this one on.
+spec fn NumberCode.saved_ranges(self, index: Size) -> [u8] {
+  decreases @ranges.size - index
+
+  claim result.size >= @ranges.size - index
+
+  range = @ranges.get(index) else return []
+  int_bytes(range.low -% @low_before(index))
+    + size_bytes(range.width)
+    + size_bytes(range.word_size)
+    + @saved_ranges(index + 1)
+}
+
+spec fn NumberCode.low_before(self, index: Int) -> Int { @ranges.get(index - 1)?.low else @center }
+
 pub fn NumberCode.save(self, edit out: List<u8>) {
+  claim out == old out + @saved()
+
   wire.put_int(edit out, @center)
   wire.put_size(edit out, @escape_size)
   wire.put_size(edit out, @ranges.size)
   var previous = @center
-  for range in @ranges {
+  for at, range in @ranges {
+    invariant previous == @low_before(at) and out + @saved_ranges(at) == old out + @saved()
+
     wire.put_int(edit out, range.low -% previous)
     wire.put_size(edit out, range.width)
     wire.put_size(edit out, range.word_size)

@@ -8,11 +8,43 @@ import leb128
 // The bytes could be read, but say something that this package never writes.
 pub data Malformed {}
 
-pub fn put_size(edit out: List<u8>, size: Size) { leb128.put(edit out, u64(size)) }
+pub spec fn size_bytes(size: Int) -> [u8] {
+  opaque
 
-pub fn put_int(edit out: List<u8>, number: Int) { leb128.put_zigzag(edit out, number) }
+  require size >= 0
+
+  claim result.size > 0
+
+  leb128.encoding(size)
+}
+
+pub spec fn int_bytes(number: Int) -> [u8] {
+  opaque
+
+  claim result.size > 0
+
+  leb128.encoding(Int(leb128.zigzag(Int.wrap(number))))
+}
+
+pub spec fn optional_bytes(number: Int?) -> [u8] {
+  if number is some(present) { size_bytes(1) + int_bytes(present) } else { size_bytes(0) }
+}
+
+pub fn put_size(edit out: List<u8>, size: Size) {
+  claim out == old out + size_bytes(size)
+
+  leb128.put(edit out, u64(size))
+}
+
+pub fn put_int(edit out: List<u8>, number: Int) {
+  claim out == old out + int_bytes(number)
+
+  leb128.put_zigzag(edit out, number)
+}
 
 pub fn put_optional(edit out: List<u8>, number: Int?) {
+  claim out == old out + optional_bytes(number)
+
   put_size(edit out, Int(number is not none))
   if number is some(present) { put_int(edit out, present) }
 }

@@ -1,0 +1,107 @@
+// The bytes of each part of a saved plan. The writers in model_format.stet claim to append these.
+
+part of model_format
+
+spec fn plan_bytes(plan: Plan) -> [u8] {
+  heading_bytes(plan.layout, plan.line_count_codes) + steps_bytes(plan.steps)
+}
+
+spec fn heading_bytes(layout: Layout, codes: [NumberCode]) -> [u8] {
+  magic.bytes
+    + [version]
+    + names_bytes(layout.summary)
+    + sections_bytes(layout.sections)
+    + codes.flat_map(code_bytes)
+}
+
+spec fn code_bytes(code: NumberCode) -> [u8] { code.saved() }
+
+spec fn sections_bytes(sections: [Section]) -> [u8] {
+  size_bytes(sections.size) + sections.flat_map(section_bytes)
+}
+
+spec fn section_bytes(section: Section) -> [u8] {
+  name_bytes(section.name) + names_bytes(section.columns)
+}
+
+spec fn names_bytes(names: [Text]) -> [u8] { size_bytes(names.size) + names.flat_map(name_bytes) }
+
+spec fn name_bytes(name: Text) -> [u8] { leb128.encoding(name.size) + name.bytes }
+
+spec fn steps_bytes(steps: [Step]) -> [u8] { size_bytes(steps.size) + steps.flat_map(step_bytes) }
+
+pub spec fn step_bytes(step: Step) -> [u8] {
+  opaque
+
+  field_bytes(step.field) + formula_bytes(step.formula) + step.code.saved()
+}
+
+spec fn field_bytes(field: Field) -> [u8] {
+  optional_bytes(field.section) + size_bytes(field.column)
+}
+
+spec fn formula_bytes(formula: Formula) -> [u8] {
+  match formula {
+    :free => [0]
+    :sum(sum) => tagged(1, sum_bytes(sum))
+    :running(running) => match running.opening {
+      none => tagged(2, sum_bytes(running.change))
+      some(opening) => tagged(3, field_bytes(opening) + sum_bytes(running.change))
+    }
+    :rate(rate) => tagged(4, rate_bytes(rate))
+  }
+}
+
+spec fn tagged(tag: u8, bytes: [u8]) -> [u8] { [tag] + bytes }
+
+spec fn sum_bytes(sum: Sum) -> [u8] { terms_bytes(sum.terms) + int_bytes(sum.constant) }
+
+spec fn terms_bytes(terms: [Term]) -> [u8] { size_bytes(terms.size) + terms.flat_map(term_bytes) }
+
+spec fn term_bytes(term: Term) -> [u8] {
+  source_bytes(term.source) + size_bytes(Int(term.is_subtracted))
+}
+
+spec fn source_bytes(source: Source) -> [u8] {
+  match source {
+    :value(field) => tagged(0, field_bytes(field))
+    :previous(field) => tagged(1, field_bytes(field))
+    :first(field) => tagged(2, field_bytes(field))
+    :last(field) => tagged(3, field_bytes(field))
+    :total(field) => tagged(4, field_bytes(field))
+    :subtotal(field, filter) =>
+      tagged(5, field_bytes(field) + field_bytes(filter.key) + int_bytes(filter.value))
+    :line_count(section) => tagged(6, size_bytes(section))
+  }
+}
+
+spec fn rate_bytes(rate: Rate) -> [u8] {
+  field_bytes(rate.quantity) + keys_bytes(rate.keys) + tariffs_bytes(rate.tariffs, rate.keys.size)
+}
+
+spec fn keys_bytes(keys: [Field]) -> [u8] { size_bytes(keys.size) + keys.flat_map(field_bytes) }
+
+spec fn tariffs_bytes(tariffs: Map<Category, Tariff>, key_count: KeyCount) -> [u8] {
+  size_bytes(tariffs.size) + entries_bytes(tariffs.entry_list(), key_count)
+}
+
+spec fn entries_bytes(entries: [MapEntry<Category, Tariff>], key_count: KeyCount) -> [u8] {
+  entries.flat_map(entry => category_bytes(entry.key, key_count) + tariff_bytes(entry.value))
+}
+
+spec fn category_bytes(category: Category, key_count: KeyCount) -> [u8] {
+  category[..key_count].flat_map(int_bytes)
+}
+
+spec fn tariff_bytes(tariff: Tariff) -> [u8] {
+  int_bytes(tariff.step)
+    + int_bytes(tariff.price)
+    + int_bytes(tariff.per)
+    + size_bytes(Int(tariff.rounding))
+    + int_bytes(tariff.fee)
+    + optional_bytes(tariff.minimum)
+}
+
+proof fn steps_add_up(steps: [Step]) {
+  claim steps.flat_map(step_bytes).size == steps.sum(step => step_bytes(step).size)
+}
