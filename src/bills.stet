@@ -54,7 +54,7 @@ internal fn Field.lines_up_with(self, other: Field) -> Bool {
   @section is none or @section == other.section
 }
 
-internal spec fn Layout.has(self, field: Field) -> Bool {
+internal fn Layout.has(self, field: Field) -> Bool {
   section = field.section else return field.column < @summary.size
   section < @sections.size and field.column < @sections[section].columns.size
 }

@@ -49,7 +49,8 @@ pub fn Formula.suits(self, layout: Layout, target: Field) -> Bool {
   match self {
     :free => true
     :sum(sum) => sum.suits(layout, target)
-    :rate(rate) => rate.inputs().all(input => input.lines_up_with(target))
+    :rate(rate) =>
+      rate.quantity.lines_up_with(target) and rate.keys.all(key => key.lines_up_with(target))
     :running(running) => running.opening?.section is none and running.change.suits(layout, target)
   }
 }

@@ -1,6 +1,8 @@
 // Turns proposed formulas into a plan. The searches only guess from part of the sample, so each
 // proposal is measured here on all of it, with the code that would really store its exceptions.
 
+part proofs/planning
+
 import ./adoption { Cost, Offer }
 import ./bills { Bill, Field, Layout }
 import ./code_fitting
@@ -15,38 +17,121 @@ pub data Proposal { field: Field, formula: Formula }
 
 data Measured { step: Step, cost: Cost }
 
+// A field's two ways to be coded. If no formula was selected for it, they're the same.
+data Choice { free: Measured, derived: Measured }
+
+fn Choice.step(self, is_adopted: Bool) -> read Step {
+  if is_adopted { @derived.step } else { @free.step }
+}
+
 pub fn plan_from(layout: Layout, sample: [Bill], proposals: [Proposal]) -> Plan {
-  fields = layout.fields()
-  free = fields.map(field => measure(sample, field, :free))
-  derived = proposals.map(proposal => measure(sample, proposal.field, proposal.formula))
-  candidates = derived.map(measured => {
-    field = index_of(fields, measured.step.field)
-    inputs = measured.step.formula.inputs().map(input => index_of(fields, input))
-    Candidate { field, inputs, saving: total_bits(free[field].cost) - total_bits(measured.cost) }
-  })
-
-  picks = selection.select(fields.size, candidates)
-  picked = List.filled_by(fields.size, field => {
-    if picks[field] is some(pick) { derived[pick] } else { free[field] }
-  })
-
+  (choices, order) = select(layout, sample, proposals.filter(proposal => proposal.suits(layout)))
   line_count_codes = List.filled_by(layout.sections.size, section => {
     code_fitting.fit(sample.map(bill => Int(bill.line_count(section))))
   })
 
   adopted = adoption.adopt(
     sample.map(bill => line_count_bits(line_count_codes, bill)),
-    List.filled_by(fields.size, i => Offer { free: free[i].cost, derived: picked[i].cost }),
+    choices.map(choice => Offer { free: choice.free.cost, derived: choice.derived.cost }),
   )
 
-  steps = selection.evaluation_order(candidates, picks).map(field => {
-    if adopted[field] { picked[field].step } else { free[field].step }
+  steps: List<Step> = order.map(field => choices[field].step(adopted[field]))
+  proof any_choice_makes_a_plan(layout, choices, order, steps)
+  Plan(layout, line_count_codes, steps)
+}
+
+// Nothing is proved of the searches, so this decides which of their proposals can be evaluated.
+fn Proposal.suits(self, layout: Layout) -> Bool {
+  layout.has(@field)
+    and @formula.suits(layout, @field)
+    and @formula.inputs().all(input => layout.has(input))
+}
+
+// Returns a choice for each field, and an order that suits any of their formulas.
+fn select(layout: Layout, sample: [Bill], proposals: [Proposal]) -> (List<Choice>, List<Int>) {
+  proved require every proposal in proposals { proposal.suits(layout) }
+
+  claim are_for_each_field(layout, result.0) and is_order_for(result.0, result.1)
+
+  fields = layout.fields()
+  free = measure_each(sample, fields.map(field => Proposal { field, formula: :free }))
+  derived = measure_each(sample, proposals)
+  var candidates = List<Candidate>()
+  for at, measured in derived {
+    invariant candidates.size == at
+    invariant every i, candidate in candidates { stands_for(candidate, derived[i].step, fields) }
+
+    prove proposals[at].suits(layout)
+    candidates.push(candidate_for(measured, fields, free))
+  }
+
+  chosen = selection.select(fields.size, candidates)
+  choices = List.filled_by(fields.size, field => {
+    Choice {
+      free: free[field],
+      derived: if chosen.picks[field] is some(pick) { derived[pick] } else { free[field] },
+    }
   })
 
-  Plan.of(layout, line_count_codes, steps) else panic("selected formulas have no loop")
+  order = chosen.dependencies.evaluation_order()
+  prove every i, choice in choices {
+    choice.free.step.field == fields[i] and choice.derived.step.field == fields[i]
+  }
+
+  prove every i, choice in choices {
+    every input: Field {
+      if choice.derived.step.formula.reads(input) {
+        any j in chosen.dependencies.inputs[i] { fields[j] == input }
+      }
+    }
+  }
+
+  (choices, order)
+}
+
+fn candidate_for(measured: Measured, fields: [Field], free: [Measured]) -> Candidate {
+  proved require fields.has(measured.step.field)
+  proved require every input: Field {
+    if measured.step.formula.reads(input) { fields.has(input) }
+  }
+
+  claim stands_for(result, measured.step, fields)
+
+  field = index_of(fields, measured.step.field)
+  named = measured.step.formula.inputs()
+  var inputs = List<Int>()
+  for at, input in named {
+    invariant inputs.size == at and every i, index in inputs { fields.get(index) == named[i] }
+
+    inputs.push(index_of(fields, input))
+  }
+
+  Candidate { field, inputs, saving: total_bits(free[field].cost) - total_bits(measured.cost) }
+}
+
+fn measure_each(sample: [Bill], proposals: [Proposal]) -> List<Measured> {
+  claim result.size == proposals.size
+  claim every i, proposal in proposals {
+    result[i].step.field == proposal.field and identical(result[i].step.formula, proposal.formula)
+  }
+
+  var all = List<Measured>()
+  for at, proposal in proposals {
+    invariant all.size == at
+    invariant every i in 0..at {
+      all[i].step.field == proposals[i].field
+        and identical(all[i].step.formula, proposals[i].formula)
+    }
+
+    all.push(measure(sample, proposal.field, proposal.formula))
+  }
+
+  all
 }
 
 fn measure(sample: [Bill], field: Field, take formula: Formula) -> Measured {
+  claim result.step.field == field and identical(result.step.formula, formula)
+
   columns = sample.map(bill => formula.discrepancies(bill, field))
   step = Step { field, formula, code: ColumnCode.fit(columns) }
   record_bits = columns.map(column => step.code.bit_count(column))
@@ -62,5 +147,7 @@ fn line_count_bits(codes: [NumberCode], bill: Bill) -> Size {
 }
 
 fn index_of(fields: [Field], field: Field) -> Int {
-  fields.find(field) else panic("a proposal names only the layout's fields")
+  proved require fields.has(field)
+
+  fields.find(field) else panic("each caller has proved that it's there")
 }

@@ -1,5 +1,6 @@
 import random
 import ../demo/carrier
+import ./bills { Lines, Section }
 import ./rate_search
 import ./records
 import ./sum_search
@@ -67,7 +68,36 @@ test "each formula learned from a carrier makes the written bytes fewer" {
   set_time_limit(120s)
   (layout, sample) = (carrier.layout, carrier.bills(1, each(2, 7, 16), each(0.0, 0.4)))
   proposals = sum_search.propose(layout, sample) + rate_search.propose(layout, sample, [1, 6, 60])
+  expect proposals.all(proposal => proposal.suits(layout))
   plan = plan_from(layout, sample, proposals)
   expect each_formula_pays(plan, sample)
   expect real_size(plan, sample) < real_size(plan_from(layout, sample, []), sample)
+}
+
+// With only three values, proposals often read each other, or a section or column that isn't there.
+type Few = Int where 0 <= it < 3
+
+fn field_at(place: (Few?, Few)) -> Field { Field { section: place.0, column: place.1 } }
+
+test "loops and nonsense among the proposals still give a plan that works" (
+  offers: List<((Few?, Few), (Few?, Few))>,
+) {
+  layout = Layout { summary: ["a", "b"], sections: [Section { name: "s", columns: ["c", "d"] }] }
+  sample = List.filled_by(12, i => {
+    amount = i * i * 1_000_003
+    var lines = Lines(2)
+    for _ in 0..i % 3 { lines.add([amount, amount]) }
+    Bill { summary: [amount, amount], sections: [lines] }
+  })
+
+  plan = plan_from(layout, sample, offers.map(((target, input)) => Proposal {
+    field: field_at(target),
+    formula: :sum(Sum { terms: [Term { source: :value(field_at(input)) }] }),
+  }))
+
+  expect Plan.of(layout, plan.line_count_codes, plan.steps) is not none
+  expect each_formula_pays(plan, sample)
+  for bill in sample {
+    expect records.decode(plan, 0, records.encode(plan, 0, bill), 99) == bill
+  }
 }

@@ -19,9 +19,27 @@ pub type Plan {
 } where line_count_codes.size == layout.sections.size
   claim is_in_order(@steps)
   claim every field: Field { has_step_for(@steps, field) == @layout.has(field) }
+  claim every step in @steps { step.formula.suits(@layout, step.field) }
 
-// Returns none unless each of the layout's fields has one step, which can be worked out in its
-// turn.
+// Whether each of the layout's fields has one step, which can be worked out in its turn.
+pub spec fn make_a_plan(layout: Layout, steps: [Step]) -> Bool {
+  is_in_order(steps)
+    and (every field: Field { has_step_for(steps, field) == layout.has(field) })
+    and every step in steps { step.formula.suits(layout, step.field) }
+}
+
+pub fn Plan.new(
+  take layout: Layout,
+  take line_count_codes: List<NumberCode>,
+  take steps: List<Step>,
+) -> Plan {
+  require line_count_codes.size == layout.sections.size
+  proved require make_a_plan(layout, steps)
+
+  Plan { layout, line_count_codes, steps }
+}
+
+// Checks steps that were read from outside.
 pub fn Plan.of(
   take layout: Layout,
   take line_count_codes: List<NumberCode>,
@@ -29,15 +47,22 @@ pub fn Plan.of(
 ) -> Plan? {
   require line_count_codes.size == layout.sections.size
 
+  claim (result is not none) == make_a_plan(layout, steps)
+
   all_fields = layout.fields()
   fields = Set.of(all_fields)
+  proof if make_a_plan(layout, steps) {
+    pigeonhole(steps, step => step.field, all_fields)
+    pigeonhole(all_fields, field => field, steps.map(step => step.field))
+  }
+
   if steps.size != all_fields.size or not can_follow(steps) { return none }
   if not steps.all(step => fields.has(step.field) and step.formula.suits(layout, step.field)) {
     return none
   }
 
   proof pigeonhole(steps, step => step.field, all_fields)
-  Plan { layout, line_count_codes, steps }
+  Plan(layout, line_count_codes, steps)
 }
 
 // No field has two steps, and each step reads only the fields of earlier ones.

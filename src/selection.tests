@@ -4,7 +4,7 @@ test "of two fields that copy each other, only the one that saves more is derive
     Candidate { field: 1, inputs: [0], saving: 6 },
   ]
 
-  expect select(2, candidates) == [none, 1]
+  expect select(2, candidates).picks == [none, 1]
 }
 
 test "the largest saving gives way to two that save more together" {
@@ -15,7 +15,7 @@ test "the largest saving gives way to two that save more together" {
     Candidate { field: tax, inputs: [subtotal], saving: 8 },
   ]
 
-  expect select(3, candidates) == [none, 2, 1]
+  expect select(3, candidates).picks == [none, 2, 1]
 }
 
 type Few = Int where 0 <= it < 5
@@ -24,9 +24,9 @@ test "whatever is offered, the picks save something and can be evaluated in orde
   offers: List<(Few, Few, Few, i8)>,
 ) {
   candidates = offers.map(((field, a, b, saving)) => Candidate { field, inputs: [a, b], saving })
-  picks = select(5, candidates)
+  Selection { picks, dependencies: needs } = select(5, candidates)
   var known = Set<Int>()
-  for field in evaluation_order(candidates, picks) {
+  for field in needs.evaluation_order() {
     if picks[field] is some(index) {
       pick = candidates[index]
       expect pick.field == field and pick.saving > 0 and pick.inputs.all(input => known.has(input))
