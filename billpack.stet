@@ -6,6 +6,8 @@
 
 pub module
 
+part proved
+
 import system
 import ./src/bills
 import ./src/model_format
@@ -47,6 +49,9 @@ pub const usual_steps: List<Positive> = [
 // carrier rounds quantities up to some other size, pass it among the `steps`.
 pub fn learn(layout: Layout, sample: [Bill], steps: [Positive] = usual_steps) -> Model
     fails WrongShape {
+  claim succeeds == sample.all(bill => layout.fits(bill))
+  claim if succeeds { result.layout() == layout }
+
   if not sample.all(bill => layout.fits(bill)) { fail WrongShape {} }
   proposals = sum_search.propose(layout, sample) + rate_search.propose(layout, sample, steps)
   Model.of(planning.plan_from(layout, sample, proposals))

@@ -59,3 +59,12 @@ test "failures say what's wrong" {
   expect "{BadModel.unknown_version(2)}" == "the model has version 2, and only 1 can be read"
   expect "{BadRecord.too_large(10)}" == "the bill has more numbers than max_numbers, which is 10"
 }
+
+// A learner that adopted nothing would meet the claims in proved.stet too.
+test "a copied field is adopted, and its saving is the whole saving" {
+  layout = Layout { summary: ["due", "slip"] }
+  sample = List.filled_by(100, i => Bill { summary: [i * i * 97, i * i * 97] })
+  saved = bytes_saved_by_all(layout, sample, [1])
+  expect saved > 200
+  expect [0, 1].map(index => bytes_saved_by_one(layout, sample, [1], index)) == [none, saved]
+}

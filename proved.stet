@@ -1,12 +1,80 @@
 // The promises that take several calls to state. Each function here makes the calls that a user
 // would, so that its claims are about the real code. Nothing needs to run them.
 
-import ./billpack { Bill, Model }
+part of billpack
 
 // Whatever the model, and however wrong the bill's arithmetic, its record alone gives it back.
-pub fn stored_and_opened(model: Model, bill: Bill, max_numbers: Size) -> Bill {
+fn stored_and_opened(model: Model, bill: Bill, max_numbers: Size) -> Bill {
   claim succeeds == (model.layout().fits(bill) and bill.number_count() <= max_numbers)
   claim if succeeds { result == bill }
 
   model.decode(model.encode(bill), max_numbers)
+}
+
+// Giving up any one formula that `learn` adopted would make the sample take more bytes.
+fn bytes_saved_by_one(layout: Layout, sample: [Bill], steps: [Positive], index: Size) -> Int? {
+  claim succeeds == sample.all(bill => layout.fits(bill))
+  claim if succeeds and result is some(saved) { saved > 0 }
+
+  model = learn(layout, sample, steps)
+  step = try model.plan.steps.get(index)
+  if step.formula is :free { return none }
+
+  var others = copy model.plan.steps
+  others[index] = planning.free_step(step.field, sample)
+  prove identical(others, model.plan.steps.with_item_at(index, others[index]))
+  prove planning.size_with(model.plan, model.plan.steps, sample)
+    < planning.size_with(model.plan, others, sample)
+  written_size(model.with_steps(others), sample) - written_size(model, sample)
+}
+
+// The formulas together never make it take more than it would with none.
+fn bytes_saved_by_all(layout: Layout, sample: [Bill], steps: [Positive]) -> Int {
+  claim succeeds == sample.all(bill => layout.fits(bill))
+  claim if succeeds { result >= 0 }
+
+  model = learn(layout, sample, steps)
+  var free = List<plans.Step>()
+  for at, step in model.plan.steps {
+    invariant free.size == at and every i, each in free {
+      planning.is_free_step(each, model.plan.steps[i].field, sample)
+        and each.field == model.plan.steps[i].field
+        and each.formula is :free
+    }
+
+    free.push(planning.free_step(step.field, sample))
+  }
+
+  written_size(model.with_steps(free), sample) - written_size(model, sample)
+}
+
+// Writes the model and the sample's records, and counts their bytes.
+fn written_size(model: Model, sample: [Bill]) -> Int {
+  claim if succeeds {
+    result == planning.size_with(model.plan, model.plan.steps, sample)
+  }
+
+  var record_bytes = 0
+  for at, bill in sample {
+    invariant record_bytes == sample[..at].sum(
+      each => records.record_size(model.plan.line_count_codes, model.plan.steps, each)
+    )
+
+    record_bytes += model.encode(bill).size
+  }
+
+  model.to_bytes().size + record_bytes
+}
+
+// Returns this model with some of its formulas given up.
+fn Model.with_steps(self, take steps: List<plans.Step>) -> Model {
+  proved require steps.size == @plan.steps.size and every i, step in steps {
+    step.field == @plan.steps[i].field
+      and (step.formula is :free or identical(step, @plan.steps[i]))
+  }
+
+  claim identical(result.plan.steps, steps) and result.plan.layout == @plan.layout
+  claim result.plan.line_count_codes == @plan.line_count_codes
+
+  Model.of(Plan(@plan.layout, @plan.line_count_codes, steps))
 }

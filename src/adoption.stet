@@ -98,12 +98,12 @@ fn measure(other_bits: [Size], offers: [Offer], adopted: [Bool]) -> Int {
 }
 
 // Whether the sample is smaller with one formula than without it, the others staying as they are.
-spec fn pays(other_bits: [Size], offers: [Offer], adopted: [Bool], index: Int) -> Bool {
+pub spec fn pays(other_bits: [Size], offers: [Offer], adopted: [Bool], index: Int) -> Bool {
   size_with(other_bits, offers, replaced(adopted, index, true))
     < size_with(other_bits, offers, replaced(adopted, index, false))
 }
 
-spec fn replaced(adopted: [Bool], index: Int, is_adopted: Bool) -> [Bool] {
+pub spec fn replaced(adopted: [Bool], index: Int, is_adopted: Bool) -> [Bool] {
   if 0 <= index < adopted.size {
     adopted[..index] + [is_adopted] + adopted[index + 1..]
   } else {
@@ -111,27 +111,27 @@ spec fn replaced(adopted: [Bool], index: Int, is_adopted: Bool) -> [Bool] {
   }
 }
 
-spec fn size_with(other_bits: [Size], offers: [Offer], adopted: [Bool]) -> Int {
+pub spec fn size_with(other_bits: [Size], offers: [Offer], adopted: [Bool]) -> Int {
   model_bytes(offers, adopted, offers.size)
     + record_bytes(other_bits, offers, adopted, other_bits.size)
 }
 
 // These three each add up the first `count` offers or records.
-spec fn model_bytes(offers: [Offer], adopted: [Bool], count: Int) -> Int {
+pub spec fn model_bytes(offers: [Offer], adopted: [Bool], count: Int) -> Int {
   range_list(0, count).sum(i => cost(offers, adopted, i)?.model_bytes else 0)
 }
 
-spec fn record_bytes(other_bits: [Size], offers: [Offer], adopted: [Bool], count: Int) -> Int {
+pub spec fn record_bytes(other_bits: [Size], offers: [Offer], adopted: [Bool], count: Int) -> Int {
   range_list(0, count).sum(bill => {
     ((other_bits.get(bill) else 0) + field_bits(offers, adopted, bill, offers.size)).ceil_div(8)
   })
 }
 
-spec fn field_bits(offers: [Offer], adopted: [Bool], bill: Int, count: Int) -> Int {
+pub spec fn field_bits(offers: [Offer], adopted: [Bool], bill: Int, count: Int) -> Int {
   range_list(0, count).sum(i => cost(offers, adopted, i)?.record_bits.get(bill) else 0)
 }
 
-spec fn cost(offers: [Offer], adopted: [Bool], index: Int) -> Cost? {
+pub spec fn cost(offers: [Offer], adopted: [Bool], index: Int) -> Cost? {
   offer = try offers.get(index)
   if try adopted.get(index) { offer.derived } else { offer.free }
 }

@@ -47,8 +47,10 @@ pub fn save(plan: Plan) -> List<u8> {
 }
 
 // The bytes that a saved plan has besides its steps.
-pub spec fn overhead(layout: Layout, codes: [NumberCode], step_count: Size) -> Int {
+pub spec fn overhead(layout: Layout, codes: [NumberCode], step_count: Int) -> Int {
   opaque
+
+  require step_count >= 0
 
   heading_bytes(layout, codes).size + size_bytes(step_count).size + 4
 }

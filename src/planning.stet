@@ -11,6 +11,7 @@ import ./formulas { Formula }
 import ./model_format
 import ./number_code { NumberCode }
 import ./plans { Plan, Step }
+import ./records
 import ./selection { Candidate }
 
 pub data Proposal { field: Field, formula: Formula }
@@ -24,20 +25,71 @@ fn Choice.step(self, is_adopted: Bool) -> read Step {
   if is_adopted { @derived.step } else { @free.step }
 }
 
+// The bytes that `save` writes for a plan with these steps, and that `encode` writes for the
+// sample.
+pub spec fn size_with(plan: Plan, steps: [Step], sample: [Bill]) -> Int {
+  opaque
+
+  model_format.overhead(plan.layout, plan.line_count_codes, steps.size)
+    + steps.sum(step => model_format.step_bytes(step).size)
+    + sample.sum(bill => records.record_size(plan.line_count_codes, steps, bill))
+}
+
+// Whether a step stores a field with no formula, in the code that's fitted to the sample's values.
+pub spec fn is_free_step(step: Step, field: Field, sample: [Bill]) -> Bool {
+  opaque
+
+  measure(sample, field, :free) returns _ and identical(step, measure(sample, field, :free).step)
+}
+
+pub fn free_step(field: Field, sample: [Bill]) -> Step {
+  claim is_free_step(result, field, sample) and result.field == field and result.formula is :free
+
+  measure(sample, field, :free).step
+}
+
+pub spec fn each_formula_pays(plan: Plan, sample: [Bill]) -> Bool {
+  every i, step in plan.steps {
+    every free: Step {
+      if step.formula is not :free and is_free_step(free, step.field, sample) {
+        size_with(plan, plan.steps, sample)
+          < size_with(plan, plan.steps.with_item_at(i, free), sample)
+      }
+    }
+  }
+}
+
+pub spec fn is_no_worse_than_none(plan: Plan, sample: [Bill]) -> Bool {
+  every free: List<Step> {
+    if free.size == plan.steps.size
+        and every i, step in plan.steps { is_free_step(free[i], step.field, sample) } {
+      size_with(plan, plan.steps, sample) <= size_with(plan, free, sample)
+    }
+  }
+}
+
 pub fn plan_from(layout: Layout, sample: [Bill], proposals: [Proposal]) -> Plan {
+  claim result.layout == layout
+  claim each_formula_pays(result, sample) and is_no_worse_than_none(result, sample)
+
   (choices, order) = select(layout, sample, proposals.filter(proposal => proposal.suits(layout)))
   line_count_codes = List.filled_by(layout.sections.size, section => {
     code_fitting.fit(sample.map(bill => Int(bill.line_count(section))))
   })
 
-  adopted = adoption.adopt(
-    sample.map(bill => line_count_bits(line_count_codes, bill)),
-    choices.map(choice => Offer { free: choice.free.cost, derived: choice.derived.cost }),
-  )
-
+  other_bits = sample.map(bill => line_count_bits(line_count_codes, bill))
+  offers = choices.map(choice => Offer { free: choice.free.cost, derived: choice.derived.cost })
+  adopted = adoption.adopt(other_bits, offers)
   steps: List<Step> = order.map(field => choices[field].step(adopted[field]))
   proof any_choice_makes_a_plan(layout, choices, order, steps)
-  Plan(layout, line_count_codes, steps)
+  plan = Plan(layout, line_count_codes, steps)
+
+  spec inputs = Inputs { sample, choices, order, other_bits, offers }
+  prove inputs.are_for(plan) and inputs.give(adopted, plan.steps)
+  proof adopted_formulas_pay(inputs, adopted, plan)
+  prove offers.map(_ => false) == List.filled(offers.size, false)
+  proof adopting_is_no_worse(inputs, adopted, plan)
+  plan
 }
 
 // Nothing is proved of the searches, so this decides which of their proposals can be evaluated.
@@ -52,6 +104,7 @@ fn select(layout: Layout, sample: [Bill], proposals: [Proposal]) -> (List<Choice
   proved require every proposal in proposals { proposal.suits(layout) }
 
   claim are_for_each_field(layout, result.0) and is_order_for(result.0, result.1)
+  claim every choice in result.0 { choice.is_measured_on(sample) }
 
   fields = layout.fields()
   free = measure_each(sample, fields.map(field => Proposal { field, formula: :free }))
@@ -111,17 +164,11 @@ fn candidate_for(measured: Measured, fields: [Field], free: [Measured]) -> Candi
 
 fn measure_each(sample: [Bill], proposals: [Proposal]) -> List<Measured> {
   claim result.size == proposals.size
-  claim every i, proposal in proposals {
-    result[i].step.field == proposal.field and identical(result[i].step.formula, proposal.formula)
-  }
+  claim every i, measured in result { measured.is_of(proposals[i], sample) }
 
   var all = List<Measured>()
   for at, proposal in proposals {
-    invariant all.size == at
-    invariant every i in 0..at {
-      all[i].step.field == proposals[i].field
-        and identical(all[i].step.formula, proposals[i].formula)
-    }
+    invariant all.size == at and every i, measured in all { measured.is_of(proposals[i], sample) }
 
     all.push(measure(sample, proposal.field, proposal.formula))
   }
@@ -131,6 +178,7 @@ fn measure_each(sample: [Bill], proposals: [Proposal]) -> List<Measured> {
 
 fn measure(sample: [Bill], field: Field, take formula: Formula) -> Measured {
   claim result.step.field == field and identical(result.step.formula, formula)
+  claim is_cost_of(result.cost, result.step, sample)
 
   columns = sample.map(bill => formula.discrepancies(bill, field))
   step = Step { field, formula, code: ColumnCode.fit(columns) }
@@ -141,8 +189,15 @@ fn measure(sample: [Bill], field: Field, take formula: Formula) -> Measured {
 fn total_bits(cost: Cost) -> Int { 8 * cost.model_bytes + cost.record_bits.sum() }
 
 fn line_count_bits(codes: [NumberCode], bill: Bill) -> Size {
+  claim result == records.count_bits(codes, bill, codes.size)
+
   var bits = 0
-  for section, code in codes { bits += code.bit_count(bill.line_count(section)) }
+  for section, code in codes {
+    invariant bits == records.count_bits(codes, bill, section)
+
+    bits += code.bit_count(bill.line_count(section))
+  }
+
   bits
 }
 

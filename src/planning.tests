@@ -11,7 +11,7 @@ fn real_size(plan: Plan, sample: [Bill]) -> Int {
   model_format.save(plan).size + sample.sum(bill => records.encode(plan, 0, bill).size)
 }
 
-fn each_formula_pays(plan: Plan, sample: [Bill]) -> Bool {
+fn each_formula_saves_bytes(plan: Plan, sample: [Bill]) -> Bool {
   size = real_size(plan, sample)
   plan.steps.size.all_below(i => {
     if plan.steps[i].formula is :free { return true }
@@ -59,7 +59,7 @@ test formula_count {
 test "an adopted formula makes the written bytes fewer" (seed: Int, count: u8, right_count: u8) {
   sample = copies(seed, count, max(Int(count) - right_count, 0))
   plan = plan_for_copies(sample)
-  expect each_formula_pays(plan, sample)
+  expect each_formula_saves_bytes(plan, sample)
   expect real_size(plan, sample) <= real_size(plan_from(two_fields, sample, []), sample)
 }
 
@@ -70,7 +70,7 @@ test "each formula learned from a carrier makes the written bytes fewer" {
   proposals = sum_search.propose(layout, sample) + rate_search.propose(layout, sample, [1, 6, 60])
   expect proposals.all(proposal => proposal.suits(layout))
   plan = plan_from(layout, sample, proposals)
-  expect each_formula_pays(plan, sample)
+  expect each_formula_saves_bytes(plan, sample)
   expect real_size(plan, sample) < real_size(plan_from(layout, sample, []), sample)
 }
 
@@ -96,7 +96,7 @@ test "loops and nonsense among the proposals still give a plan that works" (
   }))
 
   expect Plan.of(layout, plan.line_count_codes, plan.steps) is not none
-  expect each_formula_pays(plan, sample)
+  expect each_formula_saves_bytes(plan, sample)
   for bill in sample {
     expect records.decode(plan, 0, records.encode(plan, 0, bill), 99) == bill
   }

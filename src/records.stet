@@ -81,15 +81,17 @@ spec fn step_start(plan: Plan, bill: Bill, index: Int) -> Int {
   step_start(plan, bill, index - 1) + plan.steps[index - 1].bits_for(bill)
 }
 
-pub spec fn record_size(plan: Plan, bill: Bill) -> Int {
-  step_start(plan, bill, plan.steps.size).ceil_div(8) + 4
+pub spec fn record_size(codes: [NumberCode], steps: [Step], bill: Bill) -> Int {
+  require codes.size <= 1 << 56
+
+  (count_bits(codes, bill, codes.size) + steps.sum(step => step.bits_for(bill))).ceil_div(8) + 4
 }
 
 pub fn encode(plan: Plan, fingerprint: u32, bill: Bill) -> List<u8> {
   require plan.layout.fits(bill)
 
   claim is_record_of(plan, fingerprint, result, bill)
-  claim result.size == record_size(plan, bill)
+  claim result.size == record_size(plan.line_count_codes, plan.steps, bill)
 
   wire.with_checksum(write_body(plan, bill), fingerprint)
 }
