@@ -26,6 +26,9 @@ pub type ColumnCode {
   marks: NumberCode,
   numbers: NumberCode,
 }
+  // What a style doesn't use isn't saved.
+  claim @style is :exceptions or @usual == 0
+  claim @style is not :plain or @marks.is_only_escape()
 
 // Returns the code that makes these columns smallest, counting its own saved size.
 pub fn ColumnCode.fit(columns: [List<Int>]) -> ColumnCode {
@@ -44,7 +47,8 @@ fn fit_in_style(style: Style, columns: [List<Int>]) -> ColumnCode {
     })
   }
 
-  ColumnCode { style, usual, marks: code_fitting.fit(marks), numbers: code_fitting.fit(numbers) }
+  mark_code = if style is :plain { NumberCode.only_escape() } else { code_fitting.fit(marks) }
+  ColumnCode { style, usual, marks: mark_code, numbers: code_fitting.fit(numbers) }
 }
 
 // Returns the number that more than half of these are. If there's none, it may return any number.
@@ -373,11 +377,23 @@ fn ColumnCode.read_repeats(self, edit reader: Reader, edit column: [Int]) {
 pub spec fn ColumnCode.saved(self) -> [u8] {
   opaque
 
-  match @style {
-    :plain => wire.size_bytes(0) + @numbers.saved()
-    :exceptions => wire.size_bytes(1) + wire.int_bytes(@usual) + @marks.saved() + @numbers.saved()
-    :repeats => wire.size_bytes(2) + @marks.saved() + @numbers.saved()
+  style_bytes(@style, @usual) + marks_bytes(@style, @marks) + @numbers.saved()
+}
+
+spec fn style_bytes(style: Style, usual: Int) -> [u8] {
+  opaque
+
+  match style {
+    :plain => wire.size_bytes(0)
+    :exceptions => wire.size_bytes(1) + wire.int_bytes(usual)
+    :repeats => wire.size_bytes(2)
   }
+}
+
+spec fn marks_bytes(style: Style, marks: NumberCode) -> [u8] {
+  opaque
+
+  if style is :plain { [] } else { marks.saved() }
 }
 
 pub fn ColumnCode.save(self, edit out: List<u8>) {
@@ -390,10 +406,42 @@ pub fn ColumnCode.save(self, edit out: List<u8>) {
 }
 
 pub fn ColumnCode.load(edit input: Cursor) -> ColumnCode {
-  style = Style.all.get(input.varint_size()) else fail wire.Malformed {}
-  usual = if style is :exceptions { input.zigzag_varint() } else { 0 }
-  marks = if style is :plain { code_fitting.fit([]) } else { NumberCode.load(edit input) }
+  claim every code: ColumnCode {
+    if (old input.rest).starts_with(code.saved()) {
+      succeeds and result == code and old input.rest == code.saved() + input.rest
+    }
+  }
+
+  (style, usual) = load_style(edit input)
+  marks = load_marks(edit input, style)
   ColumnCode { style, usual, marks, numbers: NumberCode.load(edit input) }
+}
+
+fn load_style(edit input: Cursor) -> (Style, Int) {
+  claim if succeeds { result.0 is :exceptions or result.1 == 0 }
+  claim every code: ColumnCode {
+    if (old input.rest).starts_with(style_bytes(code.style, code.usual)) {
+      succeeds
+        and result == (code.style, code.usual)
+        and old input.rest == style_bytes(code.style, code.usual) + input.rest
+    }
+  }
+
+  style = Style.all.get(wire.read_size(edit input)) else fail wire.Malformed {}
+  (style, if style is :exceptions { wire.read_int(edit input) } else { 0 })
+}
+
+fn load_marks(edit input: Cursor, style: Style) -> NumberCode {
+  claim if succeeds and style is :plain { result.is_only_escape() }
+  claim every code: ColumnCode {
+    if code.style == style and (old input.rest).starts_with(marks_bytes(style, code.marks)) {
+      succeeds
+        and result == code.marks
+        and old input.rest == marks_bytes(style, code.marks) + input.rest
+    }
+  }
+
+  if style is :plain { NumberCode.only_escape() } else { NumberCode.load(edit input) }
 }
 
 fn ColumnCode.saved_size(self) -> Size {

@@ -26,6 +26,12 @@ pub type NumberCode {
   words: List<u16>,
   slots: List<Slot>,
 } where words.size == ranges.size + 1 and slots.size.is_power_of_two()
+  // The tables follow from the fields that are saved.
+  claim make_a_code(@ranges, @escape_size)
+  claim @words == canonical_words(word_sizes(@ranges, @escape_size))
+  claim are_words_for(@words, @ranges, @escape_size)
+  claim @slots == decoding_table(@ranges, @escape_size, @words)
+  claim every slot in @slots { slot.bit_count == slot_for(@ranges, slot.symbol).1 }
   // Whatever bits follow a word, the table gives that word's symbol.
   claim every symbol in 0..@words.size {
     size = word_size(@ranges, @escape_size, symbol)
@@ -59,21 +65,63 @@ spec fn starts_with_word(bits: Int, word: u16, size: WordSize) -> Bool {
   bits % (1 << size) == word
 }
 
-// Returns none unless the ranges are in order, and every string of bits starts with just one word.
 pub fn NumberCode.of(take ranges: List<Range>, escape_size: WordSize, center: Int) -> NumberCode? {
+  claim (result is not none) == make_a_code(ranges, escape_size)
+  claim if result is some(code) {
+    code.ranges == ranges and code.escape_size == escape_size and code.center == center
+  }
+
+  if not make_a_code(ranges, escape_size) { return none }
+  words = canonical_words(word_sizes(ranges, escape_size))
+  slots = decoding_table(ranges, escape_size, words)
+  NumberCode { ranges, escape_size, center, words, slots }
+}
+
+// The code for a column that has no marks.
+pub fn NumberCode.only_escape() -> NumberCode {
+  claim result.is_only_escape()
+
+  NumberCode.of([], 0, 0) else panic("one word of no bits is a complete code")
+}
+
+pub spec fn NumberCode.is_only_escape(self) -> Bool {
+  @ranges.is_empty() and @escape_size == 0 and @center == 0
+}
+
+// Whether the ranges are in order, and every string of bits starts with just one word.
+fn make_a_code(ranges: [Range], escape_size: WordSize) -> Bool {
+  share_of(escape_size) + ranges.sum(range => share_of(range.word_size)) == share_of(0)
+    and ranges.is_sorted_by(range => range.low)
+}
+
+// How many strings of the longest size start with a word of this one.
+fn share_of(size: WordSize) -> Int { 1 << (max_word_size - size) }
+
+fn word_sizes(ranges: [Range], escape_size: WordSize) -> List<WordSize> {
+  claim result.size == ranges.size + 1
+  claim every symbol, size in result { size == word_size(ranges, escape_size, symbol) }
+
   var sizes: List<WordSize> = ranges.map(range => range.word_size)
   sizes.push(escape_size)
-  if sizes.sum(size => 1 << (max_word_size - size)) != 1 << max_word_size { return none }
-  if not ranges.is_sorted_by(range => range.low) { return none }
+  sizes
+}
 
-  words = canonical_words(sizes)
-  longest = sizes.max() else panic("there's always an escape")
-  prove every symbol in 0..words.size { sizes[symbol] == word_size(ranges, escape_size, symbol) }
+fn decoding_table(ranges: [Range], escape_size: WordSize, words: [u16]) -> List<Slot> {
+  proved require are_words_for(words, ranges, escape_size)
+
+  claim result.size.is_power_of_two() and result.size <= 1 << max_word_size
+  claim every slot in result { slot.bit_count == slot_for(ranges, slot.symbol).1 }
+  claim every symbol, word in words {
+    leads_to(result, word, word_size(ranges, escape_size, symbol), slot_for(ranges, symbol))
+  }
+
+  longest = max(ranges.map(range => range.word_size).max() else 0, escape_size)
   var slots = List.filled(1 << longest, Slot { symbol: u16(ranges.size), bit_count: 255 })
   for symbol, range in ranges {
-    invariant every done in 0..words.size {
+    invariant every each in slots { each.bit_count == slot_for(ranges, each.symbol).1 }
+    invariant every done, word in words {
       if done < symbol or done == ranges.size {
-        leads_to(slots, words[done], sizes[done], slot_for(ranges, done))
+        leads_to(slots, word, word_size(ranges, escape_size, done), slot_for(ranges, done))
       }
     }
 
@@ -81,7 +129,7 @@ pub fn NumberCode.of(take ranges: List<Range>, escape_size: WordSize, center: In
     fill_slots(edit slots, words[symbol], range.word_size, slot)
   }
 
-  NumberCode { ranges, escape_size, center, words, slots }
+  slots
 }
 
 fn fill_slots(edit slots: [Slot], word: u16, size: WordSize, slot: Slot) {
@@ -261,10 +309,11 @@ spec fn NumberCode.saved_ranges(self, index: Size) -> [u8] {
   claim result.size >= @ranges.size - index
 
   range = @ranges.get(index) else return []
-  int_bytes(range.low -% @low_before(index))
-    + size_bytes(range.width)
-    + size_bytes(range.word_size)
-    + @saved_ranges(index + 1)
+  range_bytes(range, @low_before(index)) + @saved_ranges(index + 1)
+}
+
+spec fn range_bytes(range: Range, previous: Int) -> [u8] {
+  int_bytes(range.low -% previous) + size_bytes(range.width) + size_bytes(range.word_size)
 }
 
 spec fn NumberCode.low_before(self, index: Int) -> Int { @ranges.get(index - 1)?.low else @center }
@@ -287,14 +336,42 @@ pub fn NumberCode.save(self, edit out: List<u8>) {
 }
 
 pub fn NumberCode.load(edit input: Cursor) -> NumberCode {
-  center = input.zigzag_varint()
+  claim every code: NumberCode {
+    if (old input.rest).starts_with(code.saved()) {
+      succeeds and result == code and old input.rest == code.saved() + input.rest
+    }
+  }
+
+  center = wire.read_int(edit input)
   escape_size = wire.read_size_up_to(edit input, max_word_size)
-  var low = center
-  ranges = List.filled_by(wire.read_list_size(edit input), _ => {
-    low +%= input.zigzag_varint()
-    width = wire.read_size_up_to(edit input, 64)
-    Range { low, width, word_size: wire.read_size_up_to(edit input, max_word_size) }
-  })
+  count = wire.read_list_size(edit input)
+  var low = center, ranges = List<Range>()
+  for at in 0..count {
+    invariant every code: NumberCode {
+      if (old input.rest).starts_with(code.saved()) {
+        (center, escape_size, count) == (code.center, code.escape_size, code.ranges.size)
+          and ranges == code.ranges[..at]
+          and low == code.low_before(at)
+          and input.rest == code.saved_ranges(at) + (old input.rest)[code.saved().size..]
+      }
+    }
+
+    range = read_range(edit input, low)
+    ranges.push(range)
+    low = range.low
+  }
 
   NumberCode.of(ranges, escape_size, center) else fail wire.Malformed {}
+}
+
+fn read_range(edit input: Cursor, previous: Int) -> Range {
+  claim every range: Range {
+    if (old input.rest).starts_with(range_bytes(range, previous)) {
+      succeeds and result == range and old input.rest == range_bytes(range, previous) + input.rest
+    }
+  }
+
+  low = previous +% wire.read_int(edit input)
+  width = wire.read_size_up_to(edit input, 64)
+  Range { low, width, word_size: wire.read_size_up_to(edit input, max_word_size) }
 }

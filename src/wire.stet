@@ -49,14 +49,47 @@ pub fn put_optional(edit out: List<u8>, number: Int?) {
   if number is some(present) { put_int(edit out, present) }
 }
 
+pub fn read_size(edit input: Cursor) -> Size {
+  claim every size: Size {
+    if (old input.rest).starts_with(size_bytes(size)) {
+      succeeds and result == size and old input.rest == size_bytes(size) + input.rest
+    }
+  }
+
+  input.varint_size()
+}
+
+pub fn read_int(edit input: Cursor) -> Int {
+  claim every number: Int {
+    if (old input.rest).starts_with(int_bytes(number)) {
+      succeeds and result == number and old input.rest == int_bytes(number) + input.rest
+    }
+  }
+
+  input.zigzag_varint()
+}
+
 pub fn read_size_up_to(edit input: Cursor, largest: Int) -> Size {
-  size = input.varint_size()
+  claim if succeeds { result <= largest }
+  claim every size: Size {
+    if size <= largest and (old input.rest).starts_with(size_bytes(size)) {
+      succeeds and result == size and old input.rest == size_bytes(size) + input.rest
+    }
+  }
+
+  size = read_size(edit input)
   if size > largest { fail Malformed {} }
   size
 }
 
 pub fn read_optional(edit input: Cursor) -> Int? {
-  if read_size_up_to(edit input, 1) == 1 { input.zigzag_varint() } else { none }
+  claim every number: Int? {
+    if (old input.rest).starts_with(optional_bytes(number)) {
+      succeeds and result == number and old input.rest == optional_bytes(number) + input.rest
+    }
+  }
+
+  if read_size_up_to(edit input, 1) == 1 { read_int(edit input) } else { none }
 }
 
 // Each item takes at least a byte, so a damaged size can't make a reader reserve much memory.

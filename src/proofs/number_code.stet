@@ -9,6 +9,15 @@ spec fn is_prefix_free(words: [u16], sizes: [WordSize]) -> Bool {
   }
 }
 
+spec fn are_words_for(words: [u16], ranges: [Range], escape_size: WordSize) -> Bool {
+  words.size == ranges.size + 1 and every a, word in words {
+    size = word_size(ranges, escape_size, a)
+    word < 1 << size and every b, other in words {
+      a == b or are_apart(word, size, other, word_size(ranges, escape_size, b))
+    }
+  }
+}
+
 spec fn are_apart(a: u16, a_size: WordSize, b: u16, b_size: WordSize) -> Bool {
   opaque
 
