@@ -35,6 +35,7 @@ WrongShape is Shown {
 
 // What was learned from a sample. A record can be decoded only by the model that wrote it.
 pub type Model { plan: Plan, fingerprint: u32 }
+  claim @fingerprint == model_format.fingerprint(@plan)
 
 fn Model.of(take plan: Plan) -> Model {
   Model { fingerprint: model_format.fingerprint(plan), plan }

@@ -11,6 +11,20 @@ fn stored_and_opened(model: Model, bill: Bill, max_numbers: Size) -> Bill {
   model.decode(model.encode(bill), max_numbers)
 }
 
+// The same goes for a copy of the model that was saved and loaded.
+fn archived_and_opened(model: Model, bill: Bill, max_numbers: Size) -> Bill {
+  claim succeeds == (model.layout().fits(bill) and bill.number_count() <= max_numbers)
+  claim if succeeds { result == bill }
+
+  saved_and_loaded(model).decode(model.encode(bill), max_numbers)
+}
+
+fn saved_and_loaded(model: Model) -> Model {
+  claim succeeds and identical(result, model)
+
+  Model.from_bytes(model.to_bytes())
+}
+
 // Giving up any one formula that `learn` adopted would make the sample take more bytes.
 fn bytes_saved_by_one(layout: Layout, sample: [Bill], steps: [Positive], index: Size) -> Int? {
   claim succeeds == sample.all(bill => layout.fits(bill))

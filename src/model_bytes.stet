@@ -1,4 +1,5 @@
 // The bytes of each part of a saved plan. The writers in model_format.stet claim to append these.
+// Each reader claims that if they come next, it returns the same value and moves past them.
 
 part of model_format
 
@@ -7,16 +8,20 @@ spec fn plan_bytes(plan: Plan) -> [u8] {
 }
 
 spec fn heading_bytes(layout: Layout, codes: [NumberCode]) -> [u8] {
-  magic.bytes
-    + [version]
-    + names_bytes(layout.summary)
-    + sections_bytes(layout.sections)
-    + codes.flat_map(code_bytes)
+  magic.bytes + [version] + layout_bytes(layout) + codes.flat_map(code_bytes)
+}
+
+spec fn layout_bytes(layout: Layout) -> [u8] {
+  names_bytes(layout.summary) + sections_bytes(layout.sections)
 }
 
 spec fn code_bytes(code: NumberCode) -> [u8] { code.saved() }
 
 spec fn sections_bytes(sections: [Section]) -> [u8] {
+  claim sections.flat_map(section_bytes).size >= sections.size by {
+    no_item_is_empty(sections, section_bytes)
+  }
+
   size_bytes(sections.size) + sections.flat_map(section_bytes)
 }
 
@@ -24,11 +29,19 @@ spec fn section_bytes(section: Section) -> [u8] {
   name_bytes(section.name) + names_bytes(section.columns)
 }
 
-spec fn names_bytes(names: [Text]) -> [u8] { size_bytes(names.size) + names.flat_map(name_bytes) }
+spec fn names_bytes(names: [Text]) -> [u8] {
+  claim names.flat_map(name_bytes).size >= names.size by { no_item_is_empty(names, name_bytes) }
+
+  size_bytes(names.size) + names.flat_map(name_bytes)
+}
 
 spec fn name_bytes(name: Text) -> [u8] { leb128.encoding(name.size) + name.bytes }
 
-spec fn steps_bytes(steps: [Step]) -> [u8] { size_bytes(steps.size) + steps.flat_map(step_bytes) }
+spec fn steps_bytes(steps: [Step]) -> [u8] {
+  claim steps.flat_map(step_bytes).size >= steps.size by { no_item_is_empty(steps, step_bytes) }
+
+  size_bytes(steps.size) + steps.flat_map(step_bytes)
+}
 
 pub spec fn step_bytes(step: Step) -> [u8] {
   opaque
@@ -56,7 +69,11 @@ spec fn tagged(tag: u8, bytes: [u8]) -> [u8] { [tag] + bytes }
 
 spec fn sum_bytes(sum: Sum) -> [u8] { terms_bytes(sum.terms) + int_bytes(sum.constant) }
 
-spec fn terms_bytes(terms: [Term]) -> [u8] { size_bytes(terms.size) + terms.flat_map(term_bytes) }
+spec fn terms_bytes(terms: [Term]) -> [u8] {
+  claim terms.flat_map(term_bytes).size >= terms.size by { no_item_is_empty(terms, term_bytes) }
+
+  size_bytes(terms.size) + terms.flat_map(term_bytes)
+}
 
 spec fn term_bytes(term: Term) -> [u8] {
   source_bytes(term.source) + size_bytes(Int(term.is_subtracted))
@@ -86,7 +103,19 @@ spec fn tariffs_bytes(tariffs: Map<Category, Tariff>, key_count: KeyCount) -> [u
 }
 
 spec fn entries_bytes(entries: [MapEntry<Category, Tariff>], key_count: KeyCount) -> [u8] {
-  entries.flat_map(entry => category_bytes(entry.key, key_count) + tariff_bytes(entry.value))
+  claim result.size >= entries.size by {
+    no_item_is_empty(entries, entry => entry_bytes(entry, key_count))
+  }
+
+  entries.flat_map(entry => entry_bytes(entry, key_count))
+}
+
+spec fn entry_bytes(entry: MapEntry<Category, Tariff>, key_count: KeyCount) -> [u8] {
+  category_bytes(entry.key, key_count) + tariff_bytes(entry.value)
+}
+
+spec fn is_padded(category: Category, key_count: KeyCount) -> Bool {
+  every i in key_count..max_key_count { category[i] == 0 }
 }
 
 spec fn category_bytes(category: Category, key_count: KeyCount) -> [u8] {
@@ -104,4 +133,19 @@ spec fn tariff_bytes(tariff: Tariff) -> [u8] {
 
 proof fn steps_add_up(steps: [Step]) {
   claim steps.flat_map(step_bytes).size == steps.sum(step => step_bytes(step).size)
+}
+
+// This is why `read_list_size` never refuses a list that was really saved.
+proof fn no_item_is_empty<T: Exact>(items: [T], bytes_of: fn(T) -> [u8]) {
+  require every item in items { bytes_of(item).size > 0 }
+
+  claim items.flat_map(bytes_of).size >= items.size
+}
+
+proof fn same_entries(a: Map<Category, Tariff>, b: Map<Category, Tariff>) {
+  require a.entry_list() == b.entry_list()
+
+  claim identical(a, b)
+
+  maps_go_by_entries()
 }

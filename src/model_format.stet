@@ -6,7 +6,7 @@
 //   the steps in order, each a field, a formula and a ColumnCode
 //   4 bytes: the CRC-32C of all that, lowest byte first
 
-part model_bytes
+part formula_format, model_bytes
 
 import crc
 import cursor { Cursor }
@@ -37,7 +37,12 @@ pub BadModel is Shown {
   }
 }
 
+pub spec fn is_saved_form_of(saved: [u8], plan: Plan) -> Bool {
+  wire.without_checksum(saved, 0) is some(checked) and checked == plan_bytes(plan)
+}
+
 pub fn save(plan: Plan) -> List<u8> {
+  claim is_saved_form_of(result, plan)
   claim result.size
     == overhead(plan.layout, plan.line_count_codes, plan.steps.size)
       + plan.steps.sum(step => step_bytes(step).size)
@@ -68,6 +73,12 @@ pub fn saved_size(step: Step) -> Size {
 }
 
 pub fn load(saved: [u8]) -> Plan fails BadModel {
+  claim every plan: Plan {
+    if is_saved_form_of(saved, plan) { succeeds and identical(result, plan) }
+  }
+
+  claim if wire.without_checksum(saved, 0) is none { fails }
+
   [found, ..] = saved.strip_prefix(magic) else fail :not_a_model
   if found != version { fail :unknown_version(found) }
   checked = wire.without_checksum(saved, 0) else fail :damaged
@@ -87,17 +98,27 @@ fn contents(plan: Plan) -> List<u8> {
 }
 
 fn read_plan(bytes: [u8]) -> Plan {
+  claim every plan: Plan {
+    if bytes == plan_bytes(plan) { succeeds and identical(result, plan) }
+  }
+
   var input = cursor.new(bytes)
   _ = input.bytes(magic.size + 1)
-  summary = read_names(edit input)
-  sections = List.filled_by(wire.read_list_size(edit input), _ => {
-    Section { name: read_name(edit input), columns: read_names(edit input) }
-  })
-
-  line_count_codes = sections.map(_ => NumberCode.load(edit input))
-  steps = List.filled_by(wire.read_list_size(edit input), _ => read_step(edit input))
+  layout = read_layout(edit input)
+  line_count_codes = read_codes(edit input, layout.sections.size)
+  steps = read_steps(edit input)
   if not input.is_at_end() { fail Malformed {} }
-  Plan.of(Layout { summary, sections }, line_count_codes, steps) else fail Malformed {}
+  Plan.of(layout, line_count_codes, steps) else fail Malformed {}
+}
+
+fn read_layout(edit input: Cursor) -> Layout {
+  claim every layout: Layout {
+    if (old input.rest).starts_with(layout_bytes(layout)) {
+      succeeds and result == layout and old input.rest == layout_bytes(layout) + input.rest
+    }
+  }
+
+  Layout { summary: read_names(edit input), sections: read_sections(edit input) }
 }
 
 fn put_sections(edit out: List<u8>, sections: [Section]) {
@@ -123,11 +144,74 @@ fn put_names(edit out: List<u8>, names: [Text]) {
   }
 }
 
-fn read_names(edit input: Cursor) -> List<Text> {
-  List.filled_by(wire.read_list_size(edit input), _ => read_name(edit input))
+fn read_sections(edit input: Cursor) -> List<Section> {
+  claim every sections: List<Section> {
+    if (old input.rest).starts_with(sections_bytes(sections)) {
+      succeeds and result == sections and old input.rest == sections_bytes(sections) + input.rest
+    }
+  }
+
+  count = wire.read_list_size(edit input)
+  var found = List<Section>()
+  for at in 0..count {
+    invariant every sections: List<Section> {
+      if (old input.rest).starts_with(sections_bytes(sections)) {
+        count == sections.size
+          and found == sections[..at]
+          and old input.rest
+            == size_bytes(count) + sections[..at].flat_map(section_bytes) + input.rest
+      }
+    }
+
+    found.push(read_section(edit input))
+  }
+
+  found
 }
 
-fn read_name(edit input: Cursor) -> Text { input.length_prefixed().utf8() else fail Malformed {} }
+fn read_section(edit input: Cursor) -> Section {
+  claim every section: Section {
+    if (old input.rest).starts_with(section_bytes(section)) {
+      succeeds and result == section and old input.rest == section_bytes(section) + input.rest
+    }
+  }
+
+  Section { name: read_name(edit input), columns: read_names(edit input) }
+}
+
+fn read_names(edit input: Cursor) -> List<Text> {
+  claim every names: List<Text> {
+    if (old input.rest).starts_with(names_bytes(names)) {
+      succeeds and result == names and old input.rest == names_bytes(names) + input.rest
+    }
+  }
+
+  count = wire.read_list_size(edit input)
+  var found = List<Text>()
+  for at in 0..count {
+    invariant every names: List<Text> {
+      if (old input.rest).starts_with(names_bytes(names)) {
+        count == names.size
+          and found == names[..at]
+          and old input.rest == size_bytes(count) + names[..at].flat_map(name_bytes) + input.rest
+      }
+    }
+
+    found.push(read_name(edit input))
+  }
+
+  found
+}
+
+fn read_name(edit input: Cursor) -> Text {
+  claim every name: Text {
+    if (old input.rest).starts_with(name_bytes(name)) {
+      succeeds and result == name and old input.rest == name_bytes(name) + input.rest
+    }
+  }
+
+  input.length_prefixed().utf8() else fail Malformed {}
+}
 
 fn put_codes(edit out: List<u8>, codes: [NumberCode]) {
   claim out == old out + codes.flat_map(code_bytes)
@@ -137,6 +221,28 @@ fn put_codes(edit out: List<u8>, codes: [NumberCode]) {
 
     code.save(edit out)
   }
+}
+
+fn read_codes(edit input: Cursor, count: Size) -> List<NumberCode> {
+  claim if succeeds { result.size == count }
+  claim every codes: List<NumberCode> {
+    if codes.size == count and (old input.rest).starts_with(codes.flat_map(code_bytes)) {
+      succeeds and result == codes and old input.rest == codes.flat_map(code_bytes) + input.rest
+    }
+  }
+
+  var found = List<NumberCode>()
+  for at in 0..count {
+    invariant every codes: List<NumberCode> {
+      if codes.size == count and (old input.rest).starts_with(codes.flat_map(code_bytes)) {
+        found == codes[..at] and old input.rest == codes[..at].flat_map(code_bytes) + input.rest
+      }
+    }
+
+    found.push(NumberCode.load(edit input))
+  }
+
+  found
 }
 
 fn put_steps(edit out: List<u8>, steps: [Step]) {
@@ -158,197 +264,37 @@ fn put_step(edit out: List<u8>, step: Step) {
   step.code.save(edit out)
 }
 
+fn read_steps(edit input: Cursor) -> List<Step> {
+  claim every steps: List<Step> {
+    if (old input.rest).starts_with(steps_bytes(steps)) {
+      succeeds and identical(result, steps) and old input.rest == steps_bytes(steps) + input.rest
+    }
+  }
+
+  count = wire.read_list_size(edit input)
+  var found = List<Step>()
+  for at in 0..count {
+    invariant every steps: List<Step> {
+      if (old input.rest).starts_with(steps_bytes(steps)) {
+        count == steps.size
+          and identical(found, steps[..at])
+          and old input.rest == size_bytes(count) + steps[..at].flat_map(step_bytes) + input.rest
+      }
+    }
+
+    found.push(read_step(edit input))
+  }
+
+  found
+}
+
 fn read_step(edit input: Cursor) -> Step {
+  claim every step: Step {
+    if (old input.rest).starts_with(step_bytes(step)) {
+      succeeds and identical(result, step) and old input.rest == step_bytes(step) + input.rest
+    }
+  }
+
   field = read_field(edit input)
   Step { field, formula: read_formula(edit input), code: ColumnCode.load(edit input) }
-}
-
-fn put_field(edit out: List<u8>, field: Field) {
-  claim out == old out + field_bytes(field)
-
-  wire.put_optional(edit out, field.section)
-  wire.put_size(edit out, field.column)
-}
-
-fn read_field(edit input: Cursor) -> Field {
-  section = wire.read_optional(edit input).map(index => Size.of(index) else fail Malformed {})
-  Field { section, column: input.varint_size() }
-}
-
-fn put_formula(edit out: List<u8>, formula: Formula) {
-  claim out == old out + formula_bytes(formula)
-
-  match formula {
-    :free => out.push(0)
-    :sum(sum) => {
-      out.push(1)
-      put_sum(edit out, sum)
-    }
-    :running(running) => {
-      if running.opening is some(opening) { put_tagged(edit out, 3, opening) } else { out.push(2) }
-      put_sum(edit out, running.change)
-    }
-    :rate(rate) => {
-      out.push(4)
-      put_rate(edit out, rate)
-    }
-  }
-}
-
-fn read_formula(edit input: Cursor) -> Formula {
-  match input.u8() {
-    0 => :free
-    1 => :sum(read_sum(edit input))
-    2 => :running(Running { opening: none, change: read_sum(edit input) })
-    3 => :running(Running { opening: read_field(edit input), change: read_sum(edit input) })
-    4 => :rate(read_rate(edit input))
-    else => fail Malformed {}
-  }
-}
-
-fn put_tagged(edit out: List<u8>, tag: u8, field: Field) {
-  out.push(tag)
-  put_field(edit out, field)
-}
-
-fn put_sum(edit out: List<u8>, sum: Sum) {
-  claim out == old out + sum_bytes(sum)
-
-  put_terms(edit out, sum.terms)
-  wire.put_int(edit out, sum.constant)
-}
-
-fn put_terms(edit out: List<u8>, terms: [Term]) {
-  claim out == old out + terms_bytes(terms)
-
-  wire.put_size(edit out, terms.size)
-  for at, term in terms {
-    invariant out == old out + size_bytes(terms.size) + terms[..at].flat_map(term_bytes)
-
-    put_source(edit out, term.source)
-    wire.put_size(edit out, Int(term.is_subtracted))
-  }
-}
-
-fn read_sum(edit input: Cursor) -> Sum {
-  terms = List.filled_by(wire.read_list_size(edit input), _ => {
-    source = read_source(edit input)
-    Term { source, is_subtracted: wire.read_size_up_to(edit input, 1) == 1 }
-  })
-
-  Sum { terms, constant: input.zigzag_varint() }
-}
-
-fn put_source(edit out: List<u8>, source: Source) {
-  claim out == old out + source_bytes(source)
-
-  match source {
-    :value(field) => put_tagged(edit out, 0, field)
-    :previous(field) => put_tagged(edit out, 1, field)
-    :first(field) => put_tagged(edit out, 2, field)
-    :last(field) => put_tagged(edit out, 3, field)
-    :total(field) => put_tagged(edit out, 4, field)
-    :subtotal(field, filter) => {
-      put_tagged(edit out, 5, field)
-      put_field(edit out, filter.key)
-      wire.put_int(edit out, filter.value)
-    }
-    :line_count(section) => {
-      out.push(6)
-      wire.put_size(edit out, section)
-    }
-  }
-}
-
-fn read_source(edit input: Cursor) -> Source {
-  match input.u8() {
-    0 => :value(read_field(edit input))
-    1 => :previous(read_field(edit input))
-    2 => :first(read_field(edit input))
-    3 => :last(read_field(edit input))
-    4 => :total(read_field(edit input))
-    5 => {
-      field = read_field(edit input)
-      :subtotal(field, Filter { key: read_field(edit input), value: input.zigzag_varint() })
-    }
-    6 => :line_count(input.varint_size())
-    else => fail Malformed {}
-  }
-}
-
-fn put_rate(edit out: List<u8>, rate: Rate) {
-  claim out == old out + rate_bytes(rate)
-
-  put_field(edit out, rate.quantity)
-  put_keys(edit out, rate.keys)
-  put_tariffs(edit out, rate.tariffs, rate.keys.size)
-}
-
-fn put_keys(edit out: List<u8>, keys: [Field]) {
-  claim out == old out + keys_bytes(keys)
-
-  wire.put_size(edit out, keys.size)
-  for at, key in keys {
-    invariant out == old out + size_bytes(keys.size) + keys[..at].flat_map(field_bytes)
-
-    put_field(edit out, key)
-  }
-}
-
-fn put_tariffs(edit out: List<u8>, tariffs: Map<Category, Tariff>, key_count: KeyCount) {
-  claim out == old out + tariffs_bytes(tariffs, key_count)
-
-  wire.put_size(edit out, tariffs.size)
-  for at, entry in tariffs.entry_list() {
-    invariant out
-      == old out + size_bytes(tariffs.size) + entries_bytes(tariffs.entry_list()[..at], key_count)
-
-    put_category(edit out, entry.key, key_count)
-    put_tariff(edit out, entry.value)
-  }
-}
-
-fn put_category(edit out: List<u8>, category: Category, key_count: KeyCount) {
-  claim out == old out + category_bytes(category, key_count)
-
-  for i in 0..key_count {
-    invariant out == old out + category_bytes(category, i)
-
-    wire.put_int(edit out, category[i])
-  }
-}
-
-fn read_rate(edit input: Cursor) -> Rate {
-  quantity = read_field(edit input)
-  key_count = wire.read_size_up_to(edit input, max_key_count)
-  keys = List.filled_by(key_count, _ => read_field(edit input))
-  var tariffs = Map<Category, Tariff>(), category: Category = [0; max_key_count]
-  for _ in 0..wire.read_list_size(edit input) {
-    for i in 0..key_count { category[i] = input.zigzag_varint() }
-    tariffs[category] = read_tariff(edit input)
-  }
-
-  Rate { quantity, keys, tariffs }
-}
-
-fn put_tariff(edit out: List<u8>, tariff: Tariff) {
-  claim out == old out + tariff_bytes(tariff)
-
-  wire.put_int(edit out, tariff.step)
-  wire.put_int(edit out, tariff.price)
-  wire.put_int(edit out, tariff.per)
-  wire.put_size(edit out, Int(tariff.rounding))
-  wire.put_int(edit out, tariff.fee)
-  wire.put_optional(edit out, tariff.minimum)
-}
-
-fn read_tariff(edit input: Cursor) -> Tariff {
-  Tariff {
-    step: Positive.of(input.zigzag_varint()) else fail Malformed {},
-    price: input.zigzag_varint(),
-    per: Positive.of(input.zigzag_varint()) else fail Malformed {},
-    rounding: Rounding.all.get(input.varint_size()) else fail Malformed {},
-    fee: input.zigzag_varint(),
-    minimum: wire.read_optional(edit input),
-  }
 }
