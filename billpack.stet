@@ -10,6 +10,7 @@ part proved
 
 import system
 import ./src/bills
+import ./src/bit_stream { Reader }
 import ./src/model_format
 import ./src/planning
 import ./src/plans { Plan }
@@ -60,6 +61,8 @@ pub fn learn(layout: Layout, sample: [Bill], steps: [Positive] = usual_steps) ->
 
 pub fn Model.encode(self, bill: Bill) -> List<u8> fails WrongShape {
   claim succeeds == @layout().fits(bill)
+  claim never panics
+  claim terminates
 
   if not @plan.layout.fits(bill) { fail WrongShape {} }
   records.encode(@plan, @fingerprint, bill)
@@ -69,6 +72,10 @@ pub fn Model.encode(self, bill: Bill) -> List<u8> fails WrongShape {
 // from someone that you don't trust.
 pub fn Model.decode(self, record: [u8], max_numbers: Size = system.default_decode_limit) -> Bill
     fails BadRecord {
+  // The exception is a count of the bits that were read, which would have to pass 2^56.
+  claim never panics except [Reader.skip]
+  claim terminates
+
   records.decode(@plan, @fingerprint, record, max_numbers)
 }
 

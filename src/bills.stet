@@ -95,6 +95,12 @@ internal fn Layout.name(self, field: Field) -> Text {
 
 // Returns a bill of zeros, with the given number of lines in each section.
 internal fn Layout.blank_bill(self, line_counts: [Size]) -> Bill {
+  proved require line_counts.size == @sections.size
+  proved require every i, section in @sections {
+    line_counts[i] * section.columns.size <= Size.largest()
+  }
+
+  claim never panics
   claim @fits(result)
   claim every i in 0..@sections.size { line_counts.get(i) == result.sections[i].size }
 
@@ -122,6 +128,11 @@ internal spec fn Bill.lines_in(self, section: Size?) -> Size {
 internal spec fn Bill.has(self, field: Field) -> Bool {
   section = field.section else return field.column < @summary.size
   section < @sections.size and field.column < @sections[section].width
+}
+
+// Whether a field can be read on this many lines.
+internal spec fn Bill.can_supply(self, field: Field, count: Int) -> Bool {
+  @has(field) and (field.section is none or count <= @lines_in(field.section))
 }
 
 // Whether two bills have the same fields, and as many lines in each section.

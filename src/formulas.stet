@@ -55,6 +55,18 @@ pub fn Formula.suits(self, layout: Layout, target: Field) -> Bool {
   }
 }
 
+// Whether the bill has all that the formula reads, for this many lines.
+pub spec fn Formula.can_run_on(self, bill: Bill, count: Int) -> Bool {
+  match self {
+    :free => true
+    :sum(sum) => sum.can_run_on(bill, count)
+    :rate(rate) => bill.can_supply(rate.quantity, count)
+      and every key in rate.keys { bill.can_supply(key, count) }
+    :running(running) => running.change.can_run_on(bill, count)
+      and if running.opening is some(opening) { bill.can_supply(opening, 1) } else { true }
+  }
+}
+
 // What's stored for a field on one line.
 pub spec fn Formula.discrepancy(self, bill: Bill, field: Field, line: Int) -> Int {
   Int.wrap(bill.amount(field, line) - @carried(bill, field, line) - @prediction(bill, line))
@@ -128,6 +140,9 @@ pub fn Formula.discrepancies(self, bill: Bill, field: Field) -> List<Int> {
 
 // Turns a field's discrepancies back into its amounts. The bill only needs the formula's inputs.
 pub fn Formula.restore(self, bill: Bill, edit amounts: [Int]) {
+  proved require @can_run_on(bill, amounts.size)
+
+  claim never panics
   claim every line in 0..amounts.size { amounts[line] == @restored(bill, old amounts, line) }
 
   @add_prediction(bill, 1, edit amounts)

@@ -214,6 +214,7 @@ fn read_step(plan: Plan, at: Size, edit reader: Reader, edit bill: Bill, edit sc
   proved require at < plan.steps.size, plan.layout.fits(bill)
   proved require scratch.size == bill.lines_in(plan.steps[at].field.section)
 
+  claim never panics except [Reader.skip]
   claim reader.bytes == old reader.bytes and bill.is_shaped_like(old bill)
   claim every issued: Bill {
     if is_body_of(plan, reader.bytes, issued)
@@ -224,6 +225,10 @@ fn read_step(plan: Plan, at: Size, edit reader: Reader, edit bill: Bill, edit sc
 
   step = plan.steps[at]
   prove plan.layout.has(step.field)
+  prove every input: Field {
+    if step.formula.reads(input) { bill.has(input) }
+  }
+
   prove every issued: Bill {
     if is_body_of(plan, reader.bytes, issued) and has_reached(plan, at, reader, bill, issued) {
       step.code.comes_next(reader, step.formula.stored(issued, step.field), scratch.size)
@@ -259,6 +264,8 @@ fn read_step(plan: Plan, at: Size, edit reader: Reader, edit bill: Bill, edit sc
 fn has_more_than(max_numbers: Size, layout: Layout, line_counts: [Size]) -> Bool {
   proved require line_counts.size == layout.sections.size
 
+  claim result
+    or every i, section in layout.sections { line_counts[i] * section.columns.size <= max_numbers }
   claim every bill: Bill {
     if layout.fits(bill) and has_line_counts(bill, line_counts) {
       result == (bill.number_count() > max_numbers)
@@ -267,6 +274,8 @@ fn has_more_than(max_numbers: Size, layout: Layout, line_counts: [Size]) -> Bool
 
   var count = i128(layout.summary.size)
   for i, section in layout.sections {
+    invariant count >= 0
+      and every j in 0..i { line_counts[j] * layout.sections[j].columns.size <= count }
     invariant every bill: Bill {
       if layout.fits(bill) and has_line_counts(bill, line_counts) {
         count == bill.summary.size + bill.sections[..i].sum(lines => lines.size * lines.width)

@@ -233,6 +233,19 @@ pub fn Sum.suits(self, layout: Layout, target: Field) -> Bool {
   })
 }
 
+// Whether the bill has all that the sum reads, for this many lines.
+pub spec fn Sum.can_run_on(self, bill: Bill, count: Int) -> Bool {
+  every term in @terms {
+    match term.source {
+      :value(field) | :previous(field) => bill.can_supply(field, count)
+      :first(field) | :last(field) | :total(field) => bill.has(field)
+      :subtotal(field, filter) =>
+        bill.has(field) and bill.can_supply(filter.key, bill.lines_in(field.section))
+      :line_count(section) => section < bill.sections.size
+    }
+  }
+}
+
 pub fn Sum.describe(self, layout: Layout) -> Text {
   var text = ""
   for term in @terms {
