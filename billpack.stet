@@ -18,6 +18,7 @@ import ./src/rate_search
 import ./src/rates
 import ./src/records
 import ./src/sum_search
+import ./src/wire
 
 pub type Layout = bills.Layout
 pub type Section = bills.Section

@@ -25,6 +25,52 @@ fn saved_and_loaded(model: Model) -> Model {
   Model.from_bytes(model.to_bytes())
 }
 
+// A record is refused if any one of its bytes has changed.
+fn opened_after_damage(
+  model: Model,
+  bill: Bill,
+  at: Size,
+  flipped_bits: u8,
+  max_numbers: Size,
+) -> Bill {
+  claim if model.layout().fits(bill) and flipped_bits != 0 { fails BadRecord.damaged }
+
+  var record = model.encode(bill)
+  proof if at < record.size and flipped_bits != 0 {
+    wire.a_changed_byte_shows(record, model.fingerprint, at, record[at] ^ flipped_bits)
+  }
+
+  record[at] ^= flipped_bits
+  model.decode(record, max_numbers)
+}
+
+// So is a saved model.
+fn loaded_after_damage(model: Model, at: Size, flipped_bits: u8) -> Model {
+  claim if flipped_bits != 0 { fails }
+
+  var saved = model.to_bytes()
+  proof if at < saved.size and flipped_bits != 0 {
+    wire.a_changed_byte_shows(saved, 0, at, saved[at] ^ flipped_bits)
+  }
+
+  saved[at] ^= flipped_bits
+  Model.from_bytes(saved)
+}
+
+// A model refuses another's records, unless the two happen to have the same 32-bit fingerprint.
+fn opened_by_another(model: Model, other: Model, bill: Bill, max_numbers: Size) -> Bill {
+  claim if model.layout().fits(bill) and other.fingerprint != model.fingerprint {
+    fails BadRecord.damaged
+  }
+
+  record = model.encode(bill)
+  proof if other.fingerprint != model.fingerprint {
+    wire.another_seed_shows(record, model.fingerprint, other.fingerprint)
+  }
+
+  other.decode(record, max_numbers)
+}
+
 // Giving up any one formula that `learn` adopted would make the sample take more bytes.
 fn bytes_saved_by_one(layout: Layout, sample: [Bill], steps: [Positive], index: Size) -> Int? {
   claim succeeds == sample.all(bill => layout.fits(bill))

@@ -1,7 +1,9 @@
 // The pieces that a saved model is made of. Every number is a LEB128 varint, zigzagged if it's
 // signed. A list starts with its size, and an optional with 0 or 1.
 
-import crc
+part proofs/wire
+
+import crc { Crc }
 import cursor { Cursor }
 import leb128
 
