@@ -82,7 +82,12 @@ pub fn Model.decode(self, record: [u8], max_numbers: Size = system.default_decod
 
 pub fn Model.to_bytes(self) -> List<u8> { model_format.save(@plan) }
 
-pub fn Model.from_bytes(saved: [u8]) -> Model fails BadModel { Model.of(model_format.load(saved)) }
+pub fn Model.from_bytes(saved: [u8]) -> Model fails BadModel {
+  claim never panics
+  claim terminates
+
+  Model.of(model_format.load(saved))
+}
 
 pub fn Model.layout(self) -> read Layout { @plan.layout }
 

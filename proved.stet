@@ -22,7 +22,9 @@ fn archived_and_opened(model: Model, bill: Bill, max_numbers: Size) -> Bill {
 fn saved_and_loaded(model: Model) -> Model {
   claim succeeds and identical(result, model)
 
-  Model.from_bytes(model.to_bytes())
+  loaded = Model.from_bytes(model.to_bytes())
+  proof model_format.same_plans_are_identical(loaded.plan, model.plan)
+  loaded
 }
 
 // A record is refused if any one of its bytes has changed.

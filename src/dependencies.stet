@@ -1,5 +1,7 @@
 // Which fields each field is derived from, kept free of loops. Fields are numbered from 0.
 
+import ./proofs/orders
+
 pub type Dependencies { pub readonly inputs: List<List<Int>>, ranks: ProofOnly<Ranks> }
   // A field ranks above each of its inputs, so no chain of them leads back to it.
   claim @ranks.of.size == @inputs.size and every rank in @ranks.of { 0 <= rank < @ranks.limit }
@@ -44,27 +46,8 @@ pub fn Dependencies.evaluation_order(self) -> List<Int> {
   fields = List.filled_by(@inputs.size, field => field)
   order = @walk(fields).order
   prove every field in 0..fields.size { order.has(fields[field]) }
-  proof has_each_once(order, fields.size)
+  proof orders.has_each_once(order, fields.size)
   order
-}
-
-proof fn has_each_once(order: [Int], count: Size) {
-  require order.all_distinct(field => field)
-  require every field in order { 0 <= field < count }, every field in 0..count { order.has(field) }
-
-  claim is_permutation(order, range_list(0, count))
-
-  all = range_list(0, count)
-  prove every field in order + all { order.count_of(field) == all.count_of(field) } by {
-    counted_once(order, field)
-    counted_once(all, field)
-  }
-}
-
-proof fn counted_once(fields: [Int], field: Int) {
-  require fields.all_distinct(each => each)
-
-  claim fields.count_of(field) == Int(fields.has(field))
 }
 
 pub spec fn Dependencies.is_in_order(self, order: [Int]) -> Bool {

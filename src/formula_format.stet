@@ -44,7 +44,7 @@ fn read_formula(edit input: Cursor) -> Formula {
   claim every formula: Formula {
     if (old input.rest).starts_with(formula_bytes(formula)) {
       succeeds
-        and identical(result, formula)
+        and is_same_formula(result, formula)
         and old input.rest == formula_bytes(formula) + input.rest
     }
   }
@@ -216,18 +216,13 @@ fn put_category(edit out: List<u8>, category: Category, key_count: KeyCount) {
 fn read_rate(edit input: Cursor) -> Rate {
   claim every rate: Rate {
     if (old input.rest).starts_with(rate_bytes(rate)) {
-      succeeds and identical(result, rate) and old input.rest == rate_bytes(rate) + input.rest
+      succeeds and is_same_rate(result, rate) and old input.rest == rate_bytes(rate) + input.rest
     }
   }
 
   quantity = read_field(edit input)
   keys = read_keys(edit input)
   tariffs = read_tariffs(edit input, keys.size)
-  prove every rate: Rate {
-    if tariffs.entry_list() == rate.tariffs.entry_list() { identical(tariffs, rate.tariffs) }
-  } by {
-    same_entries(tariffs, rate.tariffs)
-  }
 
   // allow(slow-guard): checking the padding costs less than reading the tariffs did.
   Rate { quantity, keys, tariffs }
@@ -259,6 +254,10 @@ fn read_keys(edit input: Cursor) -> List<Field> {
 }
 
 fn read_tariffs(edit input: Cursor, key_count: KeyCount) -> Map<Category, Tariff> {
+  claim if succeeds {
+    every category, _ in result { is_padded(category, key_count) }
+  }
+
   claim every rate: Rate {
     if rate.keys.size == key_count
         and (old input.rest).starts_with(tariffs_bytes(rate.tariffs, key_count)) {
@@ -271,6 +270,7 @@ fn read_tariffs(edit input: Cursor, key_count: KeyCount) -> Map<Category, Tariff
   count = wire.read_list_size(edit input)
   var found = Map<Category, Tariff>()
   for at in 0..count {
+    invariant every category, _ in found { is_padded(category, key_count) }
     invariant every rate: Rate {
       entries = rate.tariffs.entry_list()
       if rate.keys.size == key_count
@@ -290,6 +290,8 @@ fn read_tariffs(edit input: Cursor, key_count: KeyCount) -> Map<Category, Tariff
 }
 
 fn read_entry(edit input: Cursor, key_count: KeyCount) -> MapEntry<Category, Tariff> {
+  claim if succeeds { is_padded(result.key, key_count) }
+
   claim every entry: MapEntry<Category, Tariff> {
     if is_padded(entry.key, key_count)
         and (old input.rest).starts_with(entry_bytes(entry, key_count)) {
@@ -301,6 +303,8 @@ fn read_entry(edit input: Cursor, key_count: KeyCount) -> MapEntry<Category, Tar
 }
 
 fn read_category(edit input: Cursor, key_count: KeyCount) -> Category {
+  claim if succeeds { is_padded(result, key_count) }
+
   claim every category: Category {
     if is_padded(category, key_count)
         and (old input.rest).starts_with(category_bytes(category, key_count)) {

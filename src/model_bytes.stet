@@ -142,10 +142,41 @@ proof fn no_item_is_empty<T: Exact>(items: [T], bytes_of: fn(T) -> [u8]) {
   claim items.flat_map(bytes_of).size >= items.size
 }
 
-proof fn same_entries(a: Map<Category, Tariff>, b: Map<Category, Tariff>) {
-  require a.entry_list() == b.entry_list()
+// ## What it means to read back the same
+// `==` would ignore the order of a rate's tariffs, which the fingerprint depends on, and
+// `identical` would compare their hash tables.
+
+pub spec fn is_same_plan(a: Plan, b: Plan) -> Bool {
+  a.layout == b.layout
+    and a.line_count_codes == b.line_count_codes
+    and are_same_steps(a.steps, b.steps)
+}
+
+spec fn are_same_steps(a: [Step], b: [Step]) -> Bool {
+  a.size == b.size and every i in 0..a.size { is_same_step(a[i], b[i]) }
+}
+
+spec fn is_same_step(a: Step, b: Step) -> Bool {
+  a.field == b.field and is_same_formula(a.formula, b.formula) and a.code == b.code
+}
+
+spec fn is_same_formula(a: Formula, b: Formula) -> Bool {
+  if a is :rate(first) and b is :rate(second) {
+    is_same_rate(first, second)
+  } else {
+    identical(a, b)
+  }
+}
+
+spec fn is_same_rate(a: Rate, b: Rate) -> Bool {
+  a.quantity == b.quantity and a.keys == b.keys and a.tariffs.entry_list() == b.tariffs.entry_list()
+}
+
+pub proof fn same_plans_are_identical(a: Plan, b: Plan) {
+  require is_same_plan(a, b)
 
   claim identical(a, b)
 
   maps_go_by_entries()
+  prove every i in 0..a.steps.size { identical(a.steps[i], b.steps[i]) }
 }

@@ -74,7 +74,7 @@ pub fn saved_size(step: Step) -> Size {
 
 pub fn load(saved: [u8]) -> Plan fails BadModel {
   claim every plan: Plan {
-    if is_saved_form_of(saved, plan) { succeeds and identical(result, plan) }
+    if is_saved_form_of(saved, plan) { succeeds and is_same_plan(result, plan) }
   }
 
   claim if wire.without_checksum(saved, 0) is none { fails }
@@ -99,7 +99,7 @@ fn contents(plan: Plan) -> List<u8> {
 
 fn read_plan(bytes: [u8]) -> Plan {
   claim every plan: Plan {
-    if bytes == plan_bytes(plan) { succeeds and identical(result, plan) }
+    if bytes == plan_bytes(plan) { succeeds and is_same_plan(result, plan) }
   }
 
   var input = cursor.new(bytes)
@@ -267,7 +267,9 @@ fn put_step(edit out: List<u8>, step: Step) {
 fn read_steps(edit input: Cursor) -> List<Step> {
   claim every steps: List<Step> {
     if (old input.rest).starts_with(steps_bytes(steps)) {
-      succeeds and identical(result, steps) and old input.rest == steps_bytes(steps) + input.rest
+      succeeds
+        and are_same_steps(result, steps)
+        and old input.rest == steps_bytes(steps) + input.rest
     }
   }
 
@@ -277,7 +279,7 @@ fn read_steps(edit input: Cursor) -> List<Step> {
     invariant every steps: List<Step> {
       if (old input.rest).starts_with(steps_bytes(steps)) {
         count == steps.size
-          and identical(found, steps[..at])
+          and are_same_steps(found, steps[..at])
           and old input.rest == size_bytes(count) + steps[..at].flat_map(step_bytes) + input.rest
       }
     }
@@ -291,7 +293,7 @@ fn read_steps(edit input: Cursor) -> List<Step> {
 fn read_step(edit input: Cursor) -> Step {
   claim every step: Step {
     if (old input.rest).starts_with(step_bytes(step)) {
-      succeeds and identical(result, step) and old input.rest == step_bytes(step) + input.rest
+      succeeds and is_same_step(result, step) and old input.rest == step_bytes(step) + input.rest
     }
   }
 

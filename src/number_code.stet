@@ -8,6 +8,7 @@ import cursor { Cursor }
 import leb128
 import cursor/low_bits { number_at }
 import ./bit_stream { Reader, Width, Writer, begins_with }
+import ./proofs/orders
 import ./wire { int_bytes, size_bytes }
 
 // This keeps a decoding table within 4 KB, so that a whole bill's tables stay in the cache.
@@ -98,7 +99,10 @@ fn make_a_code(ranges: [Range], escape_size: WordSize) -> Bool {
 fn share_of(size: WordSize) -> Int { 1 << (max_word_size - size) }
 
 fn word_sizes(ranges: [Range], escape_size: WordSize) -> List<WordSize> {
+  claim never panics
   claim result.size == ranges.size + 1
+  claim result.sum(size => share_of(size))
+    == share_of(escape_size) + ranges.sum(range => share_of(range.word_size))
   claim every symbol, size in result { size == word_size(ranges, escape_size, symbol) }
 
   var sizes: List<WordSize> = ranges.map(range => range.word_size)
@@ -107,8 +111,9 @@ fn word_sizes(ranges: [Range], escape_size: WordSize) -> List<WordSize> {
 }
 
 fn decoding_table(ranges: [Range], escape_size: WordSize, words: [u16]) -> List<Slot> {
-  proved require are_words_for(words, ranges, escape_size)
+  proved require make_a_code(ranges, escape_size), are_words_for(words, ranges, escape_size)
 
+  claim never panics
   claim result.size.is_power_of_two() and result.size <= 1 << max_word_size
   claim every slot in result { slot.bit_count == slot_for(ranges, slot.symbol).1 }
   claim every symbol, word in words {
@@ -158,13 +163,17 @@ fn fill_slots(edit slots: [Slot], word: u16, size: WordSize, slot: Slot) {
 
 // Numbers the words from shortest to longest, as DEFLATE does, with the first bit lowest.
 fn canonical_words(sizes: [WordSize]) -> List<u16> {
+  proved require sizes.sum(size => share_of(size)) == share_of(0)
+
+  claim never panics
   claim is_prefix_free(result, sizes)
   claim every symbol in 0..sizes.size { result[symbol] < 1 << sizes[symbol] }
 
   var words = List.filled(sizes.size, u16(0)), next = 0
   order = sizes.sorted_indexes((a, b) => a < b)
+  proof shares_in_any_order(sizes, order)
   for at, symbol in order {
-    invariant next >= 0
+    invariant next == 64 * order[..at].sum(i => share_at(sizes, i)) and next >= 0
     invariant every i in at..order.size { is_aligned(next, sizes[order[i]]) }
     invariant every i in 0..at { ends_by(words[order[i]], sizes[order[i]], next) }
     invariant every i in 0..at {
@@ -173,6 +182,9 @@ fn canonical_words(sizes: [WordSize]) -> List<u16> {
       }
     }
 
+    prove order[..at].sum(i => share_at(sizes, i)) + share_at(sizes, symbol)
+      <= order.sum(i => share_at(sizes, i))
+    prove 1 << (16 - sizes[symbol]) == 64 * share_at(sizes, symbol) by { cases sizes[symbol] }
     start = u16(next)
     prove every i in 0..at {
       are_apart(words[order[i]], sizes[order[i]], start.reverse_bits(), sizes[symbol])

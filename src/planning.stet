@@ -11,6 +11,7 @@ import ./formulas { Formula }
 import ./model_format
 import ./number_code { NumberCode }
 import ./plans { Plan, Step }
+import ./proofs/orders { sum_in_any_order }
 import ./records
 import ./selection { Candidate }
 

@@ -92,3 +92,26 @@ proof fn index_keeps_word(bits: u64, slot_count: Size, size: WordSize) {
   claim (Int(u16.wrap(bits)) & (slot_count - 1)) % (1 << size)
     == bit_stream.lowest(bits, size) by bits
 }
+
+spec fn share_at(sizes: [WordSize], symbol: Int) -> Int {
+  claim result >= 0
+
+  if sizes.get(symbol) is some(size) { share_of(size) } else { 0 }
+}
+
+proof fn shares_in_any_order(sizes: [WordSize], order: [Int]) {
+  require sizes.size <= Size.largest(), order.all_distinct(symbol => symbol)
+  require every symbol in order { 0 <= symbol < sizes.size },
+    every symbol in 0..sizes.size { order.has(symbol) }
+
+  claim order.sum(i => share_at(sizes, i)) == sizes.sum(size => share_of(size))
+
+  orders.has_each_once(order, sizes.size)
+  permutation_sum(order, range_list(0, sizes.size), i => share_at(sizes, i))
+  orders.sums_side_by_side(
+    range_list(0, sizes.size),
+    sizes,
+    i => share_at(sizes, i),
+    size => share_of(size),
+  )
+}

@@ -104,37 +104,6 @@ spec fn Inputs.give(self, adopted: [Bool], steps: [Step]) -> Bool {
   }
 }
 
-proof fn sum_in_any_order(
-  steps: [Step],
-  order: [Int],
-  count: Int,
-  of_step: fn(Step) -> Int,
-  of_field: fn(Int) -> Int,
-) {
-  require is_permutation(order, range_list(0, count)), steps.size == order.size
-  require every at, field in order { of_step(steps[at]) == of_field(field) }
-
-  claim steps.sum(of_step) == range_list(0, count).sum(of_field)
-
-  sums_side_by_side(steps, order, of_step, of_field)
-  permutation_sum(order, range_list(0, count), of_field)
-}
-
-proof fn sums_side_by_side<A: Exact, B: Exact>(
-  a: [A],
-  b: [B],
-  of_a: fn(A) -> Int,
-  of_b: fn(B) -> Int,
-) {
-  require a.size == b.size, every i in 0..a.size { of_a(a[i]) == of_b(b[i]) }
-
-  claim a.sum(of_a) == b.sum(of_b)
-
-  if a.size > 0 {
-    sums_side_by_side(a[..a.size - 1], b[..b.size - 1], of_a, of_b)
-  }
-}
-
 // The written size is the one that adoption works with, plus bytes that no decision changes.
 proof fn sizes_agree(inputs: Inputs, adopted: [Bool], plan: Plan, steps: [Step]) {
   require inputs.are_for(plan), inputs.give(adopted, steps)
