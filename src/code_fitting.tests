@@ -1,3 +1,5 @@
+import random
+
 test "no number in the sample needs the escape" (sample: List<Int>) {
   code = fit(sample)
   for number in sample {
@@ -27,4 +29,19 @@ test "evenly spread bytes take hardly more than eight bits each" {
   sample = List.filled_by(4_096, i => i % 256)
   code = fit(sample)
   expect sample.sum(number => code.bit_count(number)) == 8 * 4_096 + 64
+}
+
+// Generated lists are too short to fill the bins, or to make a bin worth halving.
+test "a large sample of clusters, of any spread, gets a code that needs no escape" (seed: Int) {
+  var rng = random.new(seed), sample = List<Int>()
+  for _ in 0..=rng.below(1 << rng.below(9)) {
+    (low, shift) = (Int.wrap(rng.next()) >> rng.below(64), rng.below(64))
+    for _ in 0..=rng.below(1 << rng.below(10)) { sample.push(low +% Int.wrap(rng.next() >> shift)) }
+  }
+
+  code = fit(sample)
+  for number in sample {
+    range = try code.ranges.last_where(range => range.low <= number)
+    expect i128(number) - range.low < i128(1) << range.width
+  }
 }

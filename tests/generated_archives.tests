@@ -1,7 +1,7 @@
 // Makes up models that no search would find, and has the plain writer of version 1 archive bills
 // with them.
 
-import billpack { Bill, Lines, Model }
+import billpack { Bill, Lines, Model, Positive }
 import random { Rng }
 import ./version_1_writer {
   Code, Formula, OldModel, Place, Rounding, Source, Step, Style, Sum, Tables, Tariff,
@@ -151,4 +151,22 @@ test "whatever version 1 could have stored still opens, and is still written tha
     expect model.decode(record) == bill
     expect model.encode(bill) == record
   }
+}
+
+// Nothing is proved of the searches, and these samples lead them to huge prices and wrapping sums.
+test "learning from odd arithmetic gives the same model each time, and it works" (seed: Int) {
+  set_time_limit(120s)
+  var maker = Maker { rng: random.new(seed) }
+  old_model = maker.model()
+  layout = Model.from_bytes(old_model.saved()).layout()
+  slip_chance = maker.one_of([0.0, 0.1])
+  sample = List.filled_by(
+    maker.rng.below(6),
+    _ => as_issued(old_model.widths, maker.bill(old_model, slip_chance)),
+  )
+
+  steps: List<Positive> = [1, maker.positive()]
+  model = billpack.learn(layout, sample, steps)
+  expect billpack.learn(layout, sample, steps).to_bytes() == model.to_bytes()
+  for bill in sample { expect model.decode(model.encode(bill)) == bill }
 }
