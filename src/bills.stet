@@ -77,7 +77,6 @@ internal fn Layout.fields(self) -> List<Field> {
 
   var fields = @fields_in(none)
   for section in 0..@sections.size {
-    invariant fields.all_distinct(field => field)
     invariant every field: Field {
       fields.has(field) == (@has(field) and not (field.section is some(index) and index >= section))
     }
@@ -193,14 +192,7 @@ fn Lines.set_column(edit self, column: Size, values: [Int]) {
     other == column or every line in 0..@size { @at(other, line) == (old self).at(other, line) }
   }
 
-  for line, value in values {
-    invariant every i in 0..line { @at(column, i) == values[i] }
-    invariant every other in 0..@width {
-      other == column or every i in 0..@size { @at(other, i) == (old self).at(other, i) }
-    }
-
-    @numbers[column + line * @width] = value
-  }
+  for line, value in values { @numbers[column + line * @width] = value }
 }
 
 spec fn Lines.at(self, column: Int, line: Int) -> Int {

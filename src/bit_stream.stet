@@ -64,7 +64,7 @@ inline fn put_half(edit writer: Writer, bits: u32, width: Int) {
     )
   }
 
-  prove u64(bits) % pow2(width) == u64(bits) & low_mask(width) by { cases width }
+  prove u64(bits) % pow2(width) == u64(bits) & low_mask(width)
   writer.put(bits, width)
 }
 
@@ -92,7 +92,6 @@ pub proof fn field_of_peek(bits: u64, bytes: [u8], position: Int, start: Int, wi
 
   claim lowest(bits >> start, width) == number_at(bytes, position + start, width)
 
-  low_bits.shift_keeps_buffer(bits, bytes, position, peek_size, start)
   low_bits.buffer_has_number(bits >> start, bytes, position + start, peek_size - start, width)
 }
 

@@ -279,7 +279,6 @@ pub fn ColumnCode.read(self, edit reader: Reader, edit column: [Int]) fails wire
 
   match @style {
     :plain => for line, edit number in column {
-      invariant reader.bytes == old reader.bytes
       invariant every written: List<Int> {
         if @comes_next(old reader, written, column.size) {
           reader.position == old reader.position + @bits_above(written, line)
@@ -309,9 +308,7 @@ fn ColumnCode.read_exceptions(self, edit reader: Reader, edit column: [Int]) {
   column.fill(@usual)
   var done = 0
   while done < column.size {
-    invariant 0 <= done <= column.size
     invariant every i in done..column.size { column[i] == @usual }
-    invariant reader.bytes == old reader.bytes
     invariant every written: List<Int> {
       if @comes_next(old reader, written, column.size) {
         reader.position == old reader.position + @bits_above(written, done)

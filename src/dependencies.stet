@@ -45,7 +45,6 @@ pub fn Dependencies.evaluation_order(self) -> List<Int> {
 
   fields = List.filled_by(@inputs.size, field => field)
   order = @walk(fields).order
-  prove every field in 0..fields.size { order.has(fields[field]) }
   proof orders.has_each_once(order, fields.size)
   order
 }
@@ -71,11 +70,7 @@ fn Dependencies.walk(self, fields: [Int]) -> Walk {
   claim @allows(result) and every field in fields { result.is_placed[field] }
 
   var walk = Walk { order: [], is_placed: List.filled(@inputs.size, false) }
-  for at, field in fields {
-    invariant @allows(walk) and every i in 0..at { walk.is_placed[fields[i]] }
-
-    @place(field, edit walk)
-  }
+  for field in fields { @place(field, edit walk) }
 
   walk
 }

@@ -206,11 +206,7 @@ fn put_tariffs(edit out: List<u8>, tariffs: Map<Category, Tariff>, key_count: Ke
 fn put_category(edit out: List<u8>, category: Category, key_count: KeyCount) {
   claim out == old out + category_bytes(category, key_count)
 
-  for i in 0..key_count {
-    invariant out == old out + category_bytes(category, i)
-
-    wire.put_int(edit out, category[i])
-  }
+  for i in 0..key_count { wire.put_int(edit out, category[i]) }
 }
 
 fn read_rate(edit input: Cursor) -> Rate {

@@ -147,12 +147,10 @@ pub fn Formula.restore(self, bill: Bill, edit amounts: [Int]) {
 
   @add_prediction(bill, 1, edit amounts)
   if self is :running(running) {
-    spec changes = amounts
     var balance = running.opening_balance(bill)
     for line, edit amount in amounts {
       invariant balance == @restored(bill, old amounts, line - 1)
       invariant every i in 0..line { amounts[i] == @restored(bill, old amounts, i) }
-      invariant every i in line..amounts.size { amounts[i] == changes[i] }
 
       balance +%= amount
       amount = balance
@@ -198,10 +196,7 @@ pub proof fn depends_only_on_inputs(formula: Formula, a: Bill, b: Bill, line: Si
 
   if formula is :sum(sum) { sums.depends_only_on_inputs(sum, a, b, line) }
   if formula is :rate(rate) { rates.depends_only_on_inputs(rate, a, b, line) }
-  if formula is :running(running) {
-    sums.depends_only_on_inputs(running.change, a, b, line)
-    if running.opening is some(field) { bills.agree_on_any_line(a, b, field, 0) }
-  }
+  if formula is :running(running) { sums.depends_only_on_inputs(running.change, a, b, line) }
 }
 
 fn Formula.add_prediction(self, bill: Bill, sign: Sign, edit amounts: [Int]) {

@@ -216,11 +216,7 @@ fn read_name(edit input: Cursor) -> Text {
 fn put_codes(edit out: List<u8>, codes: [NumberCode]) {
   claim out == old out + codes.flat_map(code_bytes)
 
-  for at, code in codes {
-    invariant out == old out + codes[..at].flat_map(code_bytes)
-
-    code.save(edit out)
-  }
+  for code in codes { code.save(edit out) }
 }
 
 fn read_codes(edit input: Cursor, count: Size) -> List<NumberCode> {

@@ -152,10 +152,6 @@ fn fill_slots(edit slots: [Slot], word: u16, size: WordSize, slot: Slot) {
         == if bits < next and starts_with_word(bits, word, size) { slot } else { (old slots)[bits] }
     }
 
-    prove every bits in next + 1..next + (1 << size) { not starts_with_word(bits, word, size) } by {
-      cases size
-    }
-
     slots[next] = slot
     next += 1 << size
   }
@@ -174,6 +170,8 @@ fn canonical_words(sizes: [WordSize]) -> List<u16> {
   proof shares_in_any_order(sizes, order)
   for at, symbol in order {
     invariant next == 64 * order[..at].sum(i => share_at(sizes, i)) and next >= 0
+
+    // Shorter words came first, so `next` is a multiple of each span that's still to come.
     invariant every i in at..order.size { is_aligned(next, sizes[order[i]]) }
     invariant every i in 0..at { ends_by(words[order[i]], sizes[order[i]], next) }
     invariant every i in 0..at {
@@ -182,8 +180,6 @@ fn canonical_words(sizes: [WordSize]) -> List<u16> {
       }
     }
 
-    prove order[..at].sum(i => share_at(sizes, i)) + share_at(sizes, symbol)
-      <= order.sum(i => share_at(sizes, i))
     prove 1 << (16 - sizes[symbol]) == 64 * share_at(sizes, symbol) by { cases sizes[symbol] }
     start = u16(next)
     prove every i in 0..at {

@@ -88,7 +88,6 @@ pub fn plan_from(layout: Layout, sample: [Bill], proposals: [Proposal]) -> Plan 
   spec inputs = Inputs { sample, choices, order, other_bits, offers }
   prove inputs.are_for(plan) and inputs.give(adopted, plan.steps)
   proof adopted_formulas_pay(inputs, adopted, plan)
-  prove offers.map(_ => false) == List.filled(offers.size, false)
   proof adopting_is_no_worse(inputs, adopted, plan)
   plan
 }
@@ -115,7 +114,6 @@ fn select(layout: Layout, sample: [Bill], proposals: [Proposal]) -> (List<Choice
     invariant candidates.size == at
     invariant every i, candidate in candidates { stands_for(candidate, derived[i].step, fields) }
 
-    prove proposals[at].suits(layout)
     candidates.push(candidate_for(measured, fields, free))
   }
 
@@ -193,11 +191,7 @@ fn line_count_bits(codes: [NumberCode], bill: Bill) -> Size {
   claim result == records.count_bits(codes, bill, codes.size)
 
   var bits = 0
-  for section, code in codes {
-    invariant bits == records.count_bits(codes, bill, section)
-
-    bits += code.bit_count(bill.line_count(section))
-  }
+  for section, code in codes { bits += code.bit_count(bill.line_count(section)) }
 
   bits
 }

@@ -89,9 +89,6 @@ pub proof fn depends_only_on_inputs(rate: Rate, a: Bill, b: Bill, line: Int) {
   claim rate.on(a, line) == rate.on(b, line)
 
   bills.agree_on_any_line(a, b, rate.quantity, line)
-  prove every key in rate.keys { a.amount(key, line) == b.amount(key, line) } by {
-    bills.agree_on_any_line(a, b, key, line)
-  }
 }
 
 pub fn Rate.inputs(self) -> List<Field> { @keys + [@quantity] }

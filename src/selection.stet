@@ -67,8 +67,6 @@ fn pick_in_turn(field_count: Size, candidates: [Candidate], priorities: [Int]) -
   }
 
   for index in priorities {
-    invariant chosen.is_from(field_count, candidates)
-
     Candidate { field, inputs, .. } = candidates[index]
     if chosen.picks[field] is none and chosen.dependencies.add(field, inputs) {
       chosen.picks[field] = index

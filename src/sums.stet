@@ -188,24 +188,6 @@ proof fn same_source(source: Source, a: Bill, b: Bill, line: Int) {
       bills.agree_on_any_line(a, b, input, i)
     }
   }
-
-  if source is :total(field) { same_total(a, b, field, none, a.lines_in(field.section)) }
-  if source is :subtotal(field, filter) {
-    same_total(a, b, field, filter, a.lines_in(field.section))
-  }
-}
-
-proof fn same_total(a: Bill, b: Bill, field: Field, filter: Filter?, count: Int) {
-  require a.is_shaped_like(b), a.agrees_on(field, b)
-  require if filter is some(only) { a.agrees_on(only.key, b) }
-
-  claim total_of(a, field, filter, count) == total_of(b, field, filter, count)
-
-  if count > 0 {
-    same_total(a, b, field, filter, count - 1)
-    bills.agree_on_any_line(a, b, field, count - 1)
-    if filter is some(only) { bills.agree_on_any_line(a, b, only.key, count - 1) }
-  }
 }
 
 pub fn Sum.inputs(self) -> List<Field> {

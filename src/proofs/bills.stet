@@ -7,8 +7,6 @@ internal proof fn agree_on_any_line(a: Bill, b: Bill, field: Field, line: Int) {
   require a.is_shaped_like(b), a.agrees_on(field, b), 0 <= line
 
   claim a.amount(field, line) == b.amount(field, line)
-
-  prove if field.section is none { a.amount(field, 0) == b.amount(field, 0) }
 }
 
 internal proof fn equal_if_all_agree(a: Bill, b: Bill) {

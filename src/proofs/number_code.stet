@@ -47,13 +47,13 @@ spec fn span_end(word: u16, size: WordSize) -> Int {
 proof fn next_word_fits(start: u16, size: WordSize) {
   require is_aligned(start, size)
 
-  claim ends_by(start.reverse_bits(), size, Int(start) + (1 << (16 - size))) by { cases size }
+  claim ends_by(start.reverse_bits(), size, Int(start) + (1 << (16 - size)))
 }
 
 proof fn stays_aligned(start: Int, size: WordSize, longer: WordSize) {
   require 0 <= start, is_aligned(start, size), size <= longer
 
-  claim is_aligned(start + (1 << (16 - size)), longer) by { cases size, longer }
+  claim is_aligned(start + (1 << (16 - size)), longer)
 }
 
 proof fn later_word_is_apart(word: u16, size: WordSize, start: u16, longer: WordSize) {
@@ -62,11 +62,9 @@ proof fn later_word_is_apart(word: u16, size: WordSize, start: u16, longer: Word
   claim are_apart(word, size, start.reverse_bits(), longer)
   claim are_apart(start.reverse_bits(), longer, word, size)
 
-  prove Int(start.reverse_bits()) % (1 << size) != word by { cases size }
+  prove Int(start.reverse_bits()) % (1 << size) != word
   prove every bits in 0..1 << max_word_size {
     bits % (1 << longer) % (1 << size) == bits % (1 << size)
-  } by {
-    cases size, longer
   }
 }
 
@@ -81,9 +79,7 @@ proof fn finds_slot(code: NumberCode, bits: u64, bytes: [u8], position: Int, sym
   claim code.slots[index].bit_count == slot_for(code.ranges, symbol).1
 
   bit_stream.field_of_peek(bits, bytes, position, 0, size)
-  prove leads_to(code.slots, code.words[symbol], size, slot_for(code.ranges, symbol))
   index_keeps_word(bits, code.slots.size, size)
-  prove starts_with_word(index, code.words[symbol], size)
 }
 
 proof fn index_keeps_word(bits: u64, slot_count: Size, size: WordSize) {
@@ -107,7 +103,6 @@ proof fn shares_in_any_order(sizes: [WordSize], order: [Int]) {
   claim order.sum(i => share_at(sizes, i)) == sizes.sum(size => share_of(size))
 
   orders.has_each_once(order, sizes.size)
-  permutation_sum(order, range_list(0, sizes.size), i => share_at(sizes, i))
   orders.sums_side_by_side(
     range_list(0, sizes.size),
     sizes,

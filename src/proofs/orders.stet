@@ -32,7 +32,6 @@ pub proof fn sum_in_any_order<T: Exact>(
   claim items.sum(of_item) == range_list(0, count).sum(of_index)
 
   sums_side_by_side(items, order, of_item, of_index)
-  permutation_sum(order, range_list(0, count), of_index)
 }
 
 pub proof fn sums_side_by_side<A: Exact, B: Exact>(

@@ -48,7 +48,6 @@ proof fn any_choice_makes_a_plan(layout: Layout, choices: [Choice], order: [Int]
   claim plans.make_a_plan(layout, steps)
 
   prove order.all_distinct(i => i)
-  prove every i in 0..choices.size { order.has(i) }
   prove every at, i in order { steps[at].field == choices[i].free.step.field }
 }
 
@@ -114,9 +113,6 @@ proof fn sizes_agree(inputs: Inputs, adopted: [Bool], plan: Plan, steps: [Step])
       + 4 * inputs.sample.size
 
   Inputs { sample, order, other_bits, offers, .. } = inputs
-  prove every at, i in order {
-    adoption.cost(offers, adopted, i) is some(cost) and is_cost_of(cost, steps[at], sample)
-  }
 
   sum_in_any_order(
     steps,
@@ -141,8 +137,6 @@ proof fn sizes_agree(inputs: Inputs, adopted: [Bool], plan: Plan, steps: [Step])
     sample[..n].sum(bill => records.record_size(plan.line_count_codes, steps, bill))
       == adoption.record_bytes(other_bits, offers, adopted, n) + 4 * n
   }
-
-  prove sample[..sample.size] == sample
 }
 
 proof fn adopted_formulas_pay(inputs: Inputs, adopted: [Bool], plan: Plan) {
@@ -153,14 +147,12 @@ proof fn adopted_formulas_pay(inputs: Inputs, adopted: [Bool], plan: Plan) {
 
   claim each_formula_pays(plan, inputs.sample)
 
-  sizes_agree(inputs, adopted, plan, plan.steps)
   prove every at, i in inputs.order {
     without_it = plan.steps.with_item_at(at, inputs.choices[i].free.step)
     if adopted[i] {
       size_with(plan, plan.steps, inputs.sample) < size_with(plan, without_it, inputs.sample)
     }
   } by {
-    prove adoption.replaced(adopted, i, adopted[i]) == adopted
     sizes_agree(
       inputs,
       adoption.replaced(adopted, i, false),
@@ -181,7 +173,6 @@ proof fn adopting_is_no_worse(inputs: Inputs, adopted: [Bool], plan: Plan) {
   claim is_no_worse_than_none(plan, inputs.sample)
 
   all_free = inputs.order.map(i => inputs.choices[i].free.step)
-  sizes_agree(inputs, adopted, plan, plan.steps)
   sizes_agree(inputs, nothing, plan, all_free)
   prove every free: List<Step> {
     if free.size == plan.steps.size

@@ -9,12 +9,7 @@ pub proof fn a_changed_byte_shows(bytes: [u8], seed: u32, at: Size, byte: u8) {
   claim without_checksum(changed, seed) is none
 
   body = bytes[..bytes.size - 4]
-  if at < body.size {
-    prove changed[..body.size] == body.with_item_at(at, byte)
-    crc.crc32c_shows_change(seed, body, at, byte)
-  } else {
-    prove changed[..body.size] == body
-  }
+  if at < body.size { crc.crc32c_shows_change(seed, body, at, byte) }
 }
 
 pub proof fn another_seed_shows(bytes: [u8], seed: u32, other: u32) {
