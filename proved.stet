@@ -112,6 +112,7 @@ fn bytes_saved_by_all(layout: Layout, sample: [Bill], steps: [Positive]) -> Int 
 
 // Writes the model and the sample's records, and counts their bytes.
 fn written_size(model: Model, sample: [Bill]) -> Int {
+  claim succeeds == sample.all(bill => model.layout().fits(bill))
   claim if succeeds {
     result == planning.size_with(model.plan, model.plan.steps, sample)
   }

@@ -61,7 +61,13 @@ pub spec fn overhead(layout: Layout, codes: [NumberCode], step_count: Int) -> In
 }
 
 // Tells plans apart, so that a record can be tied to the one that wrote it.
-pub fn fingerprint(plan: Plan) -> u32 { crc.crc32c(0, contents(plan)) }
+pub fn fingerprint(plan: Plan) -> u32 {
+  claim never panics
+  claim terminates
+  claim result == crc.crc32c_of(0, plan_bytes(plan))
+
+  crc.crc32c(0, contents(plan))
+}
 
 // Returns how many bytes a step adds to a saved plan.
 pub fn saved_size(step: Step) -> Size {

@@ -52,6 +52,7 @@ spec fn word_size(ranges: [Range], escape_size: WordSize, symbol: Int) -> WordSi
   ranges.get(symbol)?.word_size else escape_size
 }
 
+// Whether every index that starts with a word has this symbol and bit_count.
 spec fn leads_to(slots: [Slot], word: u16, size: WordSize, slot: (Int, Int)) -> Bool {
   word < 1 << size <= slots.size <= 1 << max_word_size and every bits in 0..slots.size {
     if starts_with_word(bits, word, size) {

@@ -161,6 +161,7 @@ fn candidate_for(measured: Measured, fields: [Field], free: [Measured]) -> Candi
   Candidate { field, inputs, saving: total_bits(free[field].cost) - total_bits(measured.cost) }
 }
 
+// This is a loop because the prover can't yet prove `map` for a closure that calls `measure`.
 fn measure_each(sample: [Bill], proposals: [Proposal]) -> List<Measured> {
   claim result.size == proposals.size
   claim every i, measured in result { measured.is_of(proposals[i], sample) }
@@ -192,7 +193,6 @@ fn line_count_bits(codes: [NumberCode], bill: Bill) -> Size {
 
   var bits = 0
   for section, code in codes { bits += code.bit_count(bill.line_count(section)) }
-
   bits
 }
 
