@@ -14,7 +14,7 @@ spec fn pieces(style: Style, usual: Int, column: [Int], count: Int) -> [Piece] {
   }
 
   if is_written(style, usual, column, line) {
-    all = all + [Piece { role: :number, value: column[line] }]
+    all = all + [Piece { role: :number, value: Int.wrap(column[line]) }]
   }
 
   all

@@ -7,10 +7,19 @@ pub proof fn has_each_once(order: [Int], count: Size) {
   claim is_permutation(order, range_list(0, count))
 
   all = range_list(0, count)
-  prove every index in order + all { order.count_of(index) == all.count_of(index) } by {
-    counted_once(order, index)
-    counted_once(all, index)
-  }
+  prove every index in order { all[index] == index and all.has(index) }
+  same_members(order, all)
+}
+
+proof fn same_members(a: [Int], b: [Int]) {
+  require a.all_distinct(index => index), b.all_distinct(index => index)
+  require every index in a { b.has(index) }, every index in b { a.has(index) }
+
+  claim is_permutation(a, b)
+
+  prove every index in a + b { a.has(index) and b.has(index) }
+  prove every index in a + b { a.count_of(index) == 1 } by { counted_once(a, index) }
+  prove every index in a + b { b.count_of(index) == 1 } by { counted_once(b, index) }
 }
 
 proof fn counted_once(order: [Int], index: Int) {
