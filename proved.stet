@@ -84,7 +84,6 @@ fn bytes_saved_by_one(layout: Layout, sample: [Bill], steps: [Positive], index: 
 
   var others = copy model.plan.steps
   others[index] = planning.free_step(step.field, sample)
-  prove identical(others, model.plan.steps.with_item_at(index, others[index]))
   prove planning.size_with(model.plan, model.plan.steps, sample)
     < planning.size_with(model.plan, others, sample)
   written_size(model.with_steps(others), sample) - written_size(model, sample)

@@ -181,7 +181,7 @@ fn canonical_words(sizes: [WordSize]) -> List<u16> {
       }
     }
 
-    prove 1 << (16 - sizes[symbol]) == 64 * share_at(sizes, symbol) by { cases sizes[symbol] }
+    prove 1 << (16 - sizes[symbol]) == 64 * share_at(sizes, symbol)
     start = u16(next)
     prove every i in 0..at {
       are_apart(words[order[i]], sizes[order[i]], start.reverse_bits(), sizes[symbol])

@@ -86,6 +86,8 @@ pub fn plan_from(layout: Layout, sample: [Bill], proposals: [Proposal]) -> Plan 
   plan = Plan(layout, line_count_codes, steps)
 
   spec inputs = Inputs { sample, choices, order, other_bits, offers }
+
+  // Adoption was given this plan's real costs, and the steps follow its decisions.
   prove inputs.are_for(plan) and inputs.give(adopted, plan.steps)
   proof adopted_formulas_pay(inputs, adopted, plan)
   proof adopting_is_no_worse(inputs, adopted, plan)

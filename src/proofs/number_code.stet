@@ -103,10 +103,4 @@ proof fn shares_in_any_order(sizes: [WordSize], order: [Int]) {
   claim order.sum(i => share_at(sizes, i)) == sizes.sum(size => share_of(size))
 
   orders.has_each_once(order, sizes.size)
-  orders.sums_side_by_side(
-    range_list(0, sizes.size),
-    sizes,
-    i => share_at(sizes, i),
-    size => share_of(size),
-  )
 }

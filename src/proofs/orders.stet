@@ -8,24 +8,6 @@ pub proof fn has_each_once(order: [Int], count: Size) {
 
   all = range_list(0, count)
   prove every index in order { all[index] == index and all.has(index) }
-  same_members(order, all)
-}
-
-proof fn same_members(a: [Int], b: [Int]) {
-  require a.all_distinct(index => index), b.all_distinct(index => index)
-  require every index in a { b.has(index) }, every index in b { a.has(index) }
-
-  claim is_permutation(a, b)
-
-  prove every index in a + b { a.has(index) and b.has(index) }
-  prove every index in a + b { a.count_of(index) == 1 } by { counted_once(a, index) }
-  prove every index in a + b { b.count_of(index) == 1 } by { counted_once(b, index) }
-}
-
-proof fn counted_once(order: [Int], index: Int) {
-  require order.all_distinct(each => each)
-
-  claim order.count_of(index) == Int(order.has(index))
 }
 
 pub proof fn sum_in_any_order<T: Exact>(
@@ -43,7 +25,7 @@ pub proof fn sum_in_any_order<T: Exact>(
   sums_side_by_side(items, order, of_item, of_index)
 }
 
-pub proof fn sums_side_by_side<A: Exact, B: Exact>(
+proof fn sums_side_by_side<A: Exact, B: Exact>(
   a: [A],
   b: [B],
   of_a: fn(A) -> Int,
