@@ -93,6 +93,14 @@ test "a forged count of lines is refused before any memory is reserved" {
   panic("the record was accepted")
 }
 
+test "a forged count of lines is refused, even in a section with no columns" {
+  layout = Layout { summary: [], sections: [Section { name: "notices", columns: [] }] }
+  plan = try Plan.of(layout, [code_fitting.fit([5])], [])
+  var writer = Writer.new()
+  plan.line_count_codes[0].write(edit writer, each(100, 1 << 56))
+  expect decode(plan, fingerprint, with_checksum(writer.finish()), 99) fails :too_large(99)
+}
+
 test "any bits under a matching checksum are refused, or give a bill of the layout" (
   body: List<u8>,
 ) {
