@@ -73,6 +73,9 @@ pub fn Model.encode(self, bill: Bill) -> List<u8> fails WrongShape {
 // from someone that you don't trust.
 pub fn Model.decode(self, record: [u8], max_numbers: Size = system.default_decode_limit) -> Bill
     fails BadRecord {
+  // This holds for any bytes, and not only for those that `encode` wrote.
+  claim if succeeds { @layout().fits(result) and result.is_within(max_numbers) }
+
   // The exception is a count of the bits that were read, which would have to pass 2^56.
   claim never panics except [Reader.skip]
   claim terminates

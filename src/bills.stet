@@ -46,6 +46,12 @@ pub spec fn Bill.number_count(self) -> Int {
   @summary.size + @sections.sum(lines => lines.size * lines.width)
 }
 
+// Whether going through all of its numbers, or all of its lines, takes no more than this many
+// turns. The lines can outnumber the numbers, since a section needn't have columns.
+pub spec fn Bill.is_within(self, limit: Int) -> Bool {
+  @number_count() <= limit and @sections.sum(lines => lines.size) <= limit
+}
+
 // A column of a section or, with no section, of the summary, which counts as having one line.
 internal data Field { section: Size?, column: Size }
 

@@ -84,6 +84,7 @@ pub fn decode(plan: Plan, fingerprint: u32, record: [u8], max_numbers: Size) -> 
   }
 
   claim if wire.without_checksum(record, fingerprint) is none { fails :damaged }
+  claim if succeeds { plan.layout.fits(result) and result.is_within(max_numbers) }
 
   body = wire.without_checksum(record, fingerprint) else fail :damaged
   var reader = Reader(body)
@@ -92,6 +93,7 @@ pub fn decode(plan: Plan, fingerprint: u32, record: [u8], max_numbers: Size) -> 
 
   var bill = plan.layout.blank_bill(line_counts), scratch = List<Int>()
   for at in 0..plan.steps.size {
+    invariant plan.layout.fits(bill) and has_line_counts(bill, line_counts)
     invariant every issued: Bill {
       if is_body_of(plan, body, issued) { has_reached(plan, at, reader, bill, issued) }
     }
