@@ -19,5 +19,4 @@
 - An empty sample gives a model with no formulas, which still encodes any bill of the layout.
 - A formula reads the amounts as they were issued, so a wrong charge that was carried into the total is one exception.
 - A rate predicts 0 for a quantity of 0, and for a category that it has no tariff for.
-- `max_numbers` counts a bill's numbers and not its lines, so it doesn't limit a section that has no columns.
 - A layout's names are only labels, and needn't differ.

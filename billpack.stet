@@ -70,7 +70,7 @@ pub fn Model.encode(self, bill: Bill) -> List<u8> fails WrongShape {
 }
 
 // A few forged bytes can stand for any number of lines, so set `max_numbers` if a record could come
-// from someone that you don't trust.
+// from someone that you don't trust. It limits the bill's numbers, and also its lines.
 pub fn Model.decode(self, record: [u8], max_numbers: Size = system.default_decode_limit) -> Bill
     fails BadRecord {
   // This holds for any bytes, and not only for those that `encode` wrote.

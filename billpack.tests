@@ -57,7 +57,8 @@ test "a record opens alone, with a saved copy of its own model and no other" {
 test "failures say what's wrong" {
   expect "{WrongShape {}}" == "a bill doesn't have the fields that the layout names"
   expect "{BadModel.unknown_version(2)}" == "the model has version 2, and only 1 can be read"
-  expect "{BadRecord.too_large(10)}" == "the bill has more numbers than max_numbers, which is 10"
+  expect "{BadRecord.too_large(10)}"
+    == "the bill has more numbers or lines than max_numbers, which is 10"
 }
 
 // A learner that adopted nothing would meet the claims in proved.stet too.

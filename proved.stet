@@ -5,7 +5,7 @@ part of billpack
 
 // Whatever the model, and however wrong the bill's arithmetic, its record alone gives it back.
 fn stored_and_opened(model: Model, bill: Bill, max_numbers: Size) -> Bill {
-  claim succeeds == (model.layout().fits(bill) and bill.number_count() <= max_numbers)
+  claim succeeds == (model.layout().fits(bill) and bill.is_within(max_numbers))
   claim if succeeds { result == bill }
 
   model.decode(model.encode(bill), max_numbers)
@@ -13,7 +13,7 @@ fn stored_and_opened(model: Model, bill: Bill, max_numbers: Size) -> Bill {
 
 // The same goes for a copy of the model that was saved and loaded.
 fn archived_and_opened(model: Model, bill: Bill, max_numbers: Size) -> Bill {
-  claim succeeds == (model.layout().fits(bill) and bill.number_count() <= max_numbers)
+  claim succeeds == (model.layout().fits(bill) and bill.is_within(max_numbers))
   claim if succeeds { result == bill }
 
   saved_and_loaded(model).decode(model.encode(bill), max_numbers)

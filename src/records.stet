@@ -20,14 +20,14 @@ import ./wire
 pub type BadRecord =
   // Its bytes have changed, or another model wrote it.
   | damaged
-  // The bill has more numbers than this limit, which the caller set.
+  // The bill has more numbers, or more lines, than this limit, which the caller set.
   | too_large(Size)
 
 pub BadRecord is Shown {
   fn text(self) -> Text {
     match self {
       :damaged => "the record is damaged, or another model wrote it"
-      :too_large(limit) => "the bill has more numbers than max_numbers, which is {limit}"
+      :too_large(limit) => "the bill has more numbers or lines than max_numbers, which is {limit}"
     }
   }
 }
@@ -75,7 +75,7 @@ pub fn decode(plan: Plan, fingerprint: u32, record: [u8], max_numbers: Size) -> 
     fails BadRecord {
   claim every issued: Bill {
     if is_record_of(plan, fingerprint, record, issued) {
-      if issued.number_count() <= max_numbers {
+      if issued.is_within(max_numbers) {
         succeeds and result == issued
       } else {
         fails :too_large(_)
@@ -214,23 +214,25 @@ fn has_more_than(max_numbers: Size, layout: Layout, line_counts: [Size]) -> Bool
     or every i, section in layout.sections { line_counts[i] * section.columns.size <= max_numbers }
   claim every bill: Bill {
     if layout.fits(bill) and has_line_counts(bill, line_counts) {
-      result == (bill.number_count() > max_numbers)
+      result == not bill.is_within(max_numbers)
     }
   }
 
-  var count = i128(layout.summary.size)
+  var numbers = i128(layout.summary.size), lines = i128(0)
   for i, section in layout.sections {
-    invariant count >= 0
-      and every j in 0..i { line_counts[j] * layout.sections[j].columns.size <= count }
+    invariant numbers >= 0
+      and every j in 0..i { line_counts[j] * layout.sections[j].columns.size <= numbers }
     invariant every bill: Bill {
       if layout.fits(bill) and has_line_counts(bill, line_counts) {
-        count == bill.summary.size + bill.sections[..i].sum(lines => lines.size * lines.width)
+        numbers == bill.summary.size + bill.sections[..i].sum(each => each.size * each.width)
+          and lines == bill.sections[..i].sum(each => each.size)
       }
     }
 
-    if count > max_numbers { break }
-    count += i128(line_counts[i]) * section.columns.size
+    if max(numbers, lines) > max_numbers { break }
+    numbers += i128(line_counts[i]) * section.columns.size
+    lines += line_counts[i]
   }
 
-  count > max_numbers
+  max(numbers, lines) > max_numbers
 }

@@ -101,6 +101,19 @@ test "a forged count of lines is refused, even in a section with no columns" {
   expect decode(plan, fingerprint, with_checksum(writer.finish()), 99) fails :too_large(99)
 }
 
+test "the limit is on the lines of all sections together, and a bill at the limit opens" {
+  layout = Layout {
+    summary: [],
+    sections: List.filled(2, Section { name: "notices", columns: [] }),
+  }
+
+  plan = try Plan.of(layout, List.filled(2, code_fitting.fit([5])), [])
+  bill = layout.blank_bill([60, 40])
+  record = encode(plan, fingerprint, bill)
+  expect decode(plan, fingerprint, record, 100) == bill
+  expect decode(plan, fingerprint, record, 99) fails :too_large(99)
+}
+
 test "any bits under a matching checksum are refused, or give a bill of the layout" (
   body: List<u8>,
 ) {
