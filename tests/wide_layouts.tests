@@ -1,0 +1,44 @@
+// A summary might give any column's subtotal for any value of a code, so a section with a few dozen
+// columns has thousands of possible terms.
+
+import billpack { Bill, Layout, Lines, Section }
+import random
+import tasks
+
+// A code has few values, like an hour of the day.
+type Kind = code | unused
+
+// Each call has columns of these kinds, and then the charge that the total adds up.
+fn formulas_within_16_mb(kinds: [Kind], bill_count: Size, seed: Int) -> List<Text> {
+  columns = kinds.map(kind => "{kind}") + ["charge"]
+  layout = Layout { summary: ["total"], sections: [Section { name: "calls", columns }] }
+  var rng = random.new(seed)
+  sample = List.filled_by(bill_count, _ => {
+    var calls = Lines(columns.size), total = 0
+    for _ in 0..10 {
+      var line = List<Int>()
+      for kind in kinds {
+        line.push(match kind {
+          :code => rng.below(24)
+          :unused => 0
+        })
+      }
+
+      charge = rng.below(1 << 20)
+      calls.add(line + [charge])
+      total += charge
+    }
+
+    Bill { summary: [total], sections: [calls] }
+  })
+
+  tasks.isolated(limits: tasks.Limits { memory: 16 << 20 }, () => {
+    billpack.learn(layout, sample).formulas()
+  })
+}
+
+test "a few bills with many codes and unused columns take little memory to learn from" {
+  set_time_limit(120s)
+  kinds = List.filled(10, Kind.code) + List.filled(19, Kind.unused)
+  expect formulas_within_16_mb(kinds, 12, 1).has("total = sum(calls.charge)")
+}
