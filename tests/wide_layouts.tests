@@ -5,8 +5,9 @@ import billpack { Bill, Layout, Lines, Section }
 import random
 import tasks
 
-// A code has few values, like an hour of the day.
-type Kind = code | unused
+// A code has few values, like an hour of the day. A rare column is nearly always 0, and a repeat
+// is the same as the column before it.
+type Kind = code | flag | unused | constant | rare | amount | repeat
 
 // Each call has columns of these kinds, and then the charge that the total adds up.
 fn formulas_within_16_mb(kinds: [Kind], bill_count: Size, seed: Int) -> List<Text> {
@@ -20,7 +21,12 @@ fn formulas_within_16_mb(kinds: [Kind], bill_count: Size, seed: Int) -> List<Tex
       for kind in kinds {
         line.push(match kind {
           :code => rng.below(24)
+          :flag => rng.below(2)
           :unused => 0
+          :constant => 1
+          :rare => Int(rng.chance(0.02))
+          :amount => rng.below(1 << 20)
+          :repeat => line.last() else 0
         })
       }
 
@@ -41,4 +47,16 @@ test "a few bills with many codes and unused columns take little memory to learn
   set_time_limit(120s)
   kinds = List.filled(10, Kind.code) + List.filled(19, Kind.unused)
   expect formulas_within_16_mb(kinds, 12, 1).has("total = sum(calls.charge)")
+}
+
+type BillCount = Int where 0 <= it <= 12
+
+test "learning takes little memory, whatever the columns hold" (
+  kinds: [Kind; 6],
+  bill_count: BillCount,
+  seed: Int,
+) {
+  set_time_limit(120s)
+  formulas = formulas_within_16_mb(kinds.flat_map(kind => List.filled(4, kind)), bill_count, seed)
+  expect bill_count < 10 or formulas.has("total = sum(calls.charge)")
 }
