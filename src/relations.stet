@@ -5,8 +5,12 @@
 
 import random
 
-// Each column's coefficient, which is -1, 0 or 1.
-pub type Relation = List<Int>
+// The columns that cancel out, in order. There can be thousands of columns and nearly as many
+// relations, so a relation names only those that take part.
+pub type Relation = List<Member>
+
+// The sign is 1 or -1.
+pub data Member { column: Int, sign: Int }
 
 const prime = (1 << 31) - 1
 const window_count = 32
@@ -30,32 +34,46 @@ pub fn find(columns: [List<Int>], count: Size) -> List<Relation> {
   found.keys()
 }
 
-// A combination of columns: its values in the window, and then each column's coefficient in it.
-// The value at the pivot is 1.
-data Reduced { pivot: Int, entries: List<Int> }
+// A column that has been combined with those before it in the basis. The entries are its values in
+// the window, and then a coefficient for each of those columns and for its own. The value at the
+// pivot is 1.
+data Reduced { column: Int, pivot: Int, entries: List<Int> }
 
 // Returns a relation for each column that's a plain sum of those before it in the order.
 fn eliminate(columns: [List<Int>], order: [Int], start: Size, size: Size) -> List<Relation> {
   var basis = List<Reduced>(), relations = List<Relation>()
-  for index in order {
-    var entries = columns[index][start..start + size].map(value => value.floor_mod(prime))
-    entries.grow_by(columns.size, 0)
-    entries[size + index] = 1
+  for column in order {
+    var entries = columns[column][start..start + size].map(value => value.floor_mod(prime))
+    entries.grow_by(basis.size, 0)
+    entries.push(1)
     for earlier in basis {
+      if entries[earlier.pivot] == 0 { continue }
       factor = prime - entries[earlier.pivot]
       for i, entry in earlier.entries { entries[i] = (entries[i] + factor * entry) % prime }
     }
 
     if entries[..size].find_where(entry => entry != 0) is some(pivot) {
       scale = inverse(entries[pivot])
-      basis.push(Reduced { pivot, entries: entries.map(entry => entry * scale % prime) })
+      basis.push(Reduced { column, pivot, entries: entries.map(entry => entry * scale % prime) })
     } else {
-      relation = entries[size..].map(entry => if entry == prime - 1 { -1 } else { entry })
-      if relation.all(coefficient => coefficient <= 1) { relations.push(relation) }
+      combined = basis.map(each => each.column) + [column]
+      if relation_of(combined, entries[size..]) is some(found) { relations.push(found) }
     }
   }
 
   relations
+}
+
+// Returns none unless each coefficient is -1, 0 or 1.
+fn relation_of(columns: [Int], coefficients: [Int]) -> Relation? {
+  var members = List<Member>()
+  for i, column in columns {
+    sign = if coefficients[i] == prime - 1 { -1 } else { coefficients[i] }
+    if sign > 1 { return none }
+    if sign != 0 { members.push(Member { column, sign }) }
+  }
+
+  members.sorted_by(member => member.column)
 }
 
 // By Fermat's little theorem, that's the number to the power of prime - 2.

@@ -6,10 +6,13 @@ test "a long relation is found in spite of slips, and one with a factor of 2 isn
   }))
 
   columns.push(columns[7].map(value => 2 * value))
-  expected: Relation = [1, 1, 1, 1, 1, 1, -1, 0, -1, 0]
   found = find(columns, columns.size)
   expect not found.is_empty()
-  for relation in found { expect relation.map(sign => sign * relation[0]) == expected }
+  for relation in found {
+    expect relation.map(member => member.column) == [0, 1, 2, 3, 4, 5, 6, 8]
+    expect relation.map(member => member.sign * relation[0].sign) == [1, 1, 1, 1, 1, 1, -1, -1]
+  }
+
   expect find(columns, 8) == []
 }
 

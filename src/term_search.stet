@@ -48,15 +48,18 @@ data Search { columns: [List<Int>], target: Size, banned: List<Int> }
 // Climbing from nothing can't find a difference of two large numbers, since neither helps alone. So
 // start from a known relation, solved for the target, if there's one that's any good.
 fn Search.best_start(self, relations: [Relation]) -> Signs {
-  var starts: List<Signs> = [List.filled(@columns.size, 0)]
+  var best = List.filled(@columns.size, 0), lowest_cost = @cost(best)
   for relation in relations {
-    if relation[@target] == 0 { continue }
-    var signs = relation.map(coefficient => -coefficient * relation[@target])
+    own = relation.first_where(member => member.column == @target) else continue
+    var signs = List.filled(@columns.size, 0)
+    for member in relation { signs[member.column] = -member.sign * own.sign }
     signs[@target] = 0
-    if @banned.all(column => signs[column] == 0) { starts.push(signs) }
+    if @banned.any(column => signs[column] != 0) { continue }
+    cost = @cost(signs)
+    if cost < lowest_cost { (best, lowest_cost) = (signs, cost) }
   }
 
-  starts.min_by(signs => @cost(signs)) else panic("the empty sum is always a start")
+  best
 }
 
 fn Search.climb(self, take signs: Signs) -> Signs {
