@@ -11,7 +11,14 @@ fn stored_and_opened(model: Model, bill: Bill, max_numbers: Size) -> Bill {
   model.decode(model.encode(bill), max_numbers)
 }
 
-// The same goes for a copy of the model that was saved and loaded.
+// A caller who sets no limit can open any bill that memory could hold.
+fn opened_with_no_limit(model: Model, bill: Bill) -> Bill {
+  claim if model.layout().fits(bill) and bill.is_within(1 << 56) { succeeds and result == bill }
+
+  model.decode(model.encode(bill))
+}
+
+// A copy of the model that was saved and loaded gives it back too.
 fn archived_and_opened(model: Model, bill: Bill, max_numbers: Size) -> Bill {
   claim succeeds == (model.layout().fits(bill) and bill.is_within(max_numbers))
   claim if succeeds { result == bill }
