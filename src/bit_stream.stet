@@ -121,7 +121,7 @@ inline fn Reader.next_half(edit self, width: Int) -> u64 {
 
 // Whether it stopped inside the last byte, with nothing left but that byte's padding of zeros.
 pub fn Reader.is_at_end(self) -> Bool {
-  claim if ends_at(@bytes, @position) { result }
+  claim result == ends_at(@bytes, @position)
 
   @position.ceil_div(8) == @bytes.size and @peek() == 0
 }
