@@ -49,6 +49,17 @@ test "a caller can name an unusual billing step" {
   expect model.formulas() == ["charge = ceil(seconds / 45) * 12"]
 }
 
+test "an unusual step can be added to the usual ones" {
+  layout = Layout { summary: ["local", "local_charge", "abroad", "abroad_charge"] }
+  sample = List.filled_by(200, i => {
+    (local, abroad) = (7 * i, i * i % 997)
+    Bill { summary: [local, (local + 59) / 60 * 5, abroad, (abroad + 44) / 45 * 12] }
+  })
+
+  expect billpack.learn(layout, sample, steps: billpack.usual_steps + [45]).formulas().sorted()
+    == ["abroad_charge = ceil(abroad / 45) * 12", "local_charge = ceil(local / 60) * 5"]
+}
+
 test "a charge is priced from its call, though it could be worked back from the gross" {
   layout = Layout {
     summary: [],
