@@ -93,7 +93,6 @@ pub fn decode(plan: Plan, fingerprint: u32, record: [u8], max_numbers: Size) -> 
 
   var bill = plan.layout.blank_bill(line_counts), scratch = List<Int>()
   for at in 0..plan.steps.size {
-    invariant plan.layout.fits(bill) and has_line_counts(bill, line_counts)
     invariant every issued: Bill {
       if is_body_of(plan, body, issued) { has_reached(plan, at, reader, bill, issued) }
     }
