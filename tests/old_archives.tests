@@ -28,6 +28,7 @@ fn issued_bill() -> Bill {
 test "a bill that version 1 stored still opens" {
   model = Model.from_bytes(saved_model)
   expect model.decode(try codec.from_base64(saved_record)) == issued_bill()
+  expect model.encode(issued_bill()) == try codec.from_base64(saved_record)
   expect model.to_bytes() == saved_model
 }
 
@@ -56,7 +57,9 @@ test "bills that version 1 stored with every kind of formula still open" {
   expect paragraphs.size == 10
   for paragraph in paragraphs {
     (record, issued) = paragraph.cut('\n')
-    expect printed(model.layout(), model.decode(try codec.from_base64(record))) == try issued
+    bill = model.decode(try codec.from_base64(record))
+    expect printed(model.layout(), bill) == try issued
+    expect model.encode(bill) == try codec.from_base64(record)
   }
 }
 
