@@ -34,7 +34,7 @@ fn put_formula(edit out: List<u8>, formula: Formula) {
       put_sum(edit out, running.change)
     }
     :rate(rate) => {
-      out.push(4)
+      out.push(if rate.has_ranges() { 5 } else { 4 })
       put_rate(edit out, rate)
     }
   }
@@ -54,7 +54,8 @@ fn read_formula(edit input: Cursor) -> Formula {
     1 => :sum(read_sum(edit input))
     2 => :running(Running { opening: none, change: read_sum(edit input) })
     3 => :running(Running { opening: read_field(edit input), change: read_sum(edit input) })
-    4 => :rate(read_rate(edit input))
+    4 => :rate(read_rate(edit input, false))
+    5 => :rate(read_rate(edit input, true))
     else => fail Malformed {}
   }
 }
@@ -175,18 +176,31 @@ fn put_rate(edit out: List<u8>, rate: Rate) {
   claim out == old out + rate_bytes(rate)
 
   put_field(edit out, rate.quantity)
-  put_keys(edit out, rate.keys)
+  put_keys(edit out, rate.keys, rate.has_ranges())
   put_tariffs(edit out, rate.tariffs, rate.keys.size)
 }
 
-fn put_keys(edit out: List<u8>, keys: [Field]) {
-  claim out == old out + keys_bytes(keys)
+fn put_keys(edit out: List<u8>, keys: [Key], with_ranges: Bool) {
+  claim out == old out + keys_bytes(keys, with_ranges)
 
   wire.put_size(edit out, keys.size)
   for at, key in keys {
-    invariant out == old out + size_bytes(keys.size) + keys[..at].flat_map(field_bytes)
+    invariant out
+      == old out + size_bytes(keys.size) + keys[..at].flat_map(each => key_bytes(each, with_ranges))
 
-    put_field(edit out, key)
+    put_field(edit out, key.field)
+    if with_ranges { put_boundaries(edit out, key.boundaries) }
+  }
+}
+
+fn put_boundaries(edit out: List<u8>, boundaries: [Int]) {
+  claim out == old out + boundaries_bytes(boundaries)
+
+  wire.put_size(edit out, boundaries.size)
+  for at, boundary in boundaries {
+    invariant out == old out + size_bytes(boundaries.size) + boundaries[..at].flat_map(int_bytes)
+
+    wire.put_int(edit out, boundary)
   }
 }
 
@@ -209,41 +223,89 @@ fn put_category(edit out: List<u8>, category: Category, key_count: KeyCount) {
   for i in 0..key_count { wire.put_int(edit out, category[i]) }
 }
 
-fn read_rate(edit input: Cursor) -> Rate {
+fn read_rate(edit input: Cursor, with_ranges: Bool) -> Rate {
   claim every rate: Rate {
-    if (old input.rest).starts_with(rate_bytes(rate)) {
+    if rate.has_ranges() == with_ranges and (old input.rest).starts_with(rate_bytes(rate)) {
       succeeds and is_same_rate(result, rate) and old input.rest == rate_bytes(rate) + input.rest
     }
   }
 
   quantity = read_field(edit input)
-  keys = read_keys(edit input)
+  keys = read_keys(edit input, with_ranges)
   tariffs = read_tariffs(edit input, keys.size)
+  if keys.any(key => key.has_ranges()) != with_ranges { fail Malformed {} }
+  if not rates.has_sound_ranges(keys, tariffs) { fail Malformed {} }
 
-  // allow(slow-guard): checking the padding costs less than reading the tariffs did.
+  // allow(slow-guard): checking the categories costs less than reading the tariffs did.
   Rate { quantity, keys, tariffs }
 }
 
-fn read_keys(edit input: Cursor) -> List<Field> {
+fn read_keys(edit input: Cursor, with_ranges: Bool) -> List<Key> {
   claim if succeeds { result.size <= max_key_count }
-  claim every keys: List<Field> {
-    if keys.size <= max_key_count and (old input.rest).starts_with(keys_bytes(keys)) {
-      succeeds and result == keys and old input.rest == keys_bytes(keys) + input.rest
+  claim every keys: List<Key> {
+    if can_save(keys, with_ranges) and (old input.rest).starts_with(keys_bytes(keys, with_ranges)) {
+      succeeds and result == keys and old input.rest == keys_bytes(keys, with_ranges) + input.rest
     }
   }
 
   count = wire.read_size_up_to(edit input, max_key_count)
-  var found = List<Field>()
+  var found = List<Key>()
   for at in 0..count {
-    invariant every keys: List<Field> {
-      if keys.size <= max_key_count and (old input.rest).starts_with(keys_bytes(keys)) {
+    invariant every keys: List<Key> {
+      if can_save(keys, with_ranges)
+          and (old input.rest).starts_with(keys_bytes(keys, with_ranges)) {
         count == keys.size
           and found == keys[..at]
-          and old input.rest == size_bytes(count) + keys[..at].flat_map(field_bytes) + input.rest
+          and old input.rest
+            == size_bytes(count)
+              + keys[..at].flat_map(key => key_bytes(key, with_ranges))
+              + input.rest
       }
     }
 
-    found.push(read_field(edit input))
+    found.push(read_key(edit input, with_ranges))
+  }
+
+  found
+}
+
+fn read_key(edit input: Cursor, with_ranges: Bool) -> Key {
+  claim every key: Key {
+    if (with_ranges or not key.has_ranges())
+        and (old input.rest).starts_with(key_bytes(key, with_ranges)) {
+      succeeds and result == key and old input.rest == key_bytes(key, with_ranges) + input.rest
+    }
+  }
+
+  field = read_field(edit input)
+  if not with_ranges { return Key { field } }
+  boundaries = read_boundaries(edit input)
+  if not rate_keys.are_rising(boundaries) { fail Malformed {} }
+  Key { field, boundaries }
+}
+
+fn read_boundaries(edit input: Cursor) -> List<Int> {
+  claim every boundaries: List<Int> {
+    if (old input.rest).starts_with(boundaries_bytes(boundaries)) {
+      succeeds
+        and result == boundaries
+        and old input.rest == boundaries_bytes(boundaries) + input.rest
+    }
+  }
+
+  count = wire.read_list_size(edit input)
+  var found = List<Int>()
+  for at in 0..count {
+    invariant every boundaries: List<Int> {
+      if (old input.rest).starts_with(boundaries_bytes(boundaries)) {
+        count == boundaries.size
+          and found == boundaries[..at]
+          and old input.rest
+            == size_bytes(count) + boundaries[..at].flat_map(int_bytes) + input.rest
+      }
+    }
+
+    found.push(wire.read_int(edit input))
   }
 
   found

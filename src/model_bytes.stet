@@ -61,7 +61,7 @@ spec fn formula_bytes(formula: Formula) -> [u8] {
       none => tagged(2, sum_bytes(running.change))
       some(opening) => tagged(3, field_bytes(opening) + sum_bytes(running.change))
     }
-    :rate(rate) => tagged(4, rate_bytes(rate))
+    :rate(rate) => tagged(if rate.has_ranges() { 5 } else { 4 }, rate_bytes(rate))
   }
 }
 
@@ -93,10 +93,31 @@ spec fn source_bytes(source: Source) -> [u8] {
 }
 
 spec fn rate_bytes(rate: Rate) -> [u8] {
-  field_bytes(rate.quantity) + keys_bytes(rate.keys) + tariffs_bytes(rate.tariffs, rate.keys.size)
+  field_bytes(rate.quantity)
+    + keys_bytes(rate.keys, rate.has_ranges())
+    + tariffs_bytes(rate.tariffs, rate.keys.size)
 }
 
-spec fn keys_bytes(keys: [Field]) -> [u8] { size_bytes(keys.size) + keys.flat_map(field_bytes) }
+spec fn keys_bytes(keys: [Key], with_ranges: Bool) -> [u8] {
+  size_bytes(keys.size) + keys.flat_map(key => key_bytes(key, with_ranges))
+}
+
+spec fn key_bytes(key: Key, with_ranges: Bool) -> [u8] {
+  field_bytes(key.field) + if with_ranges { boundaries_bytes(key.boundaries) } else { [] }
+}
+
+spec fn boundaries_bytes(boundaries: [Int]) -> [u8] {
+  claim boundaries.flat_map(int_bytes).size >= boundaries.size by {
+    no_item_is_empty(boundaries, int_bytes)
+  }
+
+  size_bytes(boundaries.size) + boundaries.flat_map(int_bytes)
+}
+
+// Whether these keys can be saved in this form.
+spec fn can_save(keys: [Key], with_ranges: Bool) -> Bool {
+  keys.size <= max_key_count and every key in keys { with_ranges or not key.has_ranges() }
+}
 
 spec fn tariffs_bytes(tariffs: Map<Category, Tariff>, key_count: KeyCount) -> [u8] {
   size_bytes(tariffs.size) + entries_bytes(tariffs.entry_list(), key_count)

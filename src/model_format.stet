@@ -5,6 +5,9 @@
 //   a NumberCode for each section's count of lines
 //   the steps in order, each a field, a formula and a ColumnCode
 //   4 bytes: the CRC-32C of all that, lowest byte first
+//
+// A rate with ranges has a tag of its own, and a list of boundaries after each key's field. So a
+// plan without ranges has the same bytes and fingerprint as it had before there were any.
 
 part formula_format, model_bytes
 
@@ -16,6 +19,7 @@ import ./column_code { ColumnCode }
 import ./formulas { Formula, Running }
 import ./number_code { NumberCode }
 import ./plans { Plan, Step }
+import ./rate_keys { Key }
 import ./rates { Category, Positive, Rate, Rounding, Tariff, max_key_count }
 import ./sums { Filter, Source, Sum, Term }
 import ./wire { Malformed, int_bytes, optional_bytes, size_bytes }

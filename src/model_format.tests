@@ -67,3 +67,61 @@ test "a changed byte under a matching checksum is refused, or else gives another
     expect loaded != plan
   }
 }
+
+// Writes a model by hand, with a checksum that's right. Its last field is a rate with ranges and
+// one tariff. Each key is a column and its boundaries.
+fn loads_with(keys: [(Size, List<Int>)], category: [Int]) -> Bool {
+  code = ColumnCode.fit([[0]])
+  var saved = concat([magic, [version]])
+  put_names(edit saved, ["a", "b", "c", "charge"])
+  put_sections(edit saved, [])
+  saved.push(4)
+  for column in 0..3 {
+    put_step(edit saved, Step { field: Field { section: none, column }, formula: :free, code })
+  }
+
+  put_field(edit saved, Field { section: none, column: 3 })
+  put_tagged(edit saved, 5, Field { section: none, column: 0 })
+  wire.put_size(edit saved, keys.size)
+  for (column, boundaries) in keys {
+    put_field(edit saved, Field { section: none, column })
+    put_boundaries(edit saved, boundaries)
+  }
+
+  saved.push(1)
+  for choice in category { wire.put_int(edit saved, choice) }
+  put_tariff(edit saved, Tariff { price: 12 })
+  code.save(edit saved)
+  _ = load(wire.with_checksum(saved, 0)) catch :damaged { return false }
+  true
+}
+
+test loads_with {
+  [(1, [5, 6])], [2]                             => true
+  [(0, [5]), (1, []), (2, [5])], [0, 99, 1]      => true
+
+  // The boundaries don't strictly rise, or there are none.
+  [(1, [5, 5])], [0]                             => false
+  [(1, [4, 6, 5])], [0]                          => false
+  [(1, [Int.max_value(), Int.min_value()])], [0] => false
+  [(1, [])], [0]                                 => false
+
+  // The tariff's range doesn't exist.
+  [(1, [5, 6])], [3]                             => false
+  [(1, [5, 6])], [-1]                            => false
+
+  // A field has two sets of boundaries, three fields have ranges, or a charge chooses its own.
+  [(1, [5]), (1, [6])], [0, 0]                   => false
+  [(0, [5]), (1, [5]), (2, [5])], [0, 0, 0]      => false
+  [(3, [5])], [0]                                => false
+}
+
+test "the bytes of a rate with ranges, worked by hand" {
+  [quantity, zone, minute] =
+    [0, 1, 2].map(column => Field { section: none, column }) else panic("there are three")
+  var tariffs = Map<Category, Tariff>(), saved = List<u8>()
+  tariffs[[7, 2, 0]] = Tariff { step: 60, price: 12 }
+  keys: List<Key> = [Key { field: zone }, Key { field: minute, boundaries: [-1, 420] }]
+  put_formula(edit saved, :rate(Rate { quantity, keys, tariffs }))
+  expect saved == [5, 0, 0, 2, 0, 1, 0, 0, 2, 2, 1, 200, 6, 1, 14, 4, 120, 24, 2, 0, 0, 0]
+}

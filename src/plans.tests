@@ -1,6 +1,7 @@
 import ./bills { Section }
 import ./code_fitting
 import ./formulas { Running }
+import ./rate_keys { Key }
 import ./rates { Rate }
 import ./sums { Filter, Source, Sum, Term }
 
@@ -45,7 +46,7 @@ test "the lines of two sections can't be read side by side" {
     copy_of(:previous(call)),
     copy_of(:subtotal(total, Filter { key: call, value: 1 })),
     :rate(Rate { quantity: call, keys: [], tariffs: Map() }),
-    :rate(Rate { quantity: total, keys: [call], tariffs: Map() }),
+    :rate(Rate { quantity: total, keys: [Key { field: call }], tariffs: Map() }),
   )
 
   expect not is_accepted([(call, :free), (total, :free), (payment, formula)])

@@ -4,6 +4,7 @@
 import ./bills { Bill, Field, Layout }
 import ./planning { Proposal }
 import ./probes { rough_bits }
+import ./rate_keys { Key }
 import ./rates { Category, Positive, Rate, Tariff, max_key_count }
 import ./sums { Source }
 import ./tariff_fitting { Point }
@@ -172,7 +173,7 @@ fn Probe.fit(self, pairing: Pairing, keys: [Int], steps: [Positive]) -> Rate {
 
   Rate {
     quantity: @fields[pairing.quantity],
-    keys: keys.map(key => @fields[key]),
+    keys: keys.map(key => Key { field: @fields[key] }),
     tariffs: Map.of_pairs(tariffs.into_list().sorted_by(((category, _)) => category)),
   }
 }

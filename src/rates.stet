@@ -2,18 +2,31 @@
 // minute. A tax is a rate too, with a step of 1.
 
 import ./bills { Bill, Field, Layout }
+import ./rate_keys { Key }
 import ./sums { Sign, shifted }
 
 // That's enough to price a call by its plan, its destination and the time of day.
 pub const max_key_count = 3
+pub const max_keys_with_ranges = 2
 
-// The values of a rate's keys on one line, padded with zeros.
+// What a rate's keys choose on one line, padded with zeros.
 pub type Category = [Int; max_key_count]
 
 // The keys choose each line's tariff. A line with no tariff is predicted to be 0.
-pub data Rate { quantity: Field, keys: List<Field>, tariffs: Map<Category, Tariff> }
+pub data Rate { quantity: Field, keys: List<Key>, tariffs: Map<Category, Tariff> }
   where keys.size <= max_key_count
     and tariffs.all((category, _) => category[keys.size..].all(padding => padding == 0))
+    and has_sound_ranges(keys, tariffs)
+
+// Whether few enough keys have ranges, no other key has the field of one that does, and each tariff
+// is for ranges that exist.
+pub fn has_sound_ranges(keys: [Key], tariffs: Map<Category, Tariff>) -> Bool {
+  keys.count(key => key.has_ranges()) <= max_keys_with_ranges
+    and keys.all(key => not key.has_ranges() or keys.count(other => other.field == key.field) == 1)
+    and tariffs.all((category, _) => {
+      max_key_count.all_below(i => i >= keys.size or keys[i].offers(category[i]))
+    })
+}
 
 pub type Positive = Int where it > 0
 
@@ -52,7 +65,7 @@ spec fn Rate.category_on(self, bill: Bill, line: Int) -> Category {
 }
 
 spec fn Rate.key_on(self, bill: Bill, line: Int, index: Int) -> Int {
-  if @keys.get(index) is some(key) { bill.amount(key, line) } else { 0 }
+  if @keys.get(index) is some(key) { key.choice(bill.amount(key.field, line)) } else { 0 }
 }
 
 // Adds the charge, times the sign, to the amount for each line of a section.
@@ -62,18 +75,18 @@ pub fn Rate.add_to(self, bill: Bill, sign: Sign, edit amounts: [Int]) {
   }
 
   quantities = bill.column(@quantity)
-  keys = @keys.map(key => bill.column(key))
+  columns = @keys.map(key => bill.column(key.field))
   var category: Category = [0; max_key_count]
   for line in 0..amounts.size {
-    invariant every i in keys.size..max_key_count { category[i] == 0 }
+    invariant every i in @keys.size..max_key_count { category[i] == 0 }
     invariant every i in 0..line { amounts[i] == shifted((old amounts)[i], sign, @on(bill, i)) }
     invariant every i in line..amounts.size { amounts[i] == (old amounts)[i] }
 
-    for i, key in keys {
-      invariant every j in keys.size..max_key_count { category[j] == 0 }
+    for i, key in @keys {
+      invariant every j in @keys.size..max_key_count { category[j] == 0 }
       invariant every j in 0..i { category[j] == @key_on(bill, line, j) }
 
-      category[i] = key.at(line)
+      category[i] = key.choice(columns[i].at(line))
     }
 
     prove category == @category_on(bill, line)
@@ -84,24 +97,29 @@ pub fn Rate.add_to(self, bill: Bill, sign: Sign, edit amounts: [Int]) {
 
 pub proof fn depends_only_on_inputs(rate: Rate, a: Bill, b: Bill, line: Int) {
   require a.is_shaped_like(b), 0 <= line
-  require a.agrees_on(rate.quantity, b), every key in rate.keys { a.agrees_on(key, b) }
+  require a.agrees_on(rate.quantity, b), every key in rate.keys { a.agrees_on(key.field, b) }
 
   claim rate.on(a, line) == rate.on(b, line)
 
   bills.agree_on_any_line(a, b, rate.quantity, line)
 }
 
-pub fn Rate.inputs(self) -> List<Field> { @keys + [@quantity] }
+pub fn Rate.inputs(self) -> List<Field> { @keys.map(key => key.field) + [@quantity] }
+
+pub fn Rate.has_ranges(self) -> Bool { @keys.any(key => key.has_ranges()) }
 
 // A rate with keys takes a line for each tariff.
 pub fn Rate.describe(self, layout: Layout) -> Text {
   quantity = layout.name(@quantity)
   if @keys.is_empty() and @tariffs.size == 1 { return @tariffs.value_at(0).describe(quantity) }
 
-  var text = "by {@keys.map(key => layout.name(key)).join(", ")}"
-  for category, tariff in @tariffs {
-    values = category[..@keys.size].map(value => "{value}").join(", ")
-    text.add("\n  {values}: {tariff.describe(quantity)}")
+  var tariffs = @tariffs.entry_list()
+  if @has_ranges() { tariffs.sort_by(entry => entry.key) }
+
+  var text = "by {@keys.map(key => layout.name(key.field)).join(", ")}"
+  for entry in tariffs {
+    labels = List.filled_by(@keys.size, i => "{@keys[i].label(entry.key[i])}")
+    text.add("\n  {labels.join(", ")}: {entry.value.describe(quantity)}")
   }
 
   text

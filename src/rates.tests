@@ -24,7 +24,7 @@ test "each line gets its category's tariff, or 0 if there's none" {
   tariffs[[7, 1, 0]] = Tariff { step: 60, price: 10, fee: 5 }
   tariffs[[7, 2, 0]] = Tariff { price: 25, per: 60, rounding: :up, minimum: 25 }
   tariffs[[8, 3, 0]] = Tariff { price: 0, fee: 99 }
-  rate = Rate { quantity: seconds, keys: [plan, kind], tariffs }
+  rate = Rate { quantity: seconds, keys: [Key { field: plan }, Key { field: kind }], tariffs }
 
   var calls = Lines(2), amounts = [0; 3]
   for kind_of_call in 1..=3 { calls.add([kind_of_call, 61]) }
@@ -35,5 +35,38 @@ test "each line gets its category's tariff, or 0 if there's none" {
       7, 1: ceil(calls.seconds / 60) * 10 + 5
       7, 2: max(25, round_up(calls.seconds * 25 / 60))
       8, 3: 99
+    """
+}
+
+test "each line gets the tariff that's described for its ranges, which come in rising order" {
+  layout = Layout {
+    summary: ["date"],
+    sections: [Section { name: "calls", columns: ["minute", "units"] }],
+  }
+
+  [date, minute, units] = layout.fields() else panic("the layout has three fields")
+  var tariffs = Map<Category, Tariff>()
+  tariffs[[1, 1, 0]] = Tariff { price: 9 }
+  tariffs[[2, 0, 0]] = Tariff { price: 3 }
+  tariffs[[0, 0, 0]] = Tariff { price: 2 }
+  tariffs[[1, 0, 0]] = Tariff { price: 8, fee: 1 }
+  keys: List<Key> = [
+    Key { field: minute, boundaries: [420, 1_140] },
+    Key { field: date, boundaries: [100] },
+  ]
+  rate = Rate { quantity: units, keys, tariffs }
+
+  var calls = Lines(2), amounts = [0; 5]
+  for start in [419, 420, 1_139, 1_140] { calls.add([start, 10]) }
+  calls.add([420, 0])
+  (day, expected) = each((99, [20, 81, 81, 30, 0]), (100, [0, 90, 90, 0, 0]))
+  rate.add_to(Bill { summary: [day], sections: [calls] }, 1, edit amounts)
+  expect amounts == expected
+  expect rate.describe(layout) == """
+    by calls.minute, date
+      before 420, before 100: calls.units * 2
+      420 to 1139, before 100: calls.units * 8 + 1
+      420 to 1139, from 100: calls.units * 9
+      from 1140, before 100: calls.units * 3
     """
 }
