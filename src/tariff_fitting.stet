@@ -8,6 +8,10 @@ import ./rates { Positive, Rounding, Tariff }
 
 pub data Point { quantity: Int, amount: Int }
 
+pub inline fn Point.is_charged_by(self, tariff: Tariff) -> Bool {
+  tariff.charge(@quantity) == @amount
+}
+
 // What prices are quoted per: decimal fractions of a unit, of a minute's seconds and of a
 // megabyte's kilobytes or bytes. The simplest come first, and win ties.
 const denominators = [
@@ -54,7 +58,7 @@ fn miss_count(tariff: Tariff, points: [Point], limit: Int) -> Int {
   var misses = 0
   for point in reverse points {
     if misses == limit { break }
-    misses += Int(tariff.charge(point.quantity) != point.amount)
+    misses += Int(not point.is_charged_by(tariff))
   }
 
   misses

@@ -1,0 +1,65 @@
+import random
+
+const steps: List<Positive> = [1, 6, 60]
+
+// Returns a call for each value, with the charge that's worked out from its value and its seconds.
+fn calls_at(values: [Int], charge: fn(Int, Int) -> Int) -> List<Line> {
+  var rng = random.new(1)
+  values.map(value => {
+    quantity = rng.between(1, 1_800)
+    Line { value, point: Point { quantity, amount: charge(value, quantity) } }
+  })
+}
+
+fn priced(values: [Int], price_at: fn(Int) -> Int) -> List<Line> {
+  calls_at(values, (value, seconds) => seconds.ceil_div(60) * price_at(value))
+}
+
+fn multiples(count: Size, spacing: Int = 1) -> List<Int> { List.filled_by(count, i => i * spacing) }
+
+test "a boundary in a gap is the lowest value that any group charges anew" {
+  sparse = priced(multiples(30, 100), value => if value < 1_001 { 5 } else { 6 })
+  dense = priced(multiples(100, 30), value => if value < 1_001 { 14 } else { 16 })
+  unchanged = priced(multiples(3_000), _ => 60)
+  expect fit([sparse], steps) == [1_100]
+  expect fit([sparse, unchanged, dense], steps) == [1_020]
+  expect fit([unchanged], steps) == []
+  expect fit([[]], steps) == []
+}
+
+test "a line that both tariffs explain stays with the old one" {
+  (earlier, later) = (Tariff { step: 60, price: 12 }, Tariff { step: 60, price: 12, minimum: 50 })
+  lines =
+    calls_at(multiples(600), (value, seconds) => [earlier, later][value / 300].charge(seconds))
+  first_short_call = try lines[300..].first_where(line => line.point.quantity <= 240)
+  expect first_short_call.value > 300
+  expect fit([lines], steps) == [first_short_call.value]
+}
+
+test "twenty lines make a range wherever they are, and the old tariff can return" {
+  start = 100 + 7 * each(0..20)
+  lines = priced(multiples(500), value => if start <= value < start + 20 { 8 } else { 2 })
+  expect fit([lines], steps) == [start, start + 20]
+}
+
+test "sixteen ranges are found, and no more" {
+  lines = priced(multiples(17 * 30), value => 10 + value / 30)
+  expect fit([copy lines[..16 * 30]], steps) == multiples(16, 30)[1..]
+  expect fit([lines], steps).size == 15
+}
+
+test "scattered wrong amounts make no range, even if they're all wrong alike" {
+  var rng = random.new(each(0..4))
+  chance = each(0.01, 0.1, 0.25)
+  expect fit([priced(multiples(3_000), _ => if rng.chance(chance) { 15 } else { 12 })], steps) == []
+}
+
+type Price = Int where 0 <= it < 3
+
+test "boundaries rise, whatever the values and prices" (groups: [List<(Int, Price)>; 3]) {
+  lines = groups.map(
+    group => group.sorted().flat_map(((value, price)) => priced(List.filled(10, value), _ => price))
+  )
+  found = fit(lines, steps)
+  expect found == Set.of(found).keys().sorted() and found.size < max_range_count
+}
