@@ -1,11 +1,14 @@
 // Proposes rates: for each pair of fields, it looks for the keys that choose a tariff, and then
 // fits a tariff to each category.
 
+part range_fitting
+
 import ./bills { Bill, Field, Layout }
+import ./boundary_fitting { Line }
 import ./planning { Proposal }
 import ./probes { rough_bits }
 import ./rate_keys { Key }
-import ./rates { Category, Positive, Rate, Tariff, max_key_count }
+import ./rates { Category, Positive, Rate, Tariff, max_key_count, max_keys_with_ranges }
 import ./sums { Source }
 import ./tariff_fitting { Point }
 
@@ -16,8 +19,9 @@ const max_values_per_key = 512
 const first_keys_tried = 3
 const proposals_per_field = 8
 
-// Roughly what one more tariff adds to a saved model.
+// Roughly what one more tariff, or one more boundary, adds to a saved model.
 const bits_per_tariff = 64
+const bits_per_boundary = 24
 
 pub fn propose(layout: Layout, sample: [Bill], steps: [Positive]) -> List<Proposal> {
   summary = layout.fields_in(none)
@@ -50,24 +54,31 @@ fn propose_among(
   probe = Probe.draw(sample, first_field.section, own + further_keys)
   var found = List.filled(own.size, List<Scored>())
   for quantity in 0..own.size {
-    quantities = probe.columns[quantity]
-    rows = quantities.sorted_indexes((a, b) => a < b).filter(row => quantities[row] != 0)
+    rows = probe.rows_by(quantity)
     for target in 0..own.size {
       if target == quantity { continue }
       pairing = Pairing { target, quantity, rows }
-      for keys in probe.likely_keys(pairing) {
-        rate = probe.fit(pairing, keys, steps)
-        saving = probe.saving(pairing, keys, rate)
-        if saving > 0 { found[target].push(Scored { rate, saving }) }
+      key_sets = probe.likely_keys(pairing).map(keys => keys.map(key => probe.fields[key]))
+      for by_value in key_sets {
+        plain = probe.fit(pairing, Guess { by_value }.keys(), steps)
+        found[target].push(plain)
+        ranged = probe.with_values_joined(pairing, plain, steps)
+        if ranged.rate.has_ranges() { found[target].push(ranged) }
       }
+
+      found[target].retain(scored => scored.saving > 0)
     }
   }
 
   var proposals = List<Proposal>()
   for target, field in own {
+    // Savings are only estimated here, so a rate with ranges doesn't push out one without.
+    var best = shortlist(found[target].filter(scored => not scored.rate.has_ranges()))
     for rate in shortlist(found[target]) {
-      proposals.push(Proposal { field, formula: :rate(rate) })
+      if rate.has_ranges() { best.push(fitted_to_all(sample, field, rate, steps)) }
     }
+
+    for rate in best { proposals.push(Proposal { field, formula: :rate(rate) }) }
   }
 
   proposals
@@ -98,6 +109,18 @@ fn Probe.draw(sample: [Bill], section: Size?, take fields: List<Field>) -> Probe
   }
 
   Probe { fields, columns, single_keys }
+}
+
+fn Probe.column(self, field: Field) -> [Int] {
+  @columns[@fields.find(field) else panic("a search only uses its probe's fields")]
+}
+
+// Returns the rows that have some quantity, from least to most.
+fn Probe.rows_by(self, quantity: Size) -> List<Int> {
+  quantities = @columns[quantity]
+  var rows = List.filled_by(quantities.size, row => row).filter(row => quantities[row] != 0)
+  rows.sort_by_int(row => quantities[row])
+  rows
 }
 
 // Starts from each of the best single keys, and adds more for as long as they help.
@@ -164,37 +187,37 @@ fn Probe.roughness(self, pairing: Pairing, grouping: Grouping) -> Int {
   bits
 }
 
-fn Probe.fit(self, pairing: Pairing, keys: [Int], steps: [Positive]) -> Rate {
-  var tariffs = Map<Category, Tariff>()
-  for category, rows in pairing.rows.group_by(row => @category(keys, row)) {
+fn Probe.fit(self, pairing: Pairing, take keys: List<Key>, steps: [Positive]) -> Scored {
+  var tariffs = List<(Category, Tariff)>()
+  var saving = -bits_per_boundary * keys.sum(key => key.boundaries.size)
+  for category, rows in @by_category(pairing.rows, keys) {
     points = rows.map(row => @point(pairing, row))
-    if tariff_fitting.fit(points, steps) is some(tariff) { tariffs[category] = tariff }
+    tariff = tariff_fitting.fit(points, steps) else continue
+    tariffs.push((category, tariff))
+    saving += points.sum(point => bits_saved(tariff, point)) - bits_per_tariff
   }
 
-  Rate {
-    quantity: @fields[pairing.quantity],
-    keys: keys.map(key => Key { field: @fields[key] }),
-    tariffs: Map.of_pairs(tariffs.into_list().sorted_by(((category, _)) => category)),
+  tariffs.sort_by(((category, _)) => category)
+  Scored {
+    rate: Rate { quantity: @fields[pairing.quantity], keys, tariffs: Map.of_pairs(tariffs) },
+    saving,
   }
 }
 
-fn Probe.saving(self, pairing: Pairing, keys: [Int], rate: Rate) -> Int {
-  var bits = -bits_per_tariff * rate.tariffs.size
-  for row in pairing.rows {
-    tariff = rate.tariffs.get(@category(keys, row)) else continue
-    Point { quantity, amount } = @point(pairing, row)
-    bits += rough_bits(amount) - rough_bits(amount -% tariff.charge(quantity))
-  }
-
-  bits
+fn bits_saved(tariff: Tariff, point: Point) -> Int {
+  rough_bits(point.amount) - rough_bits(point.amount -% tariff.charge(point.quantity))
 }
 
 fn Probe.point(self, pairing: Pairing, row: Int) -> Point {
   Point { quantity: @columns[pairing.quantity][row], amount: @columns[pairing.target][row] }
 }
 
-fn Probe.category(self, keys: [Int], row: Int) -> Category {
-  var category: Category = [0; max_key_count]
-  for i, key in keys { category[i] = @columns[key][row] }
-  category
+// The rows of each category stay in the order that they're given in.
+fn Probe.by_category(self, rows: [Int], keys: [Key]) -> Map<Category, List<Int>> {
+  columns = keys.map(key => @column(key.field))
+  rows.group_by(row => {
+    var category: Category = [0; max_key_count]
+    for i, key in keys { category[i] = key.choice(columns[i][row]) }
+    category
+  })
 }

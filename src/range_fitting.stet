@@ -1,0 +1,137 @@
+// Fits a rate with ranges, once there's a guess at which fields choose its tariff.
+
+part of rate_search
+
+// A key in `by_range` that has no boundaries is one range, so it chooses nothing.
+data Guess { by_value: List<Field>, by_range: List<Key> = [] }
+
+fn Guess.of(rate: Rate) -> Guess {
+  Guess {
+    by_value: rate.keys.filter(key => not key.has_ranges()).map(key => key.field),
+    by_range: rate.keys.filter(key => key.has_ranges()),
+  }
+}
+
+// Keys by value come before those by range, and a line's fields before the summary's.
+fn Guess.keys(self) -> List<Key> {
+  keys = @by_value.map(field => Key { field }) + @by_range.filter(key => key.has_ranges())
+  keys.sorted_by(key => (key.has_ranges(), key.field.section is none, key.field.column))
+}
+
+// Fits each key's boundaries while the other's stand still. Those may be rough at first, so two
+// keys get two turns each.
+fn Probe.fit_ranges(self, pairing: Pairing, take guess: Guess, steps: [Positive]) -> Scored {
+  for turn in 0..if guess.by_range.size == 1 { 1 } else { 4 } {
+    key = guess.by_range.pop() else panic("the guess has a key by range")
+    boundaries = @fit_boundaries(pairing, key.field, guess.keys(), steps)
+    guess.by_range.insert(0, Key { field: key.field, boundaries })
+    if turn > 0 and boundaries == key.boundaries { break }
+  }
+
+  loop {
+    scored = @fit(pairing, guess.keys(), steps)
+    guess.by_range = without_idle_boundaries(scored.rate)
+    if guess.keys() == scored.rate.keys { return scored }
+  }
+}
+
+fn Probe.fit_boundaries(
+  self,
+  pairing: Pairing,
+  field: Field,
+  others: [Key],
+  steps: [Positive],
+) -> List<Int> {
+  values = @column(field)
+
+  // Rows with equal values go back to the probe's random order, so that any stretch of them has all
+  // sizes of quantity.
+  var rows = copy pairing.rows
+  rows.sort_by_int(row => row)
+  rows.sort_by_int(row => values[row])
+  groups = @by_category(rows, others).map((_, members) => {
+    members.map(row => Line { value: values[row], point: @point(pairing, row) })
+  })
+
+  boundary_fitting.fit(groups, steps)
+}
+
+// Returns the keys that have ranges, less each boundary that has the same tariffs on both sides.
+fn without_idle_boundaries(rate: Rate) -> List<Key> {
+  var keys = List<Key>()
+  for index, key in rate.keys {
+    if not key.has_ranges() { continue }
+    var boundaries = List<Int>()
+    for range, boundary in key.boundaries {
+      if price_list(rate, index, range) != price_list(rate, index, range + 1) {
+        boundaries.push(boundary)
+      }
+    }
+
+    keys.push(Key { field: key.field, boundaries })
+  }
+
+  keys
+}
+
+// Returns the tariffs for one choice of one key, by what the other keys choose.
+fn price_list(rate: Rate, key: Size, choice: Int) -> Map<Category, Tariff> {
+  var tariffs = Map<Category, Tariff>()
+  for category, tariff in rate.tariffs {
+    if category[key] != choice { continue }
+    var others = category
+    others[key] = 0
+    tariffs[others] = tariff
+  }
+
+  tariffs
+}
+
+// Turns keys by value into keys by range where that saves bits, as it does for the hour of the day.
+// The key with the most values has the most to gain, so it goes first.
+fn Probe.with_values_joined(self, pairing: Pairing, scored: Scored, steps: [Positive]) -> Scored {
+  rate = scored.rate
+  choices = List.filled_by(rate.keys.size, key => {
+    Set.of(rate.tariffs.map((category, _) => category[key])).keys().sorted()
+  })
+
+  var best = scored
+  for index in choices.sorted_indexes((a, b) => a.size > b.size) {
+    key = rate.keys[index]
+    var guess = Guess.of(best.rate)
+    if guess.by_range.size == max_keys_with_ranges { break }
+    if key.has_ranges() or not has_neighbors_alike(rate, index, choices[index]) { continue }
+
+    guess.by_value.retain(field => field != key.field)
+    guess.by_range.push(key)
+    joined = @fit_ranges(pairing, guess, steps)
+    if joined.saving > best.saving { best = joined }
+  }
+
+  best
+}
+
+// Whether a key has two values in a row that share some tariff, and differ in none. It also has to
+// have a third, or joining them would leave it nothing to choose.
+fn has_neighbors_alike(rate: Rate, key: Size, values: [Int]) -> Bool {
+  lists = values.map(value => price_list(rate, key, value))
+  lists.size > 2 and any i in 1..lists.size {
+    matches = lists[i].filter_map(
+      (others, tariff) => lists[i - 1].get(others).map(below => below == tariff)
+    )
+    matches.has(true) and not matches.has(false)
+  }
+}
+
+// A probe leaves out lines beside each boundary, so the last fit is to every line of the sample.
+fn fitted_to_all(sample: [Bill], target: Field, rate: Rate, steps: [Positive]) -> Rate {
+  line_count = sample.sum(bill => bill.line_count(target.section))
+  if line_count <= probe_size { return rate }
+
+  fields = [target, rate.quantity] + rate.keys.map(key => key.field)
+  columns =
+    probes.draw(sample, target.section, fields.map(field => Source.value(field)), line_count)
+  whole = Probe { fields, columns, single_keys: [] }
+  rows = whole.rows_by(1)
+  whole.fit_ranges(Pairing { target: 0, quantity: 1, rows }, Guess.of(rate), steps).rate
+}
