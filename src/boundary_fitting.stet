@@ -6,7 +6,7 @@
 // pay.
 
 import ./rates { Positive, Tariff }
-import ./tariff_fitting { Point }
+import ./tariff_fitting { Point, miss_count }
 
 pub const max_range_count = 16
 
@@ -39,15 +39,13 @@ fn tariffs_among(lines: [Line], steps: [Positive]) -> List<Tariff> {
   var tariffs = List<Tariff>(), stretches = Deque<(Int, Int)>()
   stretches.push_back((0, lines.size))
   while tariffs.size < max_tariffs_per_group and stretches.pop_front() is some((start, end)) {
-    stretch = lines[start..end]
-    hits_needed =
-      (tariffs.map(tariff => hit_count(tariff, stretch)).max() else 0) + lines_per_tariff
-    if hits_needed > stretch.size { continue }
+    var points = lines[start..end].map(line => line.point), misses: Int = points.size
+    for tariff in tariffs { misses = miss_count(tariff, points, misses) }
+    if misses < lines_per_tariff { continue }
 
-    var points = stretch.map(line => line.point)
     points.sort_by_int(point => point.quantity)
     if tariff_fitting.fit(points, steps) is some(tariff)
-        and hit_count(tariff, stretch) >= hits_needed {
+        and miss_count(tariff, points, misses) + lines_per_tariff <= misses {
       tariffs.push(tariff)
     }
 
@@ -185,7 +183,7 @@ fn best_place(groups: [Group], boundaries: [Int], index: Int) -> Int {
     (below, above) = (group.lines_in(boundaries, index), group.lines_in(boundaries, index + 1))
     (earlier, later) = (group.best_tariff(below), group.best_tariff(above))
     for line in below + above {
-      vote = Int(line.is_explained_by(earlier)) - Int(line.is_explained_by(later))
+      vote = Int(line.point.is_explained_by(earlier)) - Int(line.point.is_explained_by(later))
       votes.get_or_insert(line.value, 0) += vote
     }
   }
@@ -202,10 +200,6 @@ fn best_place(groups: [Group], boundaries: [Int], index: Int) -> Int {
 
 fn Group.best_tariff(self, lines: [Line]) -> Tariff? {
   if lines.is_empty() { none } else { @tariffs.min_by(tariff => -hit_count(tariff, lines)) }
-}
-
-fn Line.is_explained_by(self, tariff: Tariff?) -> Bool {
-  tariff is some(present) and @point.is_charged_by(present)
 }
 
 fn Group.lines_in(self, boundaries: [Int], range: Int) -> [Line] {

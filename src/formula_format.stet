@@ -278,8 +278,7 @@ fn read_key(edit input: Cursor, with_ranges: Bool) -> Key {
   }
 
   field = read_field(edit input)
-  if not with_ranges { return Key { field } }
-  boundaries = read_boundaries(edit input)
+  boundaries = if with_ranges { read_boundaries(edit input) } else { List<Int>() }
   if not rate_keys.are_rising(boundaries) { fail Malformed {} }
   Key { field, boundaries }
 }

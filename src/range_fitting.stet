@@ -21,7 +21,7 @@ fn Guess.keys(self) -> List<Key> {
 // Fits each key's boundaries while the other's stand still. Those may be rough at first, so two
 // keys get two turns each.
 fn Probe.fit_ranges(self, pairing: Pairing, take guess: Guess, steps: [Positive]) -> Scored {
-  for turn in 0..if guess.by_range.size == 1 { 1 } else { 4 } {
+  for turn in 0..[0, 1, 4][guess.by_range.size] {
     key = guess.by_range.pop() else panic("the guess has a key by range")
     boundaries = @fit_boundaries(pairing, key.field, guess.keys(), steps)
     guess.by_range.insert(0, Key { field: key.field, boundaries })
@@ -89,7 +89,7 @@ fn price_list(rate: Rate, key: Size, choice: Int) -> Map<Category, Tariff> {
 
 // Turns keys by value into keys by range where that saves bits, as it does for the hour of the day.
 // The key with the most values has the most to gain, so it goes first.
-fn Probe.with_values_joined(self, pairing: Pairing, scored: Scored, steps: [Positive]) -> Scored {
+fn Probe.with_values_joined(self, pairing: Pairing, scored: Scored, steps: [Positive]) -> Scored? {
   rate = scored.rate
   choices = List.filled_by(rate.keys.size, key => {
     Set.of(rate.tariffs.map((category, _) => category[key])).keys().sorted()
@@ -108,7 +108,7 @@ fn Probe.with_values_joined(self, pairing: Pairing, scored: Scored, steps: [Posi
     if joined.saving > best.saving { best = joined }
   }
 
-  best
+  if best.saving > scored.saving { best } else { none }
 }
 
 // Whether a key has two values in a row that share some tariff, and differ in none. It also has to
@@ -125,13 +125,16 @@ fn has_neighbors_alike(rate: Rate, key: Size, values: [Int]) -> Bool {
 
 // A probe leaves out lines beside each boundary, so the last fit is to every line of the sample.
 fn fitted_to_all(sample: [Bill], target: Field, rate: Rate, steps: [Positive]) -> Rate {
-  line_count = sample.sum(bill => bill.line_count(target.section))
-  if line_count <= probe_size { return rate }
+  size = line_count(sample, target.section)
+  if not rate.has_ranges() or size <= probe_size { return rate }
 
   fields = [target, rate.quantity] + rate.keys.map(key => key.field)
-  columns =
-    probes.draw(sample, target.section, fields.map(field => Source.value(field)), line_count)
-  whole = Probe { fields, columns, single_keys: [] }
+  columns = probes.draw(sample, target.section, fields.map(field => Source.value(field)), size)
+  whole = Probe { fields, columns }
   rows = whole.rows_by(1)
-  whole.fit_ranges(Pairing { target: 0, quantity: 1, rows }, Guess.of(rate), steps).rate
+  useful_steps = if has_price(rate) { steps } else { [] }
+  whole.fit_ranges(Pairing { target: 0, quantity: 1, rows }, Guess.of(rate), useful_steps).rate
 }
+
+// A rate with no price is just flat fees, which are far quicker to fit.
+fn has_price(rate: Rate) -> Bool { rate.tariffs.any((_, tariff) => tariff.price != 0) }

@@ -1,14 +1,15 @@
 // Proposes rates: for each pair of fields, it looks for the keys that choose a tariff, and then
 // fits a tariff to each category.
 
-part range_fitting
+part range_search, range_fitting
 
 import ./bills { Bill, Field, Layout }
-import ./boundary_fitting { Line }
+import ./boundary_fitting { Line, max_range_count }
 import ./planning { Proposal }
 import ./probes { rough_bits }
 import ./rate_keys { Key }
 import ./rates { Category, Positive, Rate, Tariff, max_key_count, max_keys_with_ranges }
+import ./spreads { Signed, Spread }
 import ./sums { Source }
 import ./tariff_fitting { Point }
 
@@ -34,13 +35,20 @@ pub fn propose(layout: Layout, sample: [Bill], steps: [Positive]) -> List<Propos
 }
 
 // Some lines of one section. Targets, quantities and keys are all indexes of its columns.
-data Probe { fields: List<Field>, columns: List<List<Int>>, single_keys: List<Grouping> }
+data Probe {
+  fields: List<Field>,
+  columns: List<List<Int>>,
+  single_keys: List<Grouping> = [],
+  spreads: List<Spread> = [],
+}
 
 // Sorts a probe's rows by the values of some keys. The groups are numbered from 0.
 data Grouping { keys: List<Int>, group_of: List<Int>, count: Size }
 
 // A target and a quantity, with the rows that have some quantity, from least to most.
 data Pairing { target: Size, quantity: Size, rows: [Int] }
+
+data KeySet { fields: List<Field>, roughness: Int }
 
 data Scored { rate: Rate, saving: Int }
 
@@ -52,47 +60,81 @@ fn propose_among(
 ) -> List<Proposal> {
   [first_field, ..] = own else return []
   probe = Probe.draw(sample, first_field.section, own + further_keys)
+  lines_per_row = line_count(sample, first_field.section).ceil_div(probe_size)
+  rows_by_quantity = List.filled_by(own.size, quantity => probe.rows_by(quantity))
   var found = List.filled(own.size, List<Scored>())
-  for quantity in 0..own.size {
-    rows = probe.rows_by(quantity)
-    for target in 0..own.size {
-      if target == quantity { continue }
-      pairing = Pairing { target, quantity, rows }
-      key_sets = probe.likely_keys(pairing).map(keys => keys.map(key => probe.fields[key]))
-      for by_value in key_sets {
-        plain = probe.fit(pairing, Guess { by_value }.keys(), steps)
-        found[target].push(plain)
-        ranged = probe.with_values_joined(pairing, plain, steps)
-        if ranged.rate.has_ranges() { found[target].push(ranged) }
-      }
 
-      found[target].retain(scored => scored.saving > 0)
+  // Amounts go before codes, so that it's known by then which prices a code chooses.
+  for target in probe.spreads[..own.size].sorted_indexes(
+    (a, b) => a.value_count() > b.value_count()
+  ) {
+    barred = probe.priced_by(target, found)
+    var rates_found = List<Scored>()
+    for quantity, rows in rows_by_quantity {
+      if quantity == target { continue }
+      rates_found += probe.rates_for(Pairing { target, quantity, rows }, barred, steps)
     }
+
+    found[target] = worth_measuring(rates_found, lines_per_row)
   }
 
   var proposals = List<Proposal>()
   for target, field in own {
-    // Savings are only estimated here, so a rate with ranges doesn't push out one without.
-    var best = shortlist(found[target].filter(scored => not scored.rate.has_ranges()))
-    for rate in shortlist(found[target]) {
-      if rate.has_ranges() { best.push(fitted_to_all(sample, field, rate, steps)) }
+    for scored in found[target] {
+      proposals.push(Proposal {
+        field,
+        formula: :rate(fitted_to_all(sample, field, scored.rate, steps)),
+      })
     }
-
-    for rate in best { proposals.push(Proposal { field, formula: :rate(rate) }) }
   }
 
   proposals
 }
 
+fn Probe.rates_for(self, pairing: Pairing, barred: [Field], steps: [Positive]) -> List<Scored> {
+  key_sets = @likely_keys(pairing)
+  plain = key_sets.map(set => @fit(pairing, Guess { by_value: set.fields }.keys(), steps))
+  can_show_price = tariff_fitting.differ_widely(@columns[pairing.target])
+  search = RangeSearch {
+    probe: self,
+    pairing,
+    barred,
+    steps: if can_show_price { steps } else { [] },
+  }
+
+  (plain + search.run(key_sets, plain)).filter(scored => scored.saving > 0)
+}
+
+// Savings are only estimated here, so a rate with ranges doesn't push out one without. It's slow to
+// finish, so it also has to come near the best.
+fn worth_measuring(found: [Scored], lines_per_row: Int) -> List<Scored> {
+  plain = found.filter(scored => not scored.rate.has_ranges()).sorted_by(scored => -scored.saving)
+  best = shortlist(found.sorted_by(scored => -scored.sample_saving(lines_per_row)))
+  shortlist(plain) + best.filter(scored => {
+    scored.rate.has_ranges()
+      and 4 * scored.sample_saving(lines_per_row) > 3 * best[0].sample_saving(lines_per_row)
+  })
+}
+
+// A narrow range may only pay over the whole sample. What it saves there is rare exceptions, which
+// take about twice their rough bits.
+fn Scored.sample_saving(self, lines_per_row: Int) -> Int {
+  2 * lines_per_row * (@saving + model_bits(@rate)) - model_bits(@rate)
+}
+
+fn line_count(sample: [Bill], section: Size?) -> Int {
+  sample.sum(bill => bill.line_count(section))
+}
+
 // A worse rate is only of use if a better one would close a loop, so it has to do without at least
 // one input of each better one.
-fn shortlist(found: [Scored]) -> List<Rate> {
-  var kept = List<Rate>()
-  for scored in found.sorted_by(scored => -scored.saving) {
+fn shortlist(best_first: [Scored]) -> List<Scored> {
+  var kept = List<Scored>()
+  for scored in best_first {
     if kept.size == proposals_per_field { break }
     inputs = scored.rate.inputs()
-    if kept.all(better => better.inputs().any(input => not inputs.has(input))) {
-      kept.push(scored.rate)
+    if kept.all(better => better.rate.inputs().any(input => not inputs.has(input))) {
+      kept.push(scored)
     }
   }
 
@@ -108,12 +150,14 @@ fn Probe.draw(sample: [Bill], section: Size?, take fields: List<Field>) -> Probe
     single_keys.push(Grouping { keys: [key], group_of, count: values.size })
   }
 
-  Probe { fields, columns, single_keys }
+  Probe { spreads: columns.map(column => Spread.of(column)), fields, columns, single_keys }
 }
 
-fn Probe.column(self, field: Field) -> [Int] {
-  @columns[@fields.find(field) else panic("a search only uses its probe's fields")]
+fn Probe.index_of(self, field: Field) -> Int {
+  @fields.find(field) else panic("a search only uses its probe's fields")
 }
+
+fn Probe.column(self, field: Field) -> [Int] { @columns[@index_of(field)] }
 
 // Returns the rows that have some quantity, from least to most.
 fn Probe.rows_by(self, quantity: Size) -> List<Int> {
@@ -124,7 +168,7 @@ fn Probe.rows_by(self, quantity: Size) -> List<Int> {
 }
 
 // Starts from each of the best single keys, and adds more for as long as they help.
-fn Probe.likely_keys(self, pairing: Pairing) -> List<List<Int>> {
+fn Probe.likely_keys(self, pairing: Pairing) -> List<KeySet> {
   usable = List
     .filled_by(@single_keys.size, i => i)
     .filter(i => { not @single_keys[i].keys.has(pairing.target) })
@@ -147,7 +191,8 @@ fn Probe.likely_keys(self, pairing: Pairing) -> List<List<Int>> {
 
   // Fitting is slow, and most pairs of fields are unrelated.
   promising = @scatter(pairing) * 7 / 8
-  tried.filter_map(((keys, roughness)) => if roughness < promising { keys } else { none })
+  tried.retain(((_, roughness)) => roughness < promising)
+  tried.map(((keys, roughness)) => KeySet { fields: keys.map(key => @fields[key]), roughness })
 }
 
 // Estimates the bits that the amounts take with no formula, from neighbors in the probe's random
@@ -180,28 +225,34 @@ fn Probe.roughness(self, pairing: Pairing, grouping: Grouping) -> Int {
   for row in pairing.rows {
     point = Point { quantity: quantities[row], amount: amounts[row] }
     below = replace(edit latest[grouping.group_of[row]], point)
-    scaled = (below.amount *% point.quantity).checked_div(below.quantity) else below.amount
+    scaled = scaled_amount(below, point.quantity)
     bits += min(rough_bits(point.amount -% below.amount), rough_bits(point.amount -% scaled))
   }
 
   bits
 }
 
+fn scaled_amount(point: Point, quantity: Int) -> Int {
+  (point.amount *% quantity).checked_div(point.quantity) else point.amount
+}
+
 fn Probe.fit(self, pairing: Pairing, take keys: List<Key>, steps: [Positive]) -> Scored {
-  var tariffs = List<(Category, Tariff)>()
-  var saving = -bits_per_boundary * keys.sum(key => key.boundaries.size)
+  var tariffs = List<(Category, Tariff)>(), bits = 0
   for category, rows in @by_category(pairing.rows, keys) {
     points = rows.map(row => @point(pairing, row))
     tariff = tariff_fitting.fit(points, steps) else continue
     tariffs.push((category, tariff))
-    saving += points.sum(point => bits_saved(tariff, point)) - bits_per_tariff
+    bits += points.sum(point => bits_saved(tariff, point))
   }
 
   tariffs.sort_by(((category, _)) => category)
-  Scored {
-    rate: Rate { quantity: @fields[pairing.quantity], keys, tariffs: Map.of_pairs(tariffs) },
-    saving,
-  }
+  rate = Rate { quantity: @fields[pairing.quantity], keys, tariffs: Map.of_pairs(tariffs) }
+  Scored { saving: bits - model_bits(rate), rate }
+}
+
+fn model_bits(rate: Rate) -> Int {
+  bits_per_tariff * rate.tariffs.size
+    + bits_per_boundary * rate.keys.sum(key => key.boundaries.size)
 }
 
 fn bits_saved(tariff: Tariff, point: Point) -> Int {
@@ -214,6 +265,10 @@ fn Probe.point(self, pairing: Pairing, row: Int) -> Point {
 
 // The rows of each category stay in the order that they're given in.
 fn Probe.by_category(self, rows: [Int], keys: [Key]) -> Map<Category, List<Int>> {
+  if keys.is_empty() and not rows.is_empty() {
+    return Map.of_pairs([([0; max_key_count], copy rows)])
+  }
+
   columns = keys.map(key => @column(key.field))
   rows.group_by(row => {
     var category: Category = [0; max_key_count]

@@ -12,6 +12,10 @@ pub inline fn Point.is_charged_by(self, tariff: Tariff) -> Bool {
   tariff.charge(@quantity) == @amount
 }
 
+pub fn Point.is_explained_by(self, tariff: Tariff?) -> Bool {
+  tariff is some(present) and @is_charged_by(present)
+}
+
 // What prices are quoted per: decimal fractions of a unit, of a minute's seconds and of a
 // megabyte's kilobytes or bytes. The simplest come first, and win ties.
 const denominators = [
@@ -24,10 +28,16 @@ const fee_voter_count = 31
 // Rounding keeps an amount within a cent of the true line. The rest allows for an imperfect fit.
 const tolerance = 1.5
 
+// Amounts that are all within a few cents lie near a line, whether or not they have a price.
+pub fn differ_widely(amounts: [Int]) -> Bool {
+  amounts.min() is some(least)
+    and amounts.any(amount => F64(i128(amount) - least) > 2.0 * tolerance)
+}
+
 // Returns a tariff that explains most of the points. They have to be in order of quantity.
 pub fn fit(all_points: [Point], steps: [Positive]) -> Tariff? {
   if all_points.size < 2 { return none }
-  points = thinned(all_points, max_point_count)
+  var points = thinned(all_points, max_point_count)
   amounts = points.map(point => point.amount)
 
   // If there's a minimum charge, the smallest quantities show it.
@@ -41,20 +51,24 @@ pub fn fit(all_points: [Point], steps: [Positive]) -> Tariff? {
   var best: Tariff? = none, misses_to_beat = points.size.ceil_div(2)
   for tariff in candidates {
     misses = miss_count(tariff, points, misses_to_beat)
-    if misses < misses_to_beat { (best, misses_to_beat) = (tariff, misses) }
+    if misses == misses_to_beat { continue }
+    (best, misses_to_beat) = (tariff, misses)
+
+    // Most rivals miss the same points, so they're ruled out soonest if those are counted first.
+    points.sort_by_int(point => Int(not point.is_charged_by(tariff)))
   }
 
   best
 }
 
 // Returns at most `count` of the points, evenly spaced.
-fn thinned(points: [Point], count: Positive) -> List<Point> {
+pub fn thinned(points: [Point], count: Positive) -> List<Point> {
   kept = min(count, points.size)
   List.filled_by(kept, i => points[(i + 1) * points.size / kept - 1])
 }
 
 // It stops counting at the limit, and starts with the largest quantities, where wrong prices miss.
-fn miss_count(tariff: Tariff, points: [Point], limit: Int) -> Int {
+pub fn miss_count(tariff: Tariff, points: [Point], limit: Int) -> Int {
   var misses = 0
   for point in reverse points {
     if misses == limit { break }
@@ -65,6 +79,10 @@ fn miss_count(tariff: Tariff, points: [Point], limit: Int) -> Int {
 }
 
 fn tariffs_near(points: [Point], step: Positive, minimum: Int?) -> List<Tariff> {
+  // A line takes three levels, and most steps are too large to give that many.
+  [first, .., last] = points else return []
+  if i128(last.quantity.ceil_div(step)) - first.quantity.ceil_div(step) < 2 { return [] }
+
   // Each count of steps gets one vote, or the many short calls would swamp the few long ones.
   levels = points.chunks_by(point => point.quantity.ceil_div(step)).map(run => {
     amount = majority(run.map(point => point.amount))
@@ -76,6 +94,7 @@ fn tariffs_near(points: [Point], step: Positive, minimum: Int?) -> List<Tariff> 
   var tariffs = List<Tariff>()
   for (price, per) in prices_near(line) {
     for rounding in Rounding.all {
+      if per == 1 and rounding != :down { continue }
       bare = Tariff { step, price, per, rounding }
       fee = majority(voters.map(point => point.amount -% bare.charge(point.quantity)))
       tariffs.push(Tariff { ..bare, fee, minimum })

@@ -1,4 +1,4 @@
-import billpack { Bill, Layout }
+import billpack { Bill, Layout, Section }
 import random { Rng }
 
 // Returns the formulas that are learned from some made-up bills, in alphabetical order.
@@ -15,4 +15,8 @@ pub fn learned(layout: Layout, count: Size, make_bill: fn(edit Rng) -> Bill) -> 
 
 pub fn slip(edit rng: Rng, chance: F64) -> Int {
   if rng.chance(chance) { 1 + rng.below(9) } else { 0 }
+}
+
+pub fn layout_of(take summary: List<Text>, take columns: List<Text>) -> Layout {
+  Layout { summary, sections: [Section { name: "calls", columns }] }
 }

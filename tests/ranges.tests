@@ -1,9 +1,5 @@
-import billpack { Bill, Layout, Lines, Section }
-import ./helpers { learned, slip }
-
-fn layout_of(take summary: List<Text>, take columns: List<Text>) -> Layout {
-  Layout { summary, sections: [Section { name: "calls", columns }] }
-}
+import billpack { Bill, Lines }
+import ./helpers { layout_of, learned, slip }
 
 test "hours that share a price become one range, and zones that don't stay apart" {
   formulas = learned(layout_of([], ["hour", "zone", "seconds", "charge"]), 100, (edit rng) => {

@@ -1,0 +1,238 @@
+// Looks for the fields whose ranges choose a tariff. A rate that lacks such a field charges too
+// little among some of its values and too much among others, while wrong amounts fall anywhere.
+
+part of rate_search
+
+const suspects_tried = 4
+const max_fits_per_start = 8
+
+// A guess is tried on a few lines of a few categories before its boundaries are fitted.
+const trial_count = 8
+const rows_per_trial = 16
+
+// A price only shows over a wide stretch of quantities.
+const quantity_bin_count = 4
+
+// The search for one pairing's rates with ranges. They may not read the barred fields.
+data RangeSearch { probe: read Probe, pairing: Pairing, barred: [Field], steps: [Positive] }
+
+// A guess, and a field that it's suspected to lack.
+data Lead { guess: Guess, field: Field }
+
+// Returns the fields whose price a code chooses, where that saves far more than the code takes. A
+// call's zone often follows from ranges of its charge, but such a rate would only close a loop.
+fn Probe.priced_by(self, code: Size, found: [List<Scored>]) -> List<Field> {
+  code_bits = @columns[code].sum(value => rough_bits(value))
+  var priced = List<Field>()
+  for target, best in found {
+    for scored in best {
+      is_key = scored.rate.keys.has(Key { field: @fields[code] })
+      if is_key and has_price(scored.rate) and 2 * scored.saving > 3 * code_bits {
+        priced.push_unique(@fields[target])
+      }
+    }
+  }
+
+  priced
+}
+
+// `plain` has the rate that was fitted for each set of keys by value.
+fn RangeSearch.run(self, key_sets: [KeySet], plain: [Scored]) -> List<Scored> {
+  if @barred.has(@quantity()) { return [] }
+  if @steps.is_empty() and not @is_for_flat_fees() { return [] }
+
+  var found = List<Scored>(), tried = plain.map(scored => scored.rate.keys)
+  for i, start in plain {
+    if start.rate.keys.any(key => @barred.has(key.field)) { continue }
+    found.push(start)
+    if not is_good_start(key_sets, i) { continue }
+
+    // With no tariff, only like quantities are compared, which can't show a price for large ones.
+    var leads = @leads(Guess.of(start.rate), start.rate)
+    if start.rate.tariffs.is_empty() {
+      leads.insert(0, Lead { guess: Guess.of(start.rate), field: @quantity() })
+    }
+
+    found += @follow(leads, edit tried)
+  }
+
+  // Under many prices, an amount can look unrelated to its quantity.
+  if key_sets.all(set => not set.fields.is_empty()) {
+    found += @follow(@leads(Guess { by_value: [] }, @without_tariffs([])), edit tried)
+  }
+
+  found += found.filter_map(scored => @probe.with_values_joined(@pairing, scored, @steps))
+  found.retain(scored => scored.rate.has_ranges())
+  found + found.filter_map(scored => without_own_quantity(scored))
+}
+
+// Whether each key of a set helps, and it doesn't just group the rows as an earlier set does.
+fn is_good_start(key_sets: [KeySet], index: Int) -> Bool {
+  set = key_sets[index]
+  key_sets[..index].all(earlier => earlier.roughness != set.roughness)
+    and not key_sets.any(
+      part => part.roughness < set.roughness and part.fields.all(field => set.fields.has(field))
+    )
+}
+
+// Flat fees can take a key as their quantity, in case the one that they were found with closes a
+// loop.
+fn without_own_quantity(scored: Scored) -> Scored? {
+  if has_price(scored.rate) { return none }
+  key = try scored.rate.keys.last()
+  Scored { rate: Rate { ..scored.rate, quantity: key.field }, saving: scored.saving }
+}
+
+// Adds keys, one at a time, for as long as some field is suspected. It follows each lead to its end
+// before it takes the next.
+fn RangeSearch.follow(self, take leads: List<Lead>, edit tried: List<List<Key>>) -> List<Scored> {
+  var found = List<Scored>()
+  while found.size < max_fits_per_start and leads.pop() is some(lead) {
+    guess = @guess_from(lead) else continue
+    keys = guess.keys()
+    if tried.has(keys) { continue }
+    tried.push(keys)
+
+    // The first of two may only resemble the right field, as a bill's total does its date.
+    if guess.by_range is [_, second] {
+      leads.insert(0, Lead { guess: Guess { by_value: guess.by_value }, field: second.field })
+    }
+
+    if @steps_worth_fitting(keys) is some(steps) {
+      scored = @probe.fit_ranges(@pairing, guess, steps)
+      found.push(scored)
+      if scored.rate.keys.any(key => key.field == lead.field) {
+        leads += @leads(guess, scored.rate)
+        continue
+      }
+    }
+
+    // The suspect may only show its worth along with another key.
+    leads += @leads(guess, @without_tariffs(keys)).last_items(1)
+  }
+
+  found
+}
+
+// Adds the suspect to the guess, if there's room. Until they're fitted, its ranges are even bins.
+fn RangeSearch.guess_from(self, lead: Lead) -> Guess? {
+  if not lead.guess.has_room_for(lead.field) { return none }
+  var guess = copy lead.guess
+  value_count = @spread(lead.field).value_count()
+  if value_count > max_range_count and guess.by_range.size < max_keys_with_ranges {
+    guess.by_range.push(Key { field: lead.field })
+  } else if value_count <= max_values_per_key {
+    guess.by_value.push(lead.field)
+  } else {
+    return none
+  }
+
+  var room = @pairing.rows.size / spreads.min_rows_per_bin
+  for field in guess.by_value { room /= @spread(field).value_count() }
+  if guess.by_range.size == 2 { room = room.isqrt() }
+  guess.by_range = guess.by_range.map(key => {
+    most = if key.field == @quantity() { quantity_bin_count } else { spreads.max_bin_count }
+    Key { field: key.field, boundaries: @spread(key.field).quantiles(room.clamp(2, most)) }
+  })
+
+  guess
+}
+
+fn Guess.has_room_for(self, field: Field) -> Bool {
+  taken = @by_value + @by_range.map(key => key.field)
+  taken.size < max_key_count and not taken.has(field)
+}
+
+// Fitting boundaries is slow, so this tries a few categories, which are picked by their size. It
+// returns none if their tariffs miss too many lines, and no steps if they're all flat fees.
+fn RangeSearch.steps_worth_fitting(self, keys: [Key]) -> List<Positive>? {
+  // With two fields in bins, more categories lie across a boundary. But if one amount is common,
+  // tariffs explain many lines by chance.
+  leeway = if keys.count(key => key.has_ranges()) == 2 { 0.8 } else { 0.65 }
+  by_chance = 2.0 * @probe.spreads[@pairing.target].largest_share()
+  allowed = F64(trial_count) * max(leeway - by_chance, 0.25)
+
+  var rows_passed = 0, trial = 0, missed = 0.0, shows_price = false
+  for _, rows in @probe.by_category(@pairing.rows, keys) {
+    rows_passed += rows.size
+    while (2 * trial + 1) * @pairing.rows.size < 2 * trial_count * rows_passed {
+      points = rows.map(row => @probe.point(@pairing, row))
+      tariff = tariff_fitting.fit(tariff_fitting.thinned(points, rows_per_trial), @steps)
+      hits = points.filter(point => point.is_explained_by(tariff))
+      missed += 1.0 - F64(hits.size) / F64(points.size)
+      if missed > allowed { return none }
+      shows_price = shows_price
+        or (3 * hits.size > 2 * points.size
+          and tariff_fitting.differ_widely(hits.map(point => point.amount)))
+      trial += 1
+    }
+  }
+
+  if shows_price { return copy @steps }
+  if @is_for_flat_fees() { List<Positive>() } else { none }
+}
+
+// Any quantity would do for flat fees, so they're only sought with the one that's least often 0.
+fn RangeSearch.is_for_flat_fees(self) -> Bool {
+  target = @probe.fields[@pairing.target]
+  others = @probe.fields.filter(field => field.section == target.section and @may_read(field))
+  others.min_by(field => @probe.column(field).count(value => value == 0)) == @quantity()
+}
+
+// Suspects the fields that best tell a rate's dear lines from its cheap ones. The likeliest is
+// last.
+fn RangeSearch.leads(self, guess: Guess, rate: Rate) -> List<Lead> {
+  fields = @probe.fields.filter(field => @may_read(field) and guess.has_room_for(field))
+  if fields.is_empty() { return [] }
+
+  signs = @signs(rate)
+  var ranked =
+    fields.filter_map(field => @spread(field).bunching(signs).map(bunching => (bunching, field)))
+  (best, _) = ranked.max_by(((bunching, _)) => bunching.fine) else return []
+  ranked.sort_by(((bunching, _)) => -bunching.broad)
+  var suspects = List<Field>()
+  for (bunching, field) in ranked {
+    if suspects.size == suspects_tried { break }
+    if bunching.fine < 0.6 * best.fine { continue }
+    if not suspects.any(better => @spread(better).is_like(@spread(field))) { suspects.push(field) }
+  }
+
+  suspects.reversed().map(field => Lead { guess, field })
+}
+
+// Compares each amount with its tariff's charge. With no tariff, it's compared with the amount for
+// the next smaller quantity, as it stands or scaled up.
+fn RangeSearch.signs(self, rate: Rate) -> List<Signed> {
+  var signs = List<Signed>()
+  for category, rows in @probe.by_category(@pairing.rows, rate.keys) {
+    tariff = rate.tariffs.get(category)
+    var below = @probe.point(@pairing, rows[0])
+    for row in rows {
+      point = @probe.point(@pairing, row)
+      expected = if tariff is some(known) {
+        known.charge(point.quantity)
+      } else if point.amount == below.amount {
+        below.amount
+      } else {
+        scaled_amount(below, point.quantity)
+      }
+
+      signs.push(Signed { row, sign: Int(point.amount > expected) - Int(point.amount < expected) })
+      below = point
+    }
+  }
+
+  signs
+}
+
+fn RangeSearch.may_read(self, field: Field) -> Bool {
+  field != @probe.fields[@pairing.target] and not @barred.has(field)
+}
+
+fn RangeSearch.quantity(self) -> Field { @probe.fields[@pairing.quantity] }
+
+fn RangeSearch.spread(self, field: Field) -> read Spread { @probe.spreads[@probe.index_of(field)] }
+
+fn RangeSearch.without_tariffs(self, take keys: List<Key>) -> Rate {
+  Rate { quantity: @quantity(), keys, tariffs: Map() }
+}

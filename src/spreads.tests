@@ -1,0 +1,25 @@
+import random
+
+fn counting(count: Size) -> List<Int> { List.filled_by(count, i => i) }
+
+test "a common value gets a bin of its own" {
+  expect Spread.of(counting(100)).quantiles(4) == [25, 50, 75]
+  expect Spread.of(counting(10) + List.filled(90, 5)).quantiles(4) == [5, 6]
+  expect Spread.of([]).quantiles(4) == []
+}
+
+test "signs bunch if they come together, and not if they're scattered or all alike" {
+  spread = Spread.of(counting(2_000))
+  var rng = random.new(each(0..8))
+  together = counting(2_000).map(row => Signed { row, sign: Int(700 <= row < 720) })
+  scattered = counting(2_000).map(row => Signed { row, sign: Int(rng.chance(0.01)) })
+  expect spread.bunching(together) is not none
+  expect spread.bunching(scattered) is none
+  expect spread.bunching(counting(2_000).map(row => Signed { row, sign: 1 })) is none
+}
+
+test "a date is like its due date, and not like the day of the week" {
+  dates = Spread.of(counting(700))
+  expect dates.is_like(Spread.of(counting(700).map(day => day + 21)))
+  expect not dates.is_like(Spread.of(counting(700).map(day => day % 7)))
+}

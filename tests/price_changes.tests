@@ -1,0 +1,216 @@
+// Carriers whose prices change with the date or the time of day, with no code for it on the bill.
+
+import billpack { Bill, Layout, Lines, Model }
+import random { Rng }
+import ./helpers { layout_of, slip }
+
+// Each call has the given columns, and then its seconds and its charge.
+fn calls_at(
+  edit rng: Rng,
+  calls: [(List<Int>, Int)],
+  slip_chance: F64 = 0.0,
+  longest: Int = 1_800,
+) -> Lines {
+  var lines = Lines(calls[0].0.size + 2)
+  for (columns, price) in calls {
+    seconds = rng.between(1, longest)
+    lines.add(columns + [seconds, (seconds + 59) / 60 * price + slip(edit rng, slip_chance)])
+  }
+
+  lines
+}
+
+fn all_at(price: Int, count: Size = 40) -> List<(List<Int>, Int)> {
+  List.filled(count, (List<Int>(), price))
+}
+
+fn total_charge(calls: Lines) -> Int {
+  List.filled_by(calls.size, i => calls.line(i)[calls.width - 1]).sum()
+}
+
+// Learns a model, and checks that each bill comes back from a saved copy of it.
+fn model_of(layout: Layout, sample: [Bill]) -> Model {
+  model = billpack.learn(layout, sample)
+  loaded = Model.from_bytes(model.to_bytes())
+  for bill in sample {
+    if loaded.decode(model.encode(bill)) != bill { panic("a bill came back changed") }
+  }
+
+  loaded
+}
+
+// Whether the records average at most 3 bytes more than they do with no charge, usage or tax.
+fn is_close_to_free(model: Model, sample: [Bill]) -> Bool {
+  columns = model.layout().sections[0].columns
+  width = columns.size - 1
+  bare_sample = sample.map(bill => {
+    var calls = Lines(width)
+    for i in 0..bill.sections[0].size { calls.add(bill.sections[0].line(i)[..width]) }
+    Bill { summary: bill.summary.first_items(1), sections: [calls] }
+  })
+
+  bare =
+    billpack.learn(layout_of(model.layout().summary.first_items(1), columns[..width]), bare_sample)
+  sample.sum(bill => model.encode(bill).size) <= bare_sample.sum(bill => bare.encode(bill).size + 3)
+}
+
+const dated = layout_of(["date"], ["seconds", "charge"])
+
+fn every_other_day(later_price: Int, slip_chance: F64) -> List<Bill> {
+  var rng = random.new(1)
+  List.filled_by(1_000, i => {
+    date = 19_000 + 2 * i
+    price = if date < 20_001 { 12 } else { later_price }
+    Bill { summary: [date], sections: [calls_at(edit rng, all_at(price), slip_chance)] }
+  })
+}
+
+test "one rise is found, and its first and last ranges have no end" {
+  set_time_limit(120s)
+  sample = every_other_day(15, 0.0)
+  model = model_of(dated, sample)
+  expect is_close_to_free(model, sample)
+  expect model.formulas().join("\n") == """
+    calls.charge = by date
+      before 20002: ceil(calls.seconds / 60) * 12
+      from 20002: ceil(calls.seconds / 60) * 15
+    """
+
+  for date in [20_001, 0, Int.min_value(), 20_002, 25_000, Int.max_value()] {
+    var sizes = List<Int>()
+    for price in [12, 15] {
+      var rng = random.new(2)
+      bill = Bill { summary: [date], sections: [calls_at(edit rng, all_at(price))] }
+      expect model.decode(model.encode(bill)) == bill
+      sizes.push(model.encode(bill).size)
+    }
+
+    expect if date < 20_002 { sizes[0] < sizes[1] } else { sizes[1] < sizes[0] }
+  }
+}
+
+test "wrong charges at one price make no range" {
+  set_time_limit(120s)
+  expect model_of(dated, every_other_day(12, 0.01)).formulas()
+    == ["calls.charge = ceil(calls.seconds / 60) * 12"]
+}
+
+fn is_daytime(minute: Int) -> Bool { 420 <= minute <= 1_139 }
+
+test "the night price returns after the day's" {
+  set_time_limit(120s)
+  var rng = random.new(1)
+  sample = List.filled_by(1_000, _ => {
+    calls = List.filled_by(40, _ => {
+      minute = rng.below(1_440)
+      ([minute].list(), if is_daytime(minute) { 8 } else { 2 })
+    })
+
+    Bill { summary: [], sections: [calls_at(edit rng, calls)] }
+  })
+
+  model = model_of(layout_of([], ["minute", "seconds", "charge"]), sample)
+  expect is_close_to_free(model, sample)
+  expect model.formulas().join("\n") == """
+    calls.charge = by calls.minute
+      before 420: ceil(calls.seconds / 60) * 2
+      420 to 1139: ceil(calls.seconds / 60) * 8
+      from 1140: ceil(calls.seconds / 60) * 2
+    """
+}
+
+test "six years of rises by zone are found, and a change of tax" {
+  set_time_limit(120s)
+  var rng = random.new(1)
+  sample = List.filled_by(2_190, day => {
+    calls = List.filled_by(40, _ => {
+      zone = rng.below(3)
+      ([zone].list(), [5, 14, 60][zone] + day / 365 * [1, 2, 5][zone])
+    })
+
+    lines = calls_at(edit rng, calls, 1.0 / 300.0)
+    usage = total_charge(lines)
+    tax = (usage * (if day < 1_000 { 175 } else { 200 }) + 500) / 1_000
+    Bill { summary: [18_000 + day, usage, tax], sections: [lines] }
+  })
+
+  var charge = "calls.charge = by calls.zone, date"
+  years = [
+    "before 18365", "18365 to 18729", "18730 to 19094", "19095 to 19459", "19460 to 19824",
+    "from 19825",
+  ]
+  for zone, (first, rise) in [(5, 1), (14, 2), (60, 5)] {
+    for year, dates in years {
+      charge.add("\n  {zone}, {dates}: ceil(calls.seconds / 60) * {first + year * rise}")
+    }
+  }
+
+  model = model_of(layout_of(["date", "usage", "tax"], ["zone", "seconds", "charge"]), sample)
+  expect is_close_to_free(model, sample)
+  expect model.formulas().join("\n") == """
+    {charge}
+    usage = sum(calls.charge)
+    tax = by date
+      before 19000: round_nearest(usage * 7 / 40)
+      from 19000: round_nearest(usage / 5)
+    """
+}
+
+// Each day of 2023 and 2024, written like 20240401.
+fn two_years() -> List<Int> {
+  var dates = List<Int>()
+  for year in [2_023, 2_024] {
+    for month, length in [31, 28 + Int(year == 2_024), 31, 30, 31, 30, 31, 31, 30, 31, 30, 31] {
+      for day in 1..=length { dates.push(year * 10_000 + (month + 1) * 100 + day) }
+    }
+  }
+
+  dates
+}
+
+fn price_in(zone: Int, is_day: Bool, has_risen: Bool) -> Int {
+  (if is_day { [8, 17, 60] } else { [2, 9, 40] })[zone] + 3 * Int(has_risen)
+}
+
+test "a rise in the middle of a bill is found along with zones and times of day" {
+  set_time_limit(120s)
+  var rng = random.new(1)
+  dates = two_years()
+  sample = List.filled_by(2_000, _ => {
+    first_day = rng.below(dates.size - 29)
+    calls = List.filled_by(40, _ => dates[first_day + rng.below(30)]).sorted().map(date => {
+      (minute, zone) = (rng.below(1_440), rng.below(3))
+      ([date, minute, zone].list(), price_in(zone, is_daytime(minute), date >= 20_240_401))
+    })
+
+    Bill { summary: [], sections: [calls_at(edit rng, calls, 1.0 / 300.0)] }
+  })
+
+  var charge = "calls.charge = by calls.zone, calls.date, calls.minute"
+  for zone in 0..3 {
+    for rises, days in ["before 20240401", "from 20240401"] {
+      for part, minutes in ["before 420", "420 to 1139", "from 1140"] {
+        price = price_in(zone, part == 1, rises == 1)
+        charge.add("\n  {zone}, {days}, {minutes}: ceil(calls.seconds / 60) * {price}")
+      }
+    }
+  }
+
+  model = model_of(layout_of([], ["date", "minute", "zone", "seconds", "charge"]), sample)
+  expect is_close_to_free(model, sample)
+  expect model.formulas().has(charge)
+}
+
+test "a total can't both follow from the charges and choose their price" {
+  set_time_limit(120s)
+  var rng = random.new(1)
+  sample = List.filled_by(1_000, i => {
+    calls = if i % 10 == 0 { all_at(10, 300) } else { all_at(12, 20) }
+    lines = calls_at(edit rng, calls, longest: 600)
+    Bill { summary: [total_charge(lines)], sections: [lines] }
+  })
+
+  formulas = model_of(layout_of(["usage"], ["seconds", "charge"]), sample).formulas()
+  expect formulas.count(formula => formula.contains("usage") and formula.contains("calls.charge"))
+    <= 1
+}
