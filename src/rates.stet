@@ -75,24 +75,53 @@ pub fn Rate.add_to(self, bill: Bill, sign: Sign, edit amounts: [Int]) {
   }
 
   quantities = bill.column(@quantity)
-  columns = @keys.map(key => bill.column(key.field))
-  var category: Category = [0; max_key_count]
-  for line in 0..amounts.size {
-    invariant every i in @keys.size..max_key_count { category[i] == 0 }
-    invariant every i in 0..line { amounts[i] == shifted((old amounts)[i], sign, @on(bill, i)) }
-    invariant every i in line..amounts.size { amounts[i] == (old amounts)[i] }
+  var block: [Category; block_size] = [[0; max_key_count]; block_size], start = 0
+  while start < amounts.size {
+    invariant 0 <= start <= amounts.size
+    invariant every category in block { @is_padded(category) }
+    invariant every i in 0..start { amounts[i] == shifted((old amounts)[i], sign, @on(bill, i)) }
+    invariant every i in start..amounts.size { amounts[i] == (old amounts)[i] }
 
-    for i, key in @keys {
-      invariant every j in @keys.size..max_key_count { category[j] == 0 }
-      invariant every j in 0..i { category[j] == @key_on(bill, line, j) }
+    end = min(start + block_size, amounts.size)
+    @categorize(bill, start, end, edit block)
+    for line in start..end {
+      invariant every i in 0..line { amounts[i] == shifted((old amounts)[i], sign, @on(bill, i)) }
+      invariant every i in line..amounts.size { amounts[i] == (old amounts)[i] }
 
-      category[i] = key.choice(columns[i].at(line))
+      prove block[line - start] == @category_on(bill, line)
+      tariff = @tariffs.get(block[line - start]) else continue
+      amounts[line] +%= sign *% tariff.charge(quantities.at(line))
     }
 
-    prove category == @category_on(bill, line)
-    tariff = @tariffs.get(category) else continue
-    amounts[line] +%= sign *% tariff.charge(quantities.at(line))
+    start = end
   }
+}
+
+// Finding a block of lines' categories before their tariffs lets the searches for ranges overlap.
+const block_size = 32
+
+fn Rate.categorize(self, bill: Bill, start: Size, end: Size, edit block: [Category; block_size]) {
+  proved require start <= end <= start + block_size
+  proved require every category in block { @is_padded(category) }
+
+  claim every category in block { @is_padded(category) }
+  claim every at in 0..end - start {
+    every i in 0..@keys.size { block[at][i] == @key_on(bill, start + at, i) }
+  }
+
+  for index, key in @keys {
+    invariant every category in block { @is_padded(category) }
+    invariant every at in 0..end - start {
+      every i in 0..index { block[at][i] == @key_on(bill, start + at, i) }
+    }
+
+    column = bill.column(key.field)
+    for at in 0..end - start { block[at][index] = key.choice(column.at(start + at)) }
+  }
+}
+
+spec fn Rate.is_padded(self, category: Category) -> Bool {
+  every i in @keys.size..max_key_count { category[i] == 0 }
 }
 
 pub proof fn depends_only_on_inputs(rate: Rate, a: Bill, b: Bill, line: Int) {
