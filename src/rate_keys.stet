@@ -44,3 +44,23 @@ pub fn Key.label(self, choice: Int) -> Label {
   first = @boundaries[choice - 1]
   if @boundaries.get(choice) is some(next) { :between(first, next - 1) } else { :from(first) }
 }
+
+// What a label says to someone who reads it.
+pub spec fn Label.covers(self, value: Int) -> Bool {
+  match self {
+    :exactly(only) => value == only
+    :before(end) => value < end
+    :between(first, last) => first <= value <= last
+    :from(first) => first <= value
+  }
+}
+
+// Of all a key's labels, just one covers any value, and that's the one that the value chooses.
+pub proof fn one_label_covers(key: Key, value: Int, choice: Int) {
+  require value == Int.wrap(value), choice == Int.wrap(choice)
+
+  claim key.offers(key.choice(value))
+  claim if key.offers(choice) {
+    key.label(choice).covers(value) == (choice == key.choice(value))
+  }
+}

@@ -154,6 +154,24 @@ pub fn Rate.describe(self, layout: Layout) -> Text {
   text
 }
 
+// Whether the labels that `describe` shows for a category cover a line's values.
+spec fn Rate.is_described_for(self, category: Category, bill: Bill, line: Int) -> Bool {
+  @tariffs.has(category)
+    and every i, key in @keys { key.label(category[i]).covers(bill.amount(key.field, line)) }
+}
+
+// A line is charged by whichever tariff is described for it, and is predicted to be 0 if none is.
+pub proof fn charges_as_described(rate: Rate, bill: Bill, line: Size) {
+  claim every category, tariff in rate.tariffs {
+    if rate.is_described_for(category, bill, line) {
+      rate.on(bill, line) == tariff.charge(bill.amount(rate.quantity, line))
+    }
+  }
+
+  claim rate.on(bill, line) == 0
+    or any category, _ in rate.tariffs { rate.is_described_for(category, bill, line) }
+}
+
 fn Tariff.describe(self, quantity: Str) -> Text {
   var text = if @step == 1 { "{quantity}" } else { "ceil({quantity} / {@step})" }
   if @price != 1 { text.add(" * {@price}") }

@@ -65,10 +65,26 @@ fn write_body(plan: Plan, bill: Bill) -> List<u8> {
       }
     }
 
-    step.code.write(edit writer, step.formula.discrepancies(bill, step.field))
+    prove plan.layout.has(step.field)
+    prove every input: Field {
+      if step.formula.reads(input) { bill.has(input) }
+    }
+
+    step.code.write(edit writer, stored_for(step, bill))
   }
 
   bit_stream.finish(writer)
+}
+
+// This has a function of its own so that it can be proved not to panic apart from the writing.
+fn stored_for(step: Step, bill: Bill) -> List<Int> {
+  proved require bill.has(step.field)
+  proved require step.formula.can_run_on(bill, bill.lines_in(step.field.section))
+
+  claim never panics
+  claim result == step.formula.stored(bill, step.field)
+
+  step.formula.discrepancies(bill, step.field)
 }
 
 pub fn decode(plan: Plan, fingerprint: u32, record: [u8], max_numbers: Size) -> Bill
