@@ -34,7 +34,7 @@ pub fn propose(layout: Layout, sample: [Bill], steps: [Positive]) -> List<Propos
   proposals
 }
 
-// Some lines of one section. Targets, quantities and keys are all indexes of its columns.
+// Some lines of one section. Targets, quantities and a grouping's keys are indexes of its columns.
 data Probe {
   fields: List<Field>,
   columns: List<List<Int>>,
@@ -65,9 +65,8 @@ fn propose_among(
   var found = List.filled(own.size, List<Scored>())
 
   // Amounts go before codes, so that it's known by then which prices a code chooses.
-  for target in probe.spreads[..own.size].sorted_indexes(
-    (a, b) => a.value_count() > b.value_count()
-  ) {
+  value_counts = probe.spreads[..own.size].map(spread => spread.value_count())
+  for target in value_counts.sorted_indexes((a, b) => a > b) {
     barred = probe.priced_by(target, found)
     var rates_found = List<Scored>()
     for quantity, rows in rows_by_quantity {
