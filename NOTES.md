@@ -1,7 +1,7 @@
 # Notes
 
 ## Open questions
-- **Should a field with few values choose by value or by range?** Names mean nothing to `learn`, so six years with six prices look just like six zones. Here it takes whichever is smaller, which is by value unless some neighboring values share their tariffs. By value, a year that the sample lacks predicts 0.
+- **Should a field with few values choose by value or by range?** Names mean nothing to `learn`, so six years with six prices look just like six zones. Here a field with up to 16 values stays by value, as before, unless some neighboring values share their tariffs and ranges are smaller. By value, a year that the sample lacks predicts 0.
 
 ## Rules that must always hold
 1. Every amount comes back to the cent as it was issued, even when the bill's arithmetic was wrong, and on either side of any boundary.
