@@ -1,7 +1,7 @@
 # Notes
 
 ## Open questions
-- **Should a field with few values choose by value or by range?** Names mean nothing to `learn`, so six years with six prices look just like six zones. Here a field with up to 16 values stays by value, as before, unless some neighboring values share their tariffs and ranges are smaller. By value, a year that the sample lacks predicts 0.
+None.
 
 ## Rules that must always hold
 1. Every amount comes back to the cent as it was issued, even when the bill's arithmetic was wrong, and on either side of any boundary.
@@ -11,6 +11,8 @@
 5. A damaged record, or one that another model wrote, is refused, and isn't shown to me as a bill.
 6. A model and records that were saved years ago still open. The model writes the same record for the same bill, and saves again as the same bytes.
 7. In any model that's learned or loaded, every possible value of a field falls in exactly one of its ranges, and is predicted by the tariff that the description shows for it.
+8. Renaming changes names and nothing else. The same formulas apply to the same positions, in the same order. For rules 5 and 6 it's still the same model, so it opens the records that it wrote under any other names, and writes the same ones.
+9. A renamed model that's saved and loaded has exactly the names that I last gave it.
 
 ## Other rules
 - A bill is whole numbers only: a summary, and any number of itemized sections. Names, addresses and other text stay with the caller.
@@ -21,9 +23,12 @@
 - An empty sample gives a model with no formulas, which still encodes any bill of the layout.
 - A formula reads the amounts as they were issued, so a wrong charge that was carried into the total is one exception.
 - A rate predicts 0 for a quantity of 0, and for a category that it has no tariff for.
+- A field with few values may choose by value, even if it's a year or a date. One with up to 16 values does, unless some neighboring values share their tariffs and ranges are smaller.
 - In a formula's description, `round_down` is toward 0. `round_up`, and a tie in `round_nearest`, are away from it.
 - `learn` only tries subtotals by a column with at most 32 values, and a tariff for each value of a field with at most 512. A field that chooses by range may have any number of values. It only finds a price that explains most of its lines, and that the sample shows for at least three different counts of steps.
-- A layout's names are only labels, and needn't differ.
+- A layout's names are only labels. Any text will do, they needn't differ, and a description shows them as they were given.
+- A model's saved bytes depend only on what was learned and on the names that it has now. So under the names that it was learned with, it saves as it first did.
+- Two models that were learned under different names stay two models, and refuse each other's records, even if one is given the other's names.
 - Up to three fields choose a tariff, and up to two of them by range. A field has one set of boundaries in a formula. A rate's own quantity may be such a field.
 - A range includes its lower boundary, and stops just before the next. The first has no lower end, and the last has no upper end.
 - A boundary is the lowest value in the whole sample that's charged by the new tariff and not by the old one, unless wrong amounts beside it shift it.
