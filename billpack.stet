@@ -36,11 +36,15 @@ WrongShape is Shown {
 }
 
 // What was learned from a sample. A record can be decoded only by the model that wrote it.
-pub type Model { plan: Plan, fingerprint: u32 }
-  claim @fingerprint == model_format.fingerprint(@plan)
+pub type Model {
+  plan: Plan,
+
+  // This ties records to the model. It's fixed when the model is learned, and outlasts its names.
+  fingerprint: u32,
+}
 
 fn Model.of(take plan: Plan) -> Model {
-  Model { fingerprint: model_format.fingerprint(plan), plan }
+  Model { fingerprint: model_format.own_fingerprint(plan), plan }
 }
 
 // The sizes that quantities are usually rounded up to, in seconds, kilobytes or bytes.
@@ -54,6 +58,9 @@ pub fn learn(layout: Layout, sample: [Bill], steps: [Positive] = usual_steps) ->
     fails WrongShape {
   claim succeeds == sample.all(bill => layout.fits(bill))
   claim if succeeds { result.layout() == layout }
+  claim if succeeds {
+    result.fingerprint == model_format.own_fingerprint(result.plan)
+  }
 
   if not sample.all(bill => layout.fits(bill)) { fail WrongShape {} }
   proposals = sum_search.propose(layout, sample) + rate_search.propose(layout, sample, steps)
@@ -83,13 +90,14 @@ pub fn Model.decode(self, record: [u8], max_numbers: Size = system.default_decod
   records.decode(@plan, @fingerprint, record, max_numbers)
 }
 
-pub fn Model.to_bytes(self) -> List<u8> { model_format.save(@plan) }
+pub fn Model.to_bytes(self) -> List<u8> { model_format.save(@plan, @fingerprint) }
 
 pub fn Model.from_bytes(saved: [u8]) -> Model fails BadModel {
   claim never panics
   claim terminates
 
-  Model.of(model_format.load(saved))
+  (plan, fingerprint) = model_format.load(saved)
+  Model { plan, fingerprint }
 }
 
 pub fn Model.layout(self) -> read Layout { @plan.layout }

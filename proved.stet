@@ -118,6 +118,8 @@ fn bytes_saved_by_all(layout: Layout, sample: [Bill], steps: [Positive]) -> Int 
 
 // Writes the model and the sample's records, and counts their bytes.
 fn written_size(model: Model, sample: [Bill]) -> Int {
+  proved require model.fingerprint == model_format.own_fingerprint(model.plan)
+
   claim succeeds == sample.all(bill => model.layout().fits(bill))
   claim if succeeds {
     result == planning.size_with(model.plan, model.plan.steps, sample)
@@ -144,6 +146,7 @@ fn Model.with_steps(self, take steps: List<plans.Step>) -> Model {
 
   claim identical(result.plan.steps, steps) and result.plan.layout == @plan.layout
   claim result.plan.line_count_codes == @plan.line_count_codes
+  claim result.fingerprint == model_format.own_fingerprint(result.plan)
 
   Model.of(Plan(@plan.layout, @plan.line_count_codes, steps))
 }

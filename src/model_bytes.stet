@@ -3,6 +3,11 @@
 
 part of model_format
 
+spec fn model_bytes(plan: Plan, fingerprint: u32) -> [u8] {
+  bytes = plan_bytes(plan)
+  if fingerprint == crc.crc32c_of(0, bytes) { bytes } else { bytes + fingerprint.le_bytes() }
+}
+
 spec fn plan_bytes(plan: Plan) -> [u8] {
   heading_bytes(plan.layout, plan.line_count_codes) + steps_bytes(plan.steps)
 }

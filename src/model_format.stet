@@ -1,10 +1,14 @@
-// Saves and loads a plan. It's made of the pieces in wire.stet:
+// Saves and loads a plan and its fingerprint. It's made of the pieces in wire.stet:
 //
 //   "BPM" and the version, which is 1
 //   the layout: the summary's names, and then each section's name and its columns' names
 //   a NumberCode for each section's count of lines
 //   the steps in order, each a field, a formula and a ColumnCode
+//   4 bytes, unless it's the plan's own: the fingerprint, lowest byte first
 //   4 bytes: the CRC-32C of all that, lowest byte first
+//
+// A fingerprint ties records to the model that wrote them. A plan's own covers its names, so a
+// model that has been renamed has to save the one that it was learned with.
 //
 // A rate with ranges has a tag of its own, and a list of boundaries after each key's field. So a
 // plan without ranges has the same bytes and fingerprint as it had before there were any.
@@ -41,18 +45,21 @@ pub BadModel is Shown {
   }
 }
 
-pub spec fn is_saved_form_of(saved: [u8], plan: Plan) -> Bool {
-  wire.without_checksum(saved, 0) is some(checked) and checked == plan_bytes(plan)
+pub spec fn is_saved_form_of(saved: [u8], plan: Plan, fingerprint: u32) -> Bool {
+  wire.without_checksum(saved, 0) is some(checked) and checked == model_bytes(plan, fingerprint)
 }
 
-pub fn save(plan: Plan) -> List<u8> {
-  claim is_saved_form_of(result, plan)
+pub fn save(plan: Plan, fingerprint: u32) -> List<u8> {
+  claim is_saved_form_of(result, plan, fingerprint)
   claim result.size
     == overhead(plan.layout, plan.line_count_codes, plan.steps.size)
       + plan.steps.sum(step => step_bytes(step).size)
+      + if fingerprint == own_fingerprint(plan) { 0 } else { 4 }
 
   proof steps_add_up(plan.steps)
-  wire.with_checksum(contents(plan), 0)
+  var out = contents(plan)
+  if fingerprint != crc.crc32c(0, out) { out.put_le32(fingerprint) }
+  wire.with_checksum(out, 0)
 }
 
 // The bytes that a saved plan has besides its steps.
@@ -65,7 +72,7 @@ pub spec fn overhead(layout: Layout, codes: [NumberCode], step_count: Int) -> In
 }
 
 // Tells plans apart, so that a record can be tied to the one that wrote it.
-pub fn fingerprint(plan: Plan) -> u32 {
+pub fn own_fingerprint(plan: Plan) -> u32 {
   claim never panics
   claim terminates
   claim result == crc.crc32c_of(0, plan_bytes(plan))
@@ -82,9 +89,12 @@ pub fn saved_size(step: Step) -> Size {
   out.size
 }
 
-pub fn load(saved: [u8]) -> Plan fails BadModel {
-  claim every plan: Plan {
-    if is_saved_form_of(saved, plan) { succeeds and is_same_plan(result, plan) }
+// Returns a plan and its fingerprint.
+pub fn load(saved: [u8]) -> (Plan, u32) fails BadModel {
+  claim every plan: Plan, fingerprint: u32 {
+    if is_saved_form_of(saved, plan, fingerprint) {
+      succeeds and is_same_plan(result.0, plan) and result.1 == fingerprint
+    }
   }
 
   claim if wire.without_checksum(saved, 0) is none { fails }
@@ -92,7 +102,7 @@ pub fn load(saved: [u8]) -> Plan fails BadModel {
   [found, ..] = saved.strip_prefix(magic) else fail :not_a_model
   if found != version { fail :unknown_version(found) }
   checked = wire.without_checksum(saved, 0) else fail :damaged
-  read_plan(checked) catch _ { fail :damaged }
+  read_model(checked) catch _ { fail :damaged }
 }
 
 fn contents(plan: Plan) -> List<u8> {
@@ -107,17 +117,40 @@ fn contents(plan: Plan) -> List<u8> {
   out
 }
 
-fn read_plan(bytes: [u8]) -> Plan {
-  claim every plan: Plan {
-    if bytes == plan_bytes(plan) { succeeds and is_same_plan(result, plan) }
+fn read_model(bytes: [u8]) -> (Plan, u32) {
+  claim every plan: Plan, fingerprint: u32 {
+    if bytes == model_bytes(plan, fingerprint) {
+      succeeds and is_same_plan(result.0, plan) and result.1 == fingerprint
+    }
   }
 
   var input = cursor.new(bytes)
+  plan = read_plan(edit input)
+  prove every saved: Plan {
+    if is_same_plan(plan, saved) { identical(plan, saved) }
+  } by {
+    same_plans_are_identical(plan, saved)
+  }
+
+  own = own_fingerprint(plan)
+  if input.is_at_end() { return (plan, own) }
+
+  kept = input.le32()
+  if kept == own or not input.is_at_end() { fail Malformed {} }
+  (plan, kept)
+}
+
+fn read_plan(edit input: Cursor) -> Plan {
+  claim every plan: Plan {
+    if (old input.rest).starts_with(plan_bytes(plan)) {
+      succeeds and is_same_plan(result, plan) and old input.rest == plan_bytes(plan) + input.rest
+    }
+  }
+
   _ = input.bytes(magic.size + 1)
   layout = read_layout(edit input)
   line_count_codes = read_codes(edit input, layout.sections.size)
   steps = read_steps(edit input)
-  if not input.is_at_end() { fail Malformed {} }
   Plan.of(layout, line_count_codes, steps) else fail Malformed {}
 }
 

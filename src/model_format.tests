@@ -38,12 +38,31 @@ fn small_plan() -> Plan {
 
 test "a plan reads back" {
   plan = small_plan()
-  loaded = load(save(plan))
-  expect loaded == plan and fingerprint(loaded) == fingerprint(plan)
+  own = own_fingerprint(plan)
+  fingerprint = each(own, own ^ 1, 0, u32.max_value())
+  loaded = load(save(plan, fingerprint))
+  expect loaded == (plan, fingerprint) and own_fingerprint(loaded.0) == own
+}
+
+test "a fingerprint is saved after the steps, unless it's the plan's own" {
+  plan = small_plan()
+  expect save(plan, own_fingerprint(plan)) == wire.with_checksum(contents(plan), 0)
+  expect save(plan, 0x0403_0201) == wire.with_checksum(contents(plan) + [1, 2, 3, 4], 0)
+}
+
+test "nothing else may follow the steps" {
+  plan = small_plan()
+  for size in [1, 2, 3, 5, 8] {
+    expect load(wire.with_checksum(contents(plan) + List.filled(size, u8(7)), 0)) fails :damaged
+  }
+
+  needless = own_fingerprint(plan).le_bytes()
+  expect load(wire.with_checksum(contents(plan) + needless, 0)) fails :damaged
 }
 
 test "other bytes, a later version, a changed byte and a cut are each refused" {
-  saved = save(small_plan())
+  plan = small_plan()
+  saved = save(plan, each(own_fingerprint(plan), 0x0403_0201))
   expect load("") fails :not_a_model
   expect load("%PDF-1.7") fails :not_a_model
   expect load(['B', 'P', 'M', 2]) fails :unknown_version(2)
@@ -63,7 +82,7 @@ test "a changed byte under a matching checksum is refused, or else gives another
     var forged = copy original
     forged[at] ^= mask
     forged.put_le32(crc.crc32c(0, forged))
-    loaded = load(forged) catch :damaged { continue }
+    (loaded, _) = load(forged) catch :damaged { continue }
     expect loaded != plan
   }
 }

@@ -8,7 +8,8 @@ import ./sums { Sum, Term }
 
 // Writes the model and the records out, so that it owes nothing to the planner's own counting.
 fn real_size(plan: Plan, sample: [Bill]) -> Int {
-  model_format.save(plan).size + sample.sum(bill => records.encode(plan, 0, bill).size)
+  saved = model_format.save(plan, model_format.own_fingerprint(plan))
+  saved.size + sample.sum(bill => records.encode(plan, 0, bill).size)
 }
 
 fn each_formula_saves_bytes(plan: Plan, sample: [Bill]) -> Bool {
