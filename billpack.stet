@@ -28,11 +28,13 @@ pub type Positive = rates.Positive
 pub type BadModel = model_format.BadModel
 pub type BadRecord = records.BadRecord
 
-// A bill has more or fewer fields, sections or columns than the layout.
+// A bill, or a layout of new names, has more or fewer fields, sections or columns than it should.
 pub data WrongShape {}
 
 WrongShape is Shown {
-  fn text(self) -> Text { "a bill doesn't have the fields that the layout names" }
+  fn text(self) -> Text {
+    "the number of summary fields, sections or columns doesn't match the model's layout"
+  }
 }
 
 // What was learned from a sample. A record can be decoded only by the model that wrote it.
@@ -101,6 +103,21 @@ pub fn Model.from_bytes(saved: [u8]) -> Model fails BadModel {
 }
 
 pub fn Model.layout(self) -> read Layout { @plan.layout }
+
+// Returns the same model under the layout's names, which are matched by position. It opens this
+// model's records and writes the same ones, so it can be saved in this one's place.
+pub fn Model.renamed(self, take layout: Layout) -> Model fails WrongShape {
+  claim succeeds == layout.is_shaped_like(@layout())
+  claim if succeeds {
+    result.layout() == layout and identical(result.plan.steps, @plan.steps)
+  }
+
+  claim never panics
+  claim terminates
+
+  if not layout.is_shaped_like(@plan.layout) { fail WrongShape {} }
+  Model { plan: Plan(layout, @plan.line_count_codes, @plan.steps), fingerprint: @fingerprint }
+}
 
 // Describes the adopted formulas, in the order that they're evaluated.
 pub fn Model.formulas(self) -> List<Text> {

@@ -55,7 +55,8 @@ test "a record opens alone, with a saved copy of its own model and no other" {
 }
 
 test "failures say what's wrong" {
-  expect "{WrongShape {}}" == "a bill doesn't have the fields that the layout names"
+  expect "{WrongShape {}}"
+    == "the number of summary fields, sections or columns doesn't match the model's layout"
   expect "{BadModel.unknown_version(2)}" == "the model has version 2, and only 1 can be read"
   expect "{BadRecord.too_large(10)}"
     == "the bill has more numbers or lines than max_numbers, which is 10"

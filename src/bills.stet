@@ -42,6 +42,13 @@ pub fn Layout.fits(self, bill: Bill) -> Bool {
     and @sections.size.all_below(i => bill.sections[i].width == @sections[i].columns.size)
 }
 
+// Whether two layouts differ only in their names.
+pub fn Layout.is_shaped_like(self, other: Layout) -> Bool {
+  @summary.size == other.summary.size
+    and @sections.size == other.sections.size
+    and @sections.size.all_below(i => @sections[i].columns.size == other.sections[i].columns.size)
+}
+
 pub spec fn Bill.number_count(self) -> Int {
   @summary.size + @sections.sum(lines => lines.size * lines.width)
 }

@@ -63,6 +63,17 @@ test "bills that version 1 stored with every kind of formula still open" {
   }
 }
 
+test "an archived model that's renamed still opens its records, and writes the same ones" {
+  original = Model.from_bytes(saved_model)
+  var layout = copy original.layout()
+  layout.summary[0] = "customer_number"
+
+  model = Model.from_bytes(original.renamed(layout).to_bytes())
+  expect model.decode(try codec.from_base64(saved_record)) == issued_bill()
+  expect model.encode(issued_bill()) == try codec.from_base64(saved_record)
+  expect model.renamed(original.layout()).to_bytes() == saved_model
+}
+
 test "the archived model has the formulas that it was meant to" {
   expect Model.from_bytes(every_formula).formulas().join("\n") == """
     calls.start = previous(calls.end) + 1

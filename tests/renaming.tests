@@ -1,0 +1,142 @@
+// Giving a model other names, without its sample.
+
+import billpack { Bill, Layout, Lines, Model, Section, WrongShape }
+import random
+import ./helpers { layout_of }
+
+const learned_names = layout_of(["total"], ["seconds", "charge"])
+const swapped_names = layout_of(["total"], ["charge", "seconds"])
+
+const new_names = Layout {
+  summary: ["amount_due"],
+  sections: [Section { name: "voice", columns: ["duration", "cost"] }],
+}
+
+const odd_names = Layout {
+  summary: ["Gebühr"],
+  sections: [Section { name: "通話", columns: ["x", "x"] }],
+}
+
+const new_formulas: List<Text> = [
+  "voice.cost = ceil(voice.duration / 60) * 12",
+  "amount_due = sum(voice.cost) + 999",
+]
+
+fn bill_for(durations: [Int], overcharge: Int = 0) -> Bill {
+  var calls = Lines(2), total = 999 + overcharge
+  for seconds in durations {
+    charge = seconds.ceil_div(60) * 12
+    calls.add([seconds, charge])
+    total += charge
+  }
+
+  Bill { summary: [total], sections: [calls] }
+}
+
+// This is the model that the README's example learns.
+fn example_model(layout: Layout = learned_names) -> Model {
+  sample = List.filled_by(100, i => bill_for([i * 37 % 900, i * i % 700, i * 91 % 500]))
+  billpack.learn(layout, sample)
+}
+
+fn reloaded(model: Model) -> Model { Model.from_bytes(model.to_bytes()) }
+
+test "every name can change at once" {
+  renamed = example_model().renamed(new_names)
+  for model in [renamed, reloaded(renamed)] {
+    expect model.layout() == new_names
+    expect model.formulas() == new_formulas
+  }
+}
+
+test "swapping two names moves no number" {
+  model = example_model().renamed(swapped_names)
+  expect model.formulas()
+    == ["calls.seconds = ceil(calls.charge / 60) * 12", "total = sum(calls.seconds) + 999"]
+
+  opened = model.decode(model.encode(bill_for([61, 300], overcharge: 1)))
+  calls = opened.sections[0]
+  expect opened.summary == [1084]
+  expect calls.size == 2 and calls.line(0) == [61, 24] and calls.line(1) == [300, 60]
+}
+
+test "a field that chooses by range can be renamed" {
+  set_time_limit(120s)
+  var rng = random.new(1)
+  sample = List.filled_by(300, _ => {
+    var calls = Lines(3)
+    for _ in 0..40 {
+      (minute, seconds) = (rng.below(1_440), rng.between(1, 1_800))
+      price = if 420 <= minute <= 1_139 { 8 } else { 2 }
+      calls.add([minute, seconds, seconds.ceil_div(60) * price])
+    }
+
+    Bill { summary: [], sections: [calls] }
+  })
+
+  original = billpack.learn(layout_of([], ["minute", "seconds", "charge"]), sample)
+  renamed = original.renamed(layout_of([], ["start", "seconds", "charge"]))
+  for model in [renamed, reloaded(renamed)] {
+    expect model.formulas().join("\n") == """
+      calls.charge = by calls.start
+        before 420: ceil(calls.seconds / 60) * 2
+        420 to 1139: ceil(calls.seconds / 60) * 8
+        from 1140: ceil(calls.seconds / 60) * 2
+      """
+  }
+}
+
+test "a layout of another shape is refused" {
+  model = example_model()
+  sections = learned_names.sections + [Section { name: "notices", columns: [] }]
+  expect model.renamed(Layout { summary: ["total"] }) fails WrongShape {}
+  expect model.renamed(Layout { summary: ["total"], sections }) fails WrongShape {}
+  expect model.renamed(layout_of(["total"], ["seconds", "charge", "zone"])) fails WrongShape {}
+  expect model.renamed(layout_of(["total", "seconds"], ["charge"])) fails WrongShape {}
+  expect model.renamed(layout_of([], ["seconds", "charge"])) fails WrongShape {}
+}
+
+test "names needn't be ASCII, or differ" {
+  model = reloaded(example_model().renamed(odd_names))
+  expect model.layout() == odd_names
+  expect model.formulas() == ["通話.x = ceil(通話.x / 60) * 12", "Gebühr = sum(通話.x) + 999"]
+}
+
+test "the names that a model already has change nothing" {
+  model = example_model()
+  expect model.renamed(learned_names).to_bytes() == model.to_bytes()
+
+  renamed = model.renamed(new_names)
+  expect renamed.renamed(new_names).to_bytes() == renamed.to_bytes()
+  expect reloaded(renamed).renamed(new_names).to_bytes() == renamed.to_bytes()
+}
+
+test "many renamings take no more room than one" {
+  var model = example_model()
+  after_one = model.renamed(new_names).to_bytes()
+  for turn in 0..101 {
+    model = reloaded(model.renamed(if turn % 2 == 0 { new_names } else { odd_names }))
+  }
+
+  expect model.layout() == new_names and model.formulas() == new_formulas
+  expect model.to_bytes() == after_one
+}
+
+test "a record outlasts each renaming" {
+  var model = example_model()
+  bill = bill_for([61, 300], overcharge: 1)
+  record = model.encode(bill)
+  blank_names = Layout { summary: [""], sections: [Section { name: "", columns: ["", ""] }] }
+  for names in [new_names, swapped_names, odd_names, blank_names, learned_names] {
+    model = reloaded(model.renamed(names))
+    expect model.layout() == names
+    expect model.decode(record) == bill and model.encode(bill) == record
+  }
+}
+
+test "taking another model's names doesn't open its records" {
+  (renamed, other) = (reloaded(example_model().renamed(new_names)), example_model(new_names))
+  bill = bill_for([61, 300])
+  expect renamed.decode(other.encode(bill)) fails :damaged
+  expect other.decode(renamed.encode(bill)) fails :damaged
+}
