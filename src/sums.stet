@@ -203,7 +203,7 @@ pub fn Sum.describe(self, layout: Layout) -> Text {
   }
 
   text.add(describe_addend(@constant))
-  text.trim_prefix(" +").trim()
+  text.trim_prefix(" +").trim_prefix(" ")
 }
 
 // Returns " + 5", " - 5" or, for 0, nothing.

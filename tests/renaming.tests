@@ -102,6 +102,13 @@ test "names needn't be ASCII, or differ" {
   expect model.formulas() == ["通話.x = ceil(通話.x / 60) * 12", "Gebühr = sum(通話.x) + 999"]
 }
 
+test "a formula shows a name's spaces, even at either end of a sum" {
+  sample = List.filled_by(100, i => Bill { summary: [i * i * 97, i * i * 97] })
+  model = billpack.learn(Layout { summary: ["due", "slip"] }, sample)
+  name = each(" due", "due ", "\tdue\n", " ", " + ", "")
+  expect model.renamed(Layout { summary: [name, name] }).formulas() == ["{name} = {name}"]
+}
+
 test "the names that a model already has change nothing" {
   model = example_model()
   expect model.renamed(learned_names).to_bytes() == model.to_bytes()
