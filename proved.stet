@@ -34,6 +34,44 @@ fn saved_and_loaded(model: Model) -> Model {
   loaded
 }
 
+// So does a model that was renamed after it wrote the record, and saved in the old one's place.
+fn opened_after_renaming(model: Model, names: Layout, bill: Bill, max_numbers: Size) -> Bill {
+  claim succeeds == (model.layout().fits(bill) and names.fits(bill) and bill.is_within(max_numbers))
+  claim if succeeds { result == bill }
+
+  record = model.encode(bill)
+  saved_and_loaded(model.renamed(names)).decode(record, max_numbers)
+}
+
+// A renamed model that's saved and loaded has the new names, and all else is as it was.
+fn renamed_and_loaded(model: Model, names: Layout) -> Model {
+  claim succeeds == names.is_shaped_like(model.layout())
+  claim if succeeds {
+    result.layout() == names
+      and identical(result.plan.steps, model.plan.steps)
+      and result.plan.line_count_codes == model.plan.line_count_codes
+      and result.fingerprint == model.fingerprint
+  }
+
+  saved_and_loaded(model.renamed(names))
+}
+
+// Earlier names leave no trace. So what holds after one renaming holds after any number of them.
+fn renamed_twice(model: Model, earlier: Layout, names: Layout) -> Model {
+  claim succeeds
+    == (earlier.is_shaped_like(model.layout()) and names.is_shaped_like(model.layout()))
+  claim if succeeds { identical(result, model.renamed(names)) }
+
+  renamed_and_loaded(model, earlier).renamed(names)
+}
+
+// The names that a model already has change nothing.
+fn saved_under_its_own_names(model: Model) -> List<u8> {
+  claim succeeds and result == model.to_bytes()
+
+  model.renamed(model.layout()).to_bytes()
+}
+
 // A record is refused if any one of its bytes has changed.
 fn opened_after_damage(
   model: Model,
