@@ -1,0 +1,46 @@
+# Reviews
+
+## 2027-01-08, at e098d9a
+One bug, which costs bytes and makes a description wrong. No amount came back changed.
+
+### Bug: a flat fee isn't always predicted as its description says
+Rule 7 in NOTES.md says that every value of a field "is predicted by the tariff that the description shows for it". A record's size shows what was predicted, since a predicted amount takes the fewest bytes.
+
+**Input.** No summary, and a section `calls` with `hour` and `charge`. Learn from 1,000 bills of 40 lines, with the hour drawn evenly from 0 to 23. The charge is 15 from hour 7 to hour 18, and otherwise 5. `formulas` gives:
+
+    calls.charge = by calls.hour
+      before 7: 5
+      7 to 18: 15
+      from 19: 5
+
+**Right answer.** Hour 0 is before 7, so its charge is predicted as 5, as hour 1's is.
+
+**What it did.** It predicts 0 at hour 0, so every correct charge in that hour is stored as an exception. For a bill of 100 equal lines:
+
+| Hour | Charged 5, as described | Charged 0 |
+|-|-|-|
+| 1 | 56 bytes | 281 bytes |
+| 0 | **144 bytes** | **56 bytes** |
+
+**A field that the description doesn't name can do the same.** The columns are `kilobytes`, `zone` and `charge`. Learn from 100 bills of 40 lines, where line n of the 4,000 is `[1 + n * 37 % 100, 1 + n % 3, [9, 25, 60][n % 3]]`. The charge is described as `by calls.zone`, with `2: 25`, so zone 2 should be predicted as 25 whatever the kilobytes. With 1 kilobyte, 100 lines in zone 2 take 441 bytes at 25, and 703 at 0. With 0 kilobytes, they take 705 at 25, and 443 at 0.
+
+NOTES.md does say that a rate predicts 0 for a quantity of 0. But neither description shows a quantity, so a reader can't tell which lines that applies to, and midnight isn't an unanswered call.
+
+### For the owner to decide
+README.md or NOTES.md allows each of these, but a user could be hurt.
+
+1. **Is it all right for learning to take minutes on a wide summary?** For each of several services, I gave the summary its units (1 to 3,000), a charge for each started 60, a 20% tax and their sum, and then one grand total. With 2,000 bills and no lines at all, 25 fields took 10 s, 49 took 48 s and 97 took 229 s. The benchmark's 28 fields took 1.6 s on the same machine. Even an empty sample took 17 s for 400 fields, with the machine busy.
+2. **Should a flat fee be found when no other column is reliably above 0?** With the columns `abroad` (1 on a fifth of the lines, and otherwise 0) and `charge`, a domestic price that rises three times by date was missed in all three trials of 40,000 lines. Records took 13 bytes and not 10. With the codes 1 and 2, it was found in two of three. A section with only a `charge` gets no fee by date either, until a column of ones is added.
+3. **Should the search look for day and night prices that swap on a date?** It misses them, as README.md says. Records took 131 bytes, against 113 without the charge.
+
+The owner has already settled two more, which behave as documented. Bills from a year that the sample lacks took 180 bytes and not 59. With no `max_numbers`, a forged record of 12 bytes asked for 10 GB.
+
+### Also tried, with no bug found
+- Over 11,000 generated samples, with sums, balances, rates, ties, empty sections, both ends of the integers and up to 40% wrong amounts. `learn` never panicked. Each model was renamed to empty and odd names, saved and loaded. It opened its old records and wrote the same ones, and renaming it back gave its first bytes.
+- Each of those models, and its first record, cut short at every length. All were refused.
+- Known tariffs: minimums, allowances, fractions, refunds, discounts, 512 zones and 16 ranges. Each left the charge costing at most about a byte a bill. Some were only approximated, as a tax of 21/121 was by three nearby fractions in three ranges.
+- Ranges as small as README.md says will do, with up to eight zones and day and night prices, and a change of tax on 30 bills. All had their first boundary at the right date.
+- 48 copies of one field, of which just one stayed free.
+
+### What README.md calls proved
+One sentence said more than its claim. `charges_as_described` is about `Tariff.charge`, which gives 0 for a quantity of 0, so it permits the bug above. README.md now says so. The other sentences match their claims.
