@@ -43,4 +43,4 @@ The owner has already settled two more, which behave as documented. Bills from a
 - 48 copies of one field, of which just one stayed free.
 
 ### What README.md calls proved
-One sentence said more than its claim. `charges_as_described` is about `Tariff.charge`, which gives 0 for a quantity of 0, so it permits the bug above. README.md now says so. The other sentences match their claims.
+Two sentences said more than their claims. `charges_as_described` is about `Tariff.charge`, which gives 0 for a quantity of 0, so it permits the bug above. And "the fields that its formula names" include a flat fee's quantity, which its description leaves out. README.md now says both. The other sentences match their claims.
