@@ -44,3 +44,58 @@ The owner has already settled two more, which behave as documented. Bills from a
 
 ### What README.md calls proved
 Two sentences said more than their claims. `charges_as_described` is about `Tariff.charge`, which gives 0 for a quantity of 0, so it permits the bug above. And "the fields that its formula names" include a flat fee's quantity, which its description leaves out. README.md now says both. The other sentences match their claims.
+
+## 2027-01-08, a second review, at 32f98b9
+Two more bugs, both in `learn`. One costs minutes, and the other bytes. No amount came back changed. The code is as it was at the review above, so its bug is still open.
+
+### Bug: learning takes minutes on a small, ordinary sample with yearly rises
+**Input.** The summary is `date`, `due`, `net`, `tax` and `total`. The section `calls` has `seconds`, `charge`, `vat` and `gross`. There are 500 bills of 40 calls over six years, with no wrong amounts. With one `rng = random.new(1)`, bill `i` has `day = i * 2190 / 500`, and:
+
+    seconds = 1 + rng.below(600)
+    charge  = (seconds * (20 + 3 * (day / 365))).ceil_div(60)
+    vat     = (charge + 2) / 5,  gross = charge + vat
+    date    = 19000 + day,  due = date + 21
+    net     = the sum of the charges,  tax = (net + 2) / 5,  total = net + tax
+
+**Right answer.** A model in a few seconds. README.md gives 3.5 s for 2,000 bills of 28 fields with yearly rises, and warns only of wide layouts and columns of codes. This sample has 9 fields, no codes and an eighth of the calls. The benchmark learned in 2.6 s on the same machine.
+
+**What it did.** It found the right formulas, but took **110 s**. These times are from `stet build`, and the machine was otherwise idle except in the last row.
+
+| Sample | Time to learn |
+|-|-|
+| As above | 110 s |
+| With the price always 20 | 6 s |
+| Without `vat` and `gross` | 31 s |
+| With each call's start, end and running total too | 145 s |
+| 2,000 bills over the same six years | 70 s |
+| 20,000 bills | 322 s |
+
+### Bug: a new price list is missed if one price falls as another rises
+**Input.** The summary is `date`, and `calls` has `zone`, `seconds` and `charge`. There are 1,000 bills of 40 calls, dated 19000 to 19999, with no wrong amounts. With one `rng = random.new(1)`, each call draws `zone = 1 + rng.below(2)` and then `seconds = 1 + rng.below(1800)`. A started minute costs 10 in zone 1, and 20 in zone 2. From day 19500, it costs 9 and 40.
+
+**Right answer.** Four tariffs `by calls.zone, date`, with a boundary at 19500. Each has about 10,000 lines, where README.md asks for 100. README.md does say that the search can miss a formula, and is likely to if a change "only shows in a combination of fields". But this one shows by date alone, since the average price goes from 15 to 24.5, and it's missed every time.
+
+**What it did.** It found no boundary, so about half of the correct charges are exceptions, and the records are 29% larger:
+
+    calls.charge = by calls.zone
+      1: max(10, ceil(calls.seconds / 60) * 9)
+      2: ceil(calls.seconds / 60) * 20
+
+| Zone 1's new price | Right formula, with seeds 1 to 8 | Bytes a bill |
+|-|-|-|
+| 11 | 8 of 8 | 68 |
+| 10 | 8 of 8 | 68 |
+| 9 | **0 of 8** | **87 to 90** |
+
+Times of day do the same. When the night price goes from 5 to 3 and the day price from 10 to 12, the right formula was found in none of 24 samples. With the day and night prices of README.md's example, it was found in all 24.
+
+### For the owner to decide
+**Should a price follow the call's date when the bill has a date too?** I took case 5 of the ticket on ranges (35e25b1), and added the day that the bill was issued to its summary. In 2 of 20 samples, that field chose the tariff in place of the call's date, so the rise of 20240401 was described as one of 20240416 or 20240419. About 800 correct charges of 80,000 became exceptions, which cost under a byte a bill. Without the added field, all 20 were right.
+
+### Also tried, with no bug found
+- 600 generated carriers, mixing zones, times of day, dates, fees, minimums and wrong amounts. These led to the two bugs. None panicked, and every bill came back exactly from a model that was saved and loaded. A few tariffs were only close, such as 37 described as 1849 / 50.
+- Balances listed newest first or before their charge, line numbers, a section that 2% of bills have, two equal taxes, caps, tiers, a free first hour, refunds, times in nanoseconds, and 1,000 copies of one bill.
+- `steps` that are empty, repeated or the largest Int.
+- A sample of one bill with a million calls took 0.8 s to learn, and 2,000 bills with 24 sections took 13 s.
+- 600,000 altered models with their checksums mended. 114,093 loaded, and `formulas` described each without a panic.
+- Nearly 14,000 records that were joined, doubled, spliced, padded with zeros or blanked. All were refused.
