@@ -1,4 +1,4 @@
-import billpack { Bill, Layout, Section }
+import billpack { Bill, Layout, Model, Section }
 import random { Rng }
 
 // Returns the formulas that are learned from some made-up bills, in alphabetical order.
@@ -11,6 +11,17 @@ pub fn learned(layout: Layout, count: Size, make_bill: fn(edit Rng) -> Bill) -> 
   }
 
   model.formulas().sorted()
+}
+
+// Learns a model, and checks that each bill comes back from a saved copy of it.
+pub fn model_of(layout: Layout, sample: [Bill]) -> Model {
+  model = billpack.learn(layout, sample)
+  loaded = Model.from_bytes(model.to_bytes())
+  for bill in sample {
+    if loaded.decode(model.encode(bill)) != bill { panic("a bill came back changed") }
+  }
+
+  loaded
 }
 
 pub fn slip(edit rng: Rng, chance: F64) -> Int {

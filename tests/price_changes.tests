@@ -1,8 +1,8 @@
 // Carriers whose prices change with the date or the time of day, with no code for it on the bill.
 
-import billpack { Bill, Layout, Lines, Model }
+import billpack { Bill, Lines, Model }
 import random { Rng }
-import ./helpers { layout_of, slip }
+import ./helpers { layout_of, model_of, slip }
 
 // Each call has the given columns, and then its seconds and its charge.
 fn calls_at(
@@ -26,17 +26,6 @@ fn all_at(price: Int, count: Size = 40) -> List<(List<Int>, Int)> {
 
 fn total_charge(calls: Lines) -> Int {
   List.filled_by(calls.size, i => calls.line(i)[calls.width - 1]).sum()
-}
-
-// Learns a model, and checks that each bill comes back from a saved copy of it.
-fn model_of(layout: Layout, sample: [Bill]) -> Model {
-  model = billpack.learn(layout, sample)
-  loaded = Model.from_bytes(model.to_bytes())
-  for bill in sample {
-    if loaded.decode(model.encode(bill)) != bill { panic("a bill came back changed") }
-  }
-
-  loaded
 }
 
 // Whether the records average at most 3 bytes more than they do with no charge, usage or tax.

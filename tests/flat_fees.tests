@@ -1,0 +1,92 @@
+// Charges that don't grow with any quantity. A record's size shows what was predicted, since a
+// predicted amount takes the fewest bytes.
+
+import billpack { Bill, Lines, Model }
+import codec
+import random
+import ./helpers { layout_of, model_of }
+
+fn bill_of(calls: [List<Int>]) -> Bill {
+  var lines = Lines(calls[0].size)
+  for call in calls { lines.add(call) }
+  Bill { summary: [], sections: [lines] }
+}
+
+fn sample_of(bill_count: Size, call: fn(Int) -> List<Int>) -> List<Bill> {
+  List.filled_by(bill_count, bill => bill_of(List.filled_by(40, line => call(40 * bill + line))))
+}
+
+fn record_of_100(model: Model, take call: List<Int>) -> List<u8> {
+  model.encode(bill_of(List.filled(100, call)))
+}
+
+fn prefers(model: Model, take call: List<Int>, take other: List<Int>) -> Bool {
+  record_of_100(model, call).size < record_of_100(model, other).size
+}
+
+test "the night's fee applies at midnight" {
+  var rng = random.new(each(1..4))
+  sample = sample_of(1_000, _ => {
+    hour = rng.below(24)
+    [hour, if 7 <= hour <= 18 { 15 } else { 5 }]
+  })
+
+  learned = billpack.learn(layout_of([], ["hour", "charge"]), sample)
+  for model in [learned, Model.from_bytes(learned.to_bytes())] {
+    expect prefers(model, [0, 5], [0, 0])
+    expect model.formulas().join("\n") == """
+      calls.charge = by calls.hour
+        before 7: 5
+        7 to 18: 15
+        from 19: 5
+      """
+  }
+}
+
+// A model of that carrier and two of its records, in base64, from when every rate had a quantity.
+const midnight_archive: [u8] = embed "midnight.archive"
+
+test "an old model still waives its fee at midnight, and says so" {
+  parts = (try midnight_archive.utf8()).lines().filter_map(line => codec.from_base64(line))
+  model = Model.from_bytes(parts[0])
+  expect model.to_bytes() == parts[0]
+  for i, charge in [5, 0] {
+    expect record_of_100(model, [0, charge]) == parts[i + 1]
+    expect model.decode(parts[i + 1]) == bill_of(List.filled(100, [0, charge].list()))
+  }
+
+  expect model.formulas().join("\n") == """
+    calls.charge = by calls.hour
+      before 7: 5, or 0 if calls.hour is 0
+      7 to 18: 15
+      from 19: 5
+    """
+}
+
+test "a field that has no part in a fee can't waive it" {
+  sample = sample_of(100, n => [1 + 37 * n % 100, 1 + n % 3, [9, 25, 60][n % 3]])
+  model = model_of(layout_of([], ["kilobytes", "zone", "charge"]), sample)
+  expect model.formulas().has("calls.charge = by calls.zone\n  1: 9\n  2: 25\n  3: 60")
+  expect prefers(model, [0, 2, 25], [0, 2, 0])
+}
+
+test "fees are waived for unanswered calls" {
+  var rng = random.new(each(1..4))
+  sample = sample_of(1_000, _ => {
+    zone = rng.between(1, 3)
+    if rng.chance(0.2) {
+      [0, zone, 0]
+    } else {
+      [rng.between(1, 1_800), zone, [9, 25, 60][zone - 1]]
+    }
+  })
+
+  model = model_of(layout_of([], ["seconds", "zone", "charge"]), sample)
+  expect prefers(model, [0, 2, 0], [0, 2, 25]) and prefers(model, [1, 2, 25], [1, 2, 0])
+  expect model.formulas().join("\n") == """
+    calls.charge = by calls.zone
+      1: 9, or 0 if calls.seconds is 0
+      2: 25, or 0 if calls.seconds is 0
+      3: 60, or 0 if calls.seconds is 0
+    """
+}
