@@ -70,3 +70,73 @@ test "each line gets the tariff that's described for its ranges, which come in r
       from 1140, before 100: calls.units * 3
     """
 }
+
+fn number(text: Str) -> Int { text.to_int() else panic("{text} isn't a number") }
+
+fn is_covered(value: Int, label: Str) -> Bool {
+  match label.words().list() {
+    ["before", end] => value < number(end)
+    ["from", first] => number(first) <= value
+    [first, "to", last] => number(first) <= value <= number(last)
+    else => value == number(label)
+  }
+}
+
+// What a reader would expect from a description's text alone, or none if the line has a price.
+fn fee_as_read(description: Str, value_of: fn(Str) -> Int) -> Int? {
+  lines = description.lines()
+  keys = lines[0].trim_prefix("by ").split_text(", ").list()
+  for line in lines[1..] {
+    (heading, rest) = line.trim().cut_text(": ")
+    labels = heading.split_text(", ").list()
+    if not keys.size.all_below(i => is_covered(value_of(keys[i]), labels[i])) { continue }
+
+    (fee, waiver) = (rest else panic("a line has no tariff")).cut_text(", or 0 if ")
+    if fee.contains("*") { return none }
+    if waiver is some(words) and value_of(words.trim_suffix(" is 0")) == 0 { return 0 }
+    return fee.trim_prefix("max(").trim_suffix(")").split_text(", ").map(number).max()
+  }
+
+  0
+}
+
+type Small = Int where -1 <= it <= 2
+type Third = Int where 0 <= it < 3
+
+data Drawn { category: [Third; 2], has_price: Bool, fee: Small, minimum: Small? }
+
+test "any flat fee is predicted as its description reads, whatever the line holds" (
+  quantity: Third,
+  by_range: [Bool; 2],
+  drawn: [Drawn; 9],
+) {
+  layout = Layout { summary: ["0", "1", "2"] }
+  fields = layout.fields()
+  keys = List.filled_by(2, i => Key {
+    field: fields[i],
+    boundaries: if by_range[i] { [0, 2] } else { [] },
+  })
+
+  tariffs = Map.of(drawn, one => {
+    category: Category = [one.category[0], one.category[1], 0]
+    (
+      category,
+      Tariff {
+        price: 2 * Int(one.has_price),
+        fee: one.fee,
+        minimum: one.minimum.map(least => Int(least)),
+      },
+    )
+  })
+
+  rate = Rate { quantity: fields[quantity], keys, tariffs }
+  description = rate.describe(layout)
+  expect not description.contains(": 0, or")
+  for n in 0..64 {
+    values: List<Int> = [n % 4 - 1, n / 4 % 4 - 1, n / 16 - 1]
+    var predicted = [0]
+    rate.add_to(Bill { summary: values }, 1, edit predicted)
+    fee = fee_as_read(description, name => values[number(name)]) else continue
+    expect predicted == [fee]
+  }
+}

@@ -90,3 +90,45 @@ test "fees are waived for unanswered calls" {
       3: 60, or 0 if calls.seconds is 0
     """
 }
+
+// What chooses a fee. It takes each of its values from 0 up, and the fee changes at each third.
+table Chooser | value_count: Int {
+  zone        | 3
+  hour        | 24
+  minute      | 1_440
+}
+
+table Share  | chance: F64 {
+  no_calls   | 0.0
+  few_calls  | 0.01
+  many_calls | 0.3
+  most_calls | 0.7
+}
+
+test "learned fees are waived just as the sample's are" (
+  chooser: Chooser,
+  unanswered: Share,
+  without_data: Share,
+  seed: Int,
+) {
+  set_time_limit(120s)
+  var rng = random.new(seed)
+  (usual, peak) = (rng.between(1, 30), rng.between(40, 99))
+  (fees, third) = ([usual, peak, usual], chooser.value_count / 3)
+  sample = sample_of(50, _ => {
+    value = rng.below(chooser.value_count)
+    kilobytes = if rng.chance(without_data.chance) { 0 } else { rng.between(1, 5_000) }
+    seconds = if rng.chance(unanswered.chance) { 0 } else { rng.between(1, 1_800) }
+    [kilobytes, seconds, value, if seconds == 0 { 0 } else { fees[value / third] }]
+  })
+
+  model = model_of(layout_of([], ["kilobytes", "seconds", "chooser", "charge"]), sample)
+  for value in [0, third + third / 2, chooser.value_count - 1] {
+    for (kilobytes, seconds) in [(0, 0), (0, 9), (9, 0), (9, 9)] {
+      call: List<Int> = [kilobytes, seconds, value]
+      is_waived = seconds == 0 and unanswered != :no_calls
+      (charge, other) = if is_waived { (0, fees[value / third]) } else { (fees[value / third], 0) }
+      expect prefers(model, call + [charge], call + [other])
+    }
+  }
+}
