@@ -13,6 +13,7 @@ None.
 7. In any model that's learned or loaded, every possible value of a field falls in exactly one of its ranges, and is predicted by the tariff that the description shows for it.
 8. Renaming changes names and nothing else. The same formulas apply to the same positions, in the same order. For rules 5 and 6 it's still the same model, so it opens the records that it wrote under any other names, and writes the same ones.
 9. A renamed model that's saved and loaded has exactly the names that I last gave it.
+10. In any model, old or new, a line with a flat fee is predicted just as the description says, whatever its other fields hold.
 
 ## Other rules
 - A bill is whole numbers only: a summary, and any number of itemized sections. Names, addresses and other text stay with the caller.
@@ -23,6 +24,8 @@ None.
 - An empty sample gives a model with no formulas, which still encodes any bill of the layout.
 - A formula reads the amounts as they were issued, so a wrong charge that was carried into the total is one exception.
 - A rate predicts 0 for a quantity of 0, and for a category that it has no tariff for.
+- A learned rate whose tariffs are all flat fees has no quantity, unless waiving them where one is 0 gets more of the sample's amounts right.
+- A flat fee in a rate with a quantity reads `25, or 0 if calls.seconds is 0`. That ending is left out where it would make no difference: if the fee is 0, or its labels rule out a 0 in that field.
 - A field with few values may choose by value, even if it's a year or a date. One with up to 16 values does, unless some neighboring values share their tariffs and ranges are smaller.
 - In a formula's description, `round_down` is toward 0. `round_up`, and a tie in `round_nearest`, are away from it.
 - `learn` only tries subtotals by a column with at most 32 values, and a tariff for each value of a field with at most 512. A field that chooses by range may have any number of values. It only finds a price that explains most of its lines, and that the sample shows for at least three different counts of steps.

@@ -167,6 +167,10 @@ internal type Column { numbers: [Int], start: Size, stride: Size }
 
 internal inline fn Column.at(self, line: Int) -> Int { @numbers[@start + line * @stride] }
 
+const just_one: [Int] = [1]
+
+internal fn Column.of_ones() -> Column { Column { numbers: just_one, start: 0, stride: 0 } }
+
 internal fn Bill.column(self, field: Field) -> Column {
   section = field.section else return Column { numbers: @summary, start: field.column, stride: 0 }
   lines = @sections[section]

@@ -34,10 +34,15 @@ fn put_formula(edit out: List<u8>, formula: Formula) {
       put_sum(edit out, running.change)
     }
     :rate(rate) => {
-      out.push(if rate.has_ranges() { 5 } else { 4 })
+      out.push(rate_tag(rate))
       put_rate(edit out, rate)
     }
   }
+}
+
+fn rate_tag(rate: Rate) -> u8 {
+  without_ranges: u8 = if rate.quantity is none { 6 } else { 4 }
+  if rate.has_ranges() { without_ranges + 1 } else { without_ranges }
 }
 
 fn read_formula(edit input: Cursor) -> Formula {
@@ -54,8 +59,10 @@ fn read_formula(edit input: Cursor) -> Formula {
     1 => :sum(read_sum(edit input))
     2 => :running(Running { opening: none, change: read_sum(edit input) })
     3 => :running(Running { opening: read_field(edit input), change: read_sum(edit input) })
-    4 => :rate(read_rate(edit input, false))
-    5 => :rate(read_rate(edit input, true))
+    4 => :rate(read_rate(edit input, true, false))
+    5 => :rate(read_rate(edit input, true, true))
+    6 => :rate(read_rate(edit input, false, false))
+    7 => :rate(read_rate(edit input, false, true))
     else => fail Malformed {}
   }
 }
@@ -175,7 +182,7 @@ fn read_source(edit input: Cursor) -> Source {
 fn put_rate(edit out: List<u8>, rate: Rate) {
   claim out == old out + rate_bytes(rate)
 
-  put_field(edit out, rate.quantity)
+  if rate.quantity is some(field) { put_field(edit out, field) }
   put_keys(edit out, rate.keys, rate.has_ranges())
   put_tariffs(edit out, rate.tariffs, rate.keys.size)
 }
@@ -223,18 +230,21 @@ fn put_category(edit out: List<u8>, category: Category, key_count: KeyCount) {
   for i in 0..key_count { wire.put_int(edit out, category[i]) }
 }
 
-fn read_rate(edit input: Cursor, with_ranges: Bool) -> Rate {
+fn read_rate(edit input: Cursor, with_quantity: Bool, with_ranges: Bool) -> Rate {
   claim every rate: Rate {
-    if rate.has_ranges() == with_ranges and (old input.rest).starts_with(rate_bytes(rate)) {
+    if (rate.quantity is not none) == with_quantity
+        and rate.has_ranges() == with_ranges
+        and (old input.rest).starts_with(rate_bytes(rate)) {
       succeeds and is_same_rate(result, rate) and old input.rest == rate_bytes(rate) + input.rest
     }
   }
 
-  quantity = read_field(edit input)
+  quantity: Field? = if with_quantity { read_field(edit input) } else { none }
   keys = read_keys(edit input, with_ranges)
   tariffs = read_tariffs(edit input, keys.size)
   if keys.any(key => key.has_ranges()) != with_ranges { fail Malformed {} }
   if not rates.has_sound_ranges(keys, tariffs) { fail Malformed {} }
+  if not with_quantity and not rates.are_flat(tariffs) { fail Malformed {} }
 
   // allow(slow-guard): checking the categories costs less than reading the tariffs did.
   Rate { quantity, keys, tariffs }

@@ -25,7 +25,7 @@ pub spec fn Formula.reads(self, input: Field) -> Bool {
   match self {
     :free => false
     :sum(sum) => sum.reads(input)
-    :rate(rate) => input == rate.quantity or any key in rate.keys { key.field == input }
+    :rate(rate) => rate.quantity == input or any key in rate.keys { key.field == input }
     :running(running) => running.opening == input or running.change.reads(input)
   }
 }
@@ -51,8 +51,8 @@ pub fn Formula.suits(self, layout: Layout, target: Field) -> Bool {
   match self {
     :free => true
     :sum(sum) => sum.suits(layout, target)
-    :rate(rate) =>
-      rate.quantity.lines_up_with(target) and rate.keys.all(key => key.field.lines_up_with(target))
+    :rate(rate) => (rate.quantity?.lines_up_with(target) else true)
+      and rate.keys.all(key => key.field.lines_up_with(target))
     :running(running) => running.opening?.section is none and running.change.suits(layout, target)
   }
 }
@@ -62,7 +62,7 @@ pub spec fn Formula.can_run_on(self, bill: Bill, count: Int) -> Bool {
   match self {
     :free => true
     :sum(sum) => sum.can_run_on(bill, count)
-    :rate(rate) => bill.can_supply(rate.quantity, count)
+    :rate(rate) => (if rate.quantity is some(field) { bill.can_supply(field, count) } else { true })
       and every key in rate.keys { bill.can_supply(key.field, count) }
     :running(running) => running.change.can_run_on(bill, count)
       and if running.opening is some(opening) { bill.can_supply(opening, 1) } else { true }

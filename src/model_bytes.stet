@@ -66,7 +66,10 @@ spec fn formula_bytes(formula: Formula) -> [u8] {
       none => tagged(2, sum_bytes(running.change))
       some(opening) => tagged(3, field_bytes(opening) + sum_bytes(running.change))
     }
-    :rate(rate) => tagged(if rate.has_ranges() { 5 } else { 4 }, rate_bytes(rate))
+    :rate(rate) => match rate.quantity {
+      some(_) => tagged(if rate.has_ranges() { 5 } else { 4 }, rate_bytes(rate))
+      none => tagged(if rate.has_ranges() { 7 } else { 6 }, rate_bytes(rate))
+    }
   }
 }
 
@@ -98,9 +101,13 @@ spec fn source_bytes(source: Source) -> [u8] {
 }
 
 spec fn rate_bytes(rate: Rate) -> [u8] {
-  field_bytes(rate.quantity)
+  quantity_bytes(rate.quantity)
     + keys_bytes(rate.keys, rate.has_ranges())
     + tariffs_bytes(rate.tariffs, rate.keys.size)
+}
+
+spec fn quantity_bytes(quantity: Field?) -> [u8] {
+  if quantity is some(field) { field_bytes(field) } else { [] }
 }
 
 spec fn keys_bytes(keys: [Key], with_ranges: Bool) -> [u8] {

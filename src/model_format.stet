@@ -11,7 +11,8 @@
 // model that has been renamed has to save the one that it was learned with.
 //
 // A rate with ranges has a tag of its own, and a list of boundaries after each key's field. So a
-// plan without ranges has the same bytes and fingerprint as it had before there were any.
+// plan without ranges has the same bytes and fingerprint as it had before there were any. Flat fees
+// with no quantity have two more tags, for the same reason.
 
 part formula_format, model_bytes
 

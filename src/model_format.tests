@@ -144,3 +144,21 @@ test "the bytes of a rate with ranges, worked by hand" {
   put_formula(edit saved, :rate(Rate { quantity, keys, tariffs }))
   expect saved == [5, 0, 0, 2, 0, 1, 0, 0, 2, 2, 1, 200, 6, 1, 14, 4, 120, 24, 2, 0, 0, 0]
 }
+
+test "the bytes of flat fees with no quantity, worked by hand" {
+  (boundaries, expected): (List<Int>, List<u8>) = each(
+    ([], [6, 1, 0, 2, 1, 2, 2, 0, 2, 0, 50, 0]),
+    ([7], [7, 1, 0, 2, 1, 14, 1, 2, 2, 0, 2, 0, 50, 0]),
+  )
+
+  var tariffs = Map<Category, Tariff>(), saved = List<u8>()
+  tariffs[[1, 0, 0]] = Tariff { price: 0, fee: 25 }
+  keys: List<Key> = [Key { field: Field { section: none, column: 2 }, boundaries }]
+  put_formula(edit saved, :rate(Rate { quantity: none, keys, tariffs }))
+  expect saved == expected
+
+  // A price would have nothing to multiply.
+  saved[saved.size - 5] = 2
+  var input = cursor.new(saved)
+  expect read_formula(edit input) fails Malformed {}
+}

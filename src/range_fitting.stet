@@ -128,13 +128,11 @@ fn fitted_to_all(sample: [Bill], target: Field, rate: Rate, steps: [Positive]) -
   size = line_count(sample, target.section)
   if not rate.has_ranges() or size <= probe_size { return rate }
 
-  fields = [target, rate.quantity] + rate.keys.map(key => key.field)
-  columns = probes.draw(sample, target.section, fields.map(field => Source.value(field)), size)
-  whole = Probe { fields, columns }
-  rows = whole.rows_by(1)
-  useful_steps = if has_price(rate) { steps } else { [] }
-  whole.fit_ranges(Pairing { target: 0, quantity: 1, rows }, Guess.of(rate), useful_steps).rate
-}
+  whole = Probe.draw(sample, target.section, [target] + rate.inputs(), size)
+  quantity = rate.quantity.map(field => whole.index_of(field)) else whole.no_quantity()
+  rows = whole.rows_by(quantity)
 
-// A rate with no price is just flat fees, which are far quicker to fit.
-fn has_price(rate: Rate) -> Bool { rate.tariffs.any((_, tariff) => tariff.price != 0) }
+  // Flat fees are far quicker to fit.
+  useful_steps = if rate.has_price() { steps } else { [] }
+  whole.fit_ranges(Pairing { target: 0, quantity, rows }, Guess.of(rate), useful_steps).rate
+}

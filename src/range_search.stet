@@ -27,7 +27,7 @@ fn Probe.priced_by(self, code: Size, found: [List<Scored>]) -> List<Field> {
   for target, best in found {
     for scored in best {
       is_key = scored.rate.keys.has(Key { field: @fields[code] })
-      if is_key and has_price(scored.rate) and 2 * scored.saving > 3 * code_bits {
+      if is_key and scored.rate.has_price() and 2 * scored.saving > 3 * code_bits {
         priced.push_unique(@fields[target])
       }
     }
@@ -38,7 +38,7 @@ fn Probe.priced_by(self, code: Size, found: [List<Scored>]) -> List<Field> {
 
 // `plain` has the rate that was fitted for each set of keys by value.
 fn RangeSearch.run(self, key_sets: [KeySet], plain: [Scored]) -> List<Scored> {
-  if @barred.has(@quantity()) { return [] }
+  if @barred.any(field => field == @quantity()) { return [] }
   if @steps.is_empty() and not @is_for_flat_fees() { return [] }
 
   var found = List<Scored>(), tried = plain.map(scored => scored.rate.keys)
@@ -49,8 +49,8 @@ fn RangeSearch.run(self, key_sets: [KeySet], plain: [Scored]) -> List<Scored> {
 
     // With no tariff, only like quantities are compared, which can't show a price for large ones.
     var leads = @leads(Guess.of(start.rate), start.rate)
-    if start.rate.tariffs.is_empty() {
-      leads.insert(0, Lead { guess: Guess.of(start.rate), field: @quantity() })
+    if start.rate.tariffs.is_empty() and @quantity() is some(field) {
+      leads.insert(0, Lead { guess: Guess.of(start.rate), field })
     }
 
     found += @follow(leads, edit tried)
@@ -63,7 +63,7 @@ fn RangeSearch.run(self, key_sets: [KeySet], plain: [Scored]) -> List<Scored> {
 
   found += found.filter_map(scored => @probe.with_values_joined(@pairing, scored, @steps))
   found.retain(scored => scored.rate.has_ranges())
-  found + found.filter_map(scored => without_own_quantity(scored))
+  found
 }
 
 // Whether each key of a set helps, and it doesn't just group the rows as an earlier set does.
@@ -73,14 +73,6 @@ fn is_good_start(key_sets: [KeySet], index: Int) -> Bool {
     and not key_sets.any(
       part => part.roughness < set.roughness and part.fields.all(field => set.fields.has(field))
     )
-}
-
-// Flat fees can take a key as their quantity, in case the one that they were found with closes a
-// loop.
-fn without_own_quantity(scored: Scored) -> Scored? {
-  if has_price(scored.rate) { return none }
-  key = try scored.rate.keys.last()
-  Scored { rate: Rate { ..scored.rate, quantity: key.field }, saving: scored.saving }
 }
 
 // Adds keys, one at a time, for as long as some field is suspected. It follows each lead to its end
@@ -172,12 +164,7 @@ fn RangeSearch.steps_worth_fitting(self, keys: [Key]) -> List<Positive>? {
   if @is_for_flat_fees() { List<Positive>() } else { none }
 }
 
-// Any quantity would do for flat fees, so they're only sought with the one that's least often 0.
-fn RangeSearch.is_for_flat_fees(self) -> Bool {
-  target = @probe.fields[@pairing.target]
-  others = @probe.fields.filter(field => field.section == target.section and @may_read(field))
-  others.min_by(field => @probe.column(field).count(value => value == 0)) == @quantity()
-}
+fn RangeSearch.is_for_flat_fees(self) -> Bool { @probe.suits_flat_fees(@pairing) }
 
 // Suspects the fields that best tell a rate's dear lines from its cheap ones. The likeliest is
 // last.
@@ -229,7 +216,7 @@ fn RangeSearch.may_read(self, field: Field) -> Bool {
   field != @probe.fields[@pairing.target] and not @barred.has(field)
 }
 
-fn RangeSearch.quantity(self) -> Field { @probe.fields[@pairing.quantity] }
+fn RangeSearch.quantity(self) -> Field? { @probe.fields.get(@pairing.quantity) }
 
 fn RangeSearch.spread(self, field: Field) -> read Spread { @probe.spreads[@probe.index_of(field)] }
 

@@ -1,10 +1,11 @@
 // Proposes rates: for each pair of fields, it looks for the keys that choose a tariff, and then
 // fits a tariff to each category.
 
-part range_search, range_fitting
+part range_search, range_fitting, quantities
 
 import ./bills { Bill, Field, Layout }
 import ./boundary_fitting { Line, max_range_count }
+import ./formulas { Formula }
 import ./planning { Proposal }
 import ./probes { rough_bits }
 import ./rate_keys { Key }
@@ -35,6 +36,7 @@ pub fn propose(layout: Layout, sample: [Bill], steps: [Positive]) -> List<Propos
 }
 
 // Some lines of one section. Targets, quantities and a grouping's keys are indexes of its columns.
+// After a column for each field comes one of ones, which is the quantity of a rate that has none.
 data Probe {
   fields: List<Field>,
   columns: List<List<Int>>,
@@ -59,9 +61,13 @@ fn propose_among(
   steps: [Positive],
 ) -> List<Proposal> {
   [first_field, ..] = own else return []
-  probe = Probe.draw(sample, first_field.section, own + further_keys)
+  var probe = Probe.draw(sample, first_field.section, own + further_keys, probe_size)
+  probe.survey()
   lines_per_row = line_count(sample, first_field.section).ceil_div(probe_size)
-  rows_by_quantity = List.filled_by(own.size, quantity => probe.rows_by(quantity))
+
+  // Of two rates that save as much, the first is kept, so those with no quantity come first.
+  quantities = [probe.no_quantity()] + List.filled_by(own.size, column => column)
+  rows_by_quantity = Map.of(quantities, quantity => (quantity, probe.rows_by(quantity)))
   var found = List.filled(own.size, List<Scored>())
 
   // Amounts go before codes, so that it's known by then which prices a code chooses.
@@ -80,10 +86,8 @@ fn propose_among(
   var proposals = List<Proposal>()
   for target, field in own {
     for scored in found[target] {
-      proposals.push(Proposal {
-        field,
-        formula: :rate(fitted_to_all(sample, field, scored.rate, steps)),
-      })
+      rate = fitted_to_all(sample, field, scored.rate, steps)
+      proposals.push(Proposal { field, formula: :rate(without_false_waiver(sample, field, rate)) })
     }
   }
 
@@ -93,7 +97,8 @@ fn propose_among(
 fn Probe.rates_for(self, pairing: Pairing, barred: [Field], steps: [Positive]) -> List<Scored> {
   key_sets = @likely_keys(pairing)
   plain = key_sets.map(set => @fit(pairing, Guess { by_value: set.fields }.keys(), steps))
-  can_show_price = tariff_fitting.differ_widely(@columns[pairing.target])
+  can_show_price =
+    pairing.quantity != @no_quantity() and tariff_fitting.differ_widely(@columns[pairing.target])
   search = RangeSearch {
     probe: self,
     pairing,
@@ -101,7 +106,10 @@ fn Probe.rates_for(self, pairing: Pairing, barred: [Field], steps: [Positive]) -
     steps: if can_show_price { steps } else { [] },
   }
 
-  (plain + search.run(key_sets, plain)).filter(scored => scored.saving > 0)
+  // A rate with no inputs is a constant, which a column's code deals with.
+  (plain + search.run(key_sets, plain)).filter(
+    scored => scored.saving > 0 and not scored.rate.inputs().is_empty()
+  )
 }
 
 // Savings are only estimated here, so a rate with ranges doesn't push out one without. It's slow to
@@ -140,17 +148,24 @@ fn shortlist(best_first: [Scored]) -> List<Scored> {
   kept
 }
 
-fn Probe.draw(sample: [Bill], section: Size?, take fields: List<Field>) -> Probe {
-  columns = probes.draw(sample, section, fields.map(field => Source.value(field)), probe_size)
-  var single_keys = List<Grouping>()
-  for key, column in columns {
+// Returns a probe that's enough for fitting a rate.
+fn Probe.draw(sample: [Bill], section: Size?, take fields: List<Field>, max_size: Size) -> Probe {
+  var columns = probes.draw(sample, section, fields.map(field => Source.value(field)), max_size)
+  columns.push(List.filled(columns[0].size, 1))
+  Probe { fields, columns }
+}
+
+// Adds what's needed to search for keys.
+fn Probe.survey(edit self) {
+  for key, column in @columns[..@fields.size] {
+    @spreads.push(Spread.of(column))
     values = probes.categories(column, max_values_per_key) else continue
     group_of = column.map(value => values.partition_point(other => other < value))
-    single_keys.push(Grouping { keys: [key], group_of, count: values.size })
+    @single_keys.push(Grouping { keys: [key], group_of, count: values.size })
   }
-
-  Probe { spreads: columns.map(column => Spread.of(column)), fields, columns, single_keys }
 }
+
+fn Probe.no_quantity(self) -> Size { @fields.size }
 
 fn Probe.index_of(self, field: Field) -> Int {
   @fields.find(field) else panic("a search only uses its probe's fields")
@@ -245,7 +260,7 @@ fn Probe.fit(self, pairing: Pairing, take keys: List<Key>, steps: [Positive]) ->
   }
 
   tariffs.sort_by(((category, _)) => category)
-  rate = Rate { quantity: @fields[pairing.quantity], keys, tariffs: Map.of_pairs(tariffs) }
+  rate = Rate { quantity: @fields.get(pairing.quantity), keys, tariffs: Map.of_pairs(tariffs) }
   Scored { saving: bits - model_bits(rate), rate }
 }
 

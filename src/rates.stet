@@ -1,7 +1,7 @@
 // Rates that apply to a quantity once it's been rounded up, such as a price for each started
 // minute. A tax is a rate too, with a step of 1.
 
-import ./bills { Bill, Field, Layout }
+import ./bills { Bill, Column, Field, Layout }
 import ./rate_keys { Key }
 import ./sums { Sign, shifted }
 
@@ -12,11 +12,17 @@ pub const max_keys_with_ranges = 2
 // What a rate's keys choose on one line, padded with zeros.
 pub type Category = [Int; max_key_count]
 
-// The keys choose each line's tariff. A line with no tariff is predicted to be 0.
-pub data Rate { quantity: Field, keys: List<Key>, tariffs: Map<Category, Tariff> }
+// The keys choose each line's tariff. A line with no tariff is predicted to be 0. Only flat fees
+// can do without a quantity, and then they're never waived.
+pub data Rate { quantity: Field?, keys: List<Key>, tariffs: Map<Category, Tariff> }
   where keys.size <= max_key_count
     and tariffs.all((category, _) => category[keys.size..].all(padding => padding == 0))
     and has_sound_ranges(keys, tariffs)
+    and (quantity is not none or are_flat(tariffs))
+
+pub fn are_flat(tariffs: Map<Category, Tariff>) -> Bool {
+  tariffs.all((_, tariff) => tariff.price == 0)
+}
 
 // Whether few enough keys have ranges, no other key has the field of one that does, and each tariff
 // is for ranges that exist.
@@ -57,7 +63,12 @@ pub inline fn Tariff.charge(self, quantity: Int) -> Int {
 // What a rate charges on one line.
 pub spec fn Rate.on(self, bill: Bill, line: Int) -> Int {
   tariff = @tariffs.get(@category_on(bill, line)) else return 0
-  tariff.charge(bill.amount(@quantity, line))
+  tariff.charge(@quantity_on(bill, line))
+}
+
+// With no quantity, each line counts as one.
+spec fn Rate.quantity_on(self, bill: Bill, line: Int) -> Int {
+  if @quantity is some(field) { bill.amount(field, line) } else { 1 }
 }
 
 spec fn Rate.category_on(self, bill: Bill, line: Int) -> Category {
@@ -74,7 +85,7 @@ pub fn Rate.add_to(self, bill: Bill, sign: Sign, edit amounts: [Int]) {
     amounts[line] == shifted((old amounts)[line], sign, @on(bill, line))
   }
 
-  quantities = bill.column(@quantity)
+  quantities = if @quantity is some(field) { bill.column(field) } else { Column.of_ones() }
   var block: [Category; block_size] = [[0; max_key_count]; block_size], start = 0
   while start < amounts.size {
     invariant 0 <= start <= amounts.size
@@ -126,21 +137,29 @@ spec fn Rate.is_padded(self, category: Category) -> Bool {
 
 pub proof fn depends_only_on_inputs(rate: Rate, a: Bill, b: Bill, line: Int) {
   require a.is_shaped_like(b), 0 <= line
-  require a.agrees_on(rate.quantity, b), every key in rate.keys { a.agrees_on(key.field, b) }
+  require if rate.quantity is some(field) { a.agrees_on(field, b) }
+  require every key in rate.keys { a.agrees_on(key.field, b) }
 
   claim rate.on(a, line) == rate.on(b, line)
 
-  bills.agree_on_any_line(a, b, rate.quantity, line)
+  if rate.quantity is some(field) { bills.agree_on_any_line(a, b, field, line) }
 }
 
-pub fn Rate.inputs(self) -> List<Field> { @keys.map(key => key.field) + [@quantity] }
+pub fn Rate.inputs(self) -> List<Field> {
+  var inputs = @keys.map(key => key.field)
+  if @quantity is some(field) { inputs.push(field) }
+  inputs
+}
+
+pub fn Rate.has_price(self) -> Bool { not are_flat(@tariffs) }
 
 pub fn Rate.has_ranges(self) -> Bool { @keys.any(key => key.has_ranges()) }
 
 // A rate with keys takes a line for each tariff.
 pub fn Rate.describe(self, layout: Layout) -> Text {
-  quantity = layout.name(@quantity)
-  if @keys.is_empty() and @tariffs.size == 1 { return @tariffs.value_at(0).describe(quantity) }
+  if @keys.is_empty() and @tariffs.size == 1 {
+    return @describe_tariff(layout, @tariffs.key_at(0), @tariffs.value_at(0))
+  }
 
   var tariffs = @tariffs.entry_list()
   if @has_ranges() { tariffs.sort_by(entry => entry.key) }
@@ -148,10 +167,25 @@ pub fn Rate.describe(self, layout: Layout) -> Text {
   var text = "by {@keys.map(key => layout.name(key.field)).join(", ")}"
   for entry in tariffs {
     labels = List.filled_by(@keys.size, i => "{@keys[i].label(entry.key[i])}")
-    text.add("\n  {labels.join(", ")}: {entry.value.describe(quantity)}")
+    text.add("\n  {labels.join(", ")}: {@describe_tariff(layout, entry.key, entry.value)}")
   }
 
   text
+}
+
+fn Rate.describe_tariff(self, layout: Layout, category: Category, tariff: Tariff) -> Text {
+  text = tariff.describe(@quantity.map(field => layout.name(field)) else "1")
+  field = @waiver(category, tariff) else return text
+  "{text}, or 0 if {layout.name(field)} is 0"
+}
+
+// The field that a flat fee's description names, as in "25, or 0 if calls.seconds is 0". There's
+// none if the fee is 0 anyway, or if its labels rule out a quantity of 0.
+fn Rate.waiver(self, category: Category, tariff: Tariff) -> Field? {
+  quantity = try @quantity
+  can_be_zero =
+    @keys.size.all_below(i => @keys[i].field != quantity or @keys[i].choice(0) == category[i])
+  if tariff.price == 0 and tariff.charge(1) != 0 and can_be_zero { quantity } else { none }
 }
 
 // Whether the labels that `describe` shows for a category cover a line's values.
@@ -164,12 +198,29 @@ spec fn Rate.is_described_for(self, category: Category, bill: Bill, line: Int) -
 pub proof fn charges_as_described(rate: Rate, bill: Bill, line: Size) {
   claim every category, tariff in rate.tariffs {
     if rate.is_described_for(category, bill, line) {
-      rate.on(bill, line) == tariff.charge(bill.amount(rate.quantity, line))
+      rate.on(bill, line) == tariff.charge(rate.quantity_on(bill, line))
     }
   }
 
   claim rate.on(bill, line) == 0
     or any category, _ in rate.tariffs { rate.is_described_for(category, bill, line) }
+}
+
+// A flat fee is charged on every line that its labels cover, whatever else the line holds, unless
+// its description names a field and that's 0.
+pub proof fn charges_flat_fees_as_described(
+  rate: Rate,
+  category: Category,
+  tariff: Tariff,
+  bill: Bill,
+  line: Size,
+) {
+  require rate.tariffs.get(category) == tariff, tariff.price == 0
+  require rate.is_described_for(category, bill, line)
+
+  spec is_waived = rate.waiver(category, tariff) is some(field) and bill.amount(field, line) == 0
+  spec fee = max(tariff.fee, tariff.minimum else tariff.fee)
+  claim rate.on(bill, line) == if is_waived { 0 } else { fee }
 }
 
 fn Tariff.describe(self, quantity: Str) -> Text {

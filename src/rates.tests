@@ -34,7 +34,7 @@ test "each line gets its category's tariff, or 0 if there's none" {
     by plan, calls.kind
       7, 1: ceil(calls.seconds / 60) * 10 + 5
       7, 2: max(25, round_up(calls.seconds * 25 / 60))
-      8, 3: 99
+      8, 3: 99, or 0 if calls.seconds is 0
     """
 }
 
@@ -106,7 +106,7 @@ type Third = Int where 0 <= it < 3
 data Drawn { category: [Third; 2], has_price: Bool, fee: Small, minimum: Small? }
 
 test "any flat fee is predicted as its description reads, whatever the line holds" (
-  quantity: Third,
+  quantity: Third?,
   by_range: [Bool; 2],
   drawn: [Drawn; 9],
 ) {
@@ -122,14 +122,14 @@ test "any flat fee is predicted as its description reads, whatever the line hold
     (
       category,
       Tariff {
-        price: 2 * Int(one.has_price),
+        price: 2 * Int(one.has_price and quantity is not none),
         fee: one.fee,
         minimum: one.minimum.map(least => Int(least)),
       },
     )
   })
 
-  rate = Rate { quantity: fields[quantity], keys, tariffs }
+  rate = Rate { quantity: quantity.map(i => fields[i]), keys, tariffs }
   description = rate.describe(layout)
   expect not description.contains(": 0, or")
   for n in 0..64 {

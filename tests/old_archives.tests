@@ -83,7 +83,7 @@ test "the archived model has the formulas that it was meant to" {
       0, 1, 1: round_nearest(ceil(calls.seconds / 30) * 49 / 10) + 25
       1, 0, 1: max(14, round_up(calls.seconds * 7 / 30))
       1, 1, 1: max(0, ceil(calls.seconds / 60) * 25 - 75)
-      -1, 0, 1: 15
+      -1, 0, 1: 15, or 0 if calls.seconds is 0
       0, 0, 2: max(-200, round_nearest(calls.seconds * -2 / 3))
       1, 0, 2: round_up(ceil(calls.seconds / 10) * -3 / 4)
     calls.balance = previous(calls.balance) - calls.charge - 2, starting from opening
