@@ -1,0 +1,64 @@
+// Times learning on hard samples, and exits with 1 if any is too slow or learns too little. A limit
+// is a multiple of the time that bench/main.stet's sample takes, so it suits any machine.
+//
+// The argument, if there is one, is a seed.
+
+import billpack { Model }
+import random
+import ../../demo/carrier
+import ./samples { Sample }
+
+data Goal { max_multiple: Int, formula_count: Size? = none, max_record_size: Size? = none }
+
+fn timed(sample: Sample) -> (Model, Duration) {
+  start = Clock.monotonic()
+  model = billpack.learn(sample.layout, sample.bills)
+  (model, Clock.monotonic() - start)
+}
+
+fn time_benchmark() -> Duration {
+  (_, time) = timed(Sample { layout: carrier.layout, bills: carrier.bills(0, 2_000) })
+  Console.print("The benchmark: {time}")
+  time
+}
+
+type Judge { benchmark_time: Duration, has_failures: Bool = false }
+
+fn Judge.check(edit self, name: Str, sample: Sample, goal: Goal) {
+  (model, first_time) = timed(sample)
+  var time = first_time
+
+  // The machine may have become busier since the benchmark ran.
+  if time > @benchmark_time * goal.max_multiple {
+    @benchmark_time = time_benchmark()
+    time = timed(sample).1
+  }
+
+  formula_count = model.formulas().size
+  record_size =
+    sample.bills.sum(bill => model.encode(bill).size).ceil_div(max(sample.bills.size, 1))
+  Console.print("{name}: {time}, {formula_count} formulas, {record_size} bytes a bill")
+  @insist(time <= @benchmark_time * goal.max_multiple, "too slow")
+  @insist(formula_count == (goal.formula_count else formula_count), "the wrong number of formulas")
+  @insist(record_size <= (goal.max_record_size else record_size), "the records are too large")
+}
+
+fn Judge.insist(edit self, holds: Bool, complaint: Str) {
+  if holds { return }
+  Console.print("  FAILED: {complaint}")
+  @has_failures = true
+}
+
+fn main() -> u8 {
+  var rng = random.new(Env.args().first()?.to_int() else 1)
+  var judge = Judge { benchmark_time: time_benchmark() }
+  judge.check_wide_summaries(edit rng)
+  u8(Int(judge.has_failures))
+}
+
+fn Judge.check_wide_summaries(edit self, edit rng: random.Rng) {
+  no_bills = samples.unrelated(edit rng, 600, 0, 0)
+  @check("600 fields, and no bills", no_bills, Goal { max_multiple: 1, formula_count: 0 })
+  mostly_unused = samples.unrelated(edit rng, 600, 20, 100)
+  @check("600 fields, with 20 in use", mostly_unused, Goal { max_multiple: 1 })
+}
