@@ -61,4 +61,14 @@ fn Judge.check_wide_summaries(edit self, edit rng: random.Rng) {
   @check("600 fields, and no bills", no_bills, Goal { max_multiple: 1, formula_count: 0 })
   mostly_unused = samples.unrelated(edit rng, 600, 20, 100)
   @check("600 fields, with 20 in use", mostly_unused, Goal { max_multiple: 1 })
+
+  // However the width is made up, a sample this small shouldn't take long.
+  for (most_used, most_bills) in [(40, 100), (300, 100), (1_000, 5)] {
+    field_count = rng.between(1_000, 1_200)
+    used_count = rng.between(most_used * 2 / 3, most_used)
+    bill_count = rng.between(most_bills * 2 / 3, most_bills)
+    name = "{field_count} fields, with {used_count} in use on {bill_count} bills"
+    sample = samples.unrelated(edit rng, field_count, used_count, bill_count)
+    @check(name, sample, Goal { max_multiple: 2 })
+  }
 }
