@@ -3,6 +3,36 @@
 
 part of rate_search
 
+// Each quantity is searched with every key, so with no limit, the work would go as a layout's width
+// cubed.
+const quantities_tried = 16
+
+// Pairs a target with the quantities that best smooth its amounts, either alone or under the keys
+// that help with no quantity. They stay in the layout's order.
+fn Probe.likely_pairings(self, target: Size, rows_by_quantity: [List<Int>]) -> List<Pairing> {
+  var pairings = List<Pairing>()
+  for quantity, rows in rows_by_quantity {
+    if quantity != target and @varies(quantity) {
+      pairings.push(Pairing { target, quantity, rows })
+    }
+  }
+
+  if pairings.size <= quantities_tried { return pairings }
+  key_sets = @key_sets(@without_quantity(target))
+  gains = pairings.map(pairing => {
+    by_keys = key_sets.map(set => set.roughness - @roughness(pairing, set.grouping))
+    (by_keys.max() else panic("there's always the empty set")) - @bits_left_out(pairing)
+  })
+
+  gains.sorted_indexes((a, b) => a > b).first_items(quantities_tried).sorted().map(i => pairings[i])
+}
+
+// Estimates the bits that the amounts take where the quantity is 0, and so a rate predicts 0.
+fn Probe.bits_left_out(self, pairing: Pairing) -> Int {
+  amounts = @columns[pairing.target]
+  amounts.sum(rough_bits) - pairing.rows.sum(row => rough_bits(amounts[row]))
+}
+
 // Whether there's no quantity, or the rows where it's 0 are charged less than half as often as the
 // others.
 fn Probe.suits_flat_fees(self, pairing: Pairing) -> Bool {

@@ -169,7 +169,7 @@ fn RangeSearch.is_for_flat_fees(self) -> Bool { @probe.suits_flat_fees(@pairing)
 // Suspects the fields that best tell a rate's dear lines from its cheap ones. The likeliest is
 // last.
 fn RangeSearch.leads(self, guess: Guess, rate: Rate) -> List<Lead> {
-  fields = @probe.fields.filter(field => @may_read(field) and guess.has_room_for(field))
+  fields = @probe.varying_fields.filter(field => @may_read(field) and guess.has_room_for(field))
   if fields.is_empty() { return [] }
 
   signs = @signs(rate)

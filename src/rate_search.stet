@@ -39,9 +39,12 @@ pub fn propose(layout: Layout, sample: [Bill], steps: [Positive]) -> List<Propos
 // After a column for each field comes one of ones, which is the quantity of a rate that has none.
 data Probe {
   fields: List<Field>,
+  indexes: Map<Field, Int>,
   columns: List<List<Int>>,
+  all_rows: List<Int>,
   single_keys: List<Grouping> = [],
   spreads: List<Spread> = [],
+  varying_fields: List<Field> = [],
 }
 
 // Sorts a probe's rows by the values of some keys. The groups are numbered from 0.
@@ -50,7 +53,7 @@ data Grouping { keys: List<Int>, group_of: List<Int>, count: Size }
 // A target and a quantity, with the rows that have some quantity, from least to most.
 data Pairing { target: Size, quantity: Size, rows: [Int] }
 
-data KeySet { fields: List<Field>, roughness: Int }
+data KeySet { fields: List<Field>, grouping: Grouping, roughness: Int }
 
 data Scored { rate: Rate, saving: Int }
 
@@ -64,20 +67,19 @@ fn propose_among(
   var probe = Probe.draw(sample, first_field.section, own + further_keys, probe_size)
   probe.survey()
   lines_per_row = line_count(sample, first_field.section).ceil_div(probe_size)
-
-  // Of two rates that save as much, the first is kept, so those with no quantity come first.
-  quantities = [probe.no_quantity()] + List.filled_by(own.size, column => column)
-  rows_by_quantity = Map.of(quantities, quantity => (quantity, probe.rows_by(quantity)))
+  rows_by_quantity = List.filled_by(own.size, quantity => probe.rows_by(quantity))
   var found = List.filled(own.size, List<Scored>())
 
   // Amounts go before codes, so that it's known by then which prices a code chooses.
   value_counts = probe.spreads[..own.size].map(spread => spread.value_count())
   for target in value_counts.sorted_indexes((a, b) => a > b) {
+    if not probe.varies(target) { continue }
     barred = probe.priced_by(target, found)
-    var rates_found = List<Scored>()
-    for quantity, rows in rows_by_quantity {
-      if quantity == target { continue }
-      rates_found += probe.rates_for(Pairing { target, quantity, rows }, barred, steps)
+
+    // Of two rates that save as much, the first is kept, so those with no quantity come first.
+    var rates_found = probe.rates_for(probe.without_quantity(target), barred, steps)
+    for pairing in probe.likely_pairings(target, rows_by_quantity) {
+      rates_found += probe.rates_for(pairing, barred, steps)
     }
 
     found[target] = worth_measuring(rates_found, lines_per_row)
@@ -152,13 +154,16 @@ fn shortlist(best_first: [Scored]) -> List<Scored> {
 fn Probe.draw(sample: [Bill], section: Size?, take fields: List<Field>, max_size: Size) -> Probe {
   var columns = probes.draw(sample, section, fields.map(field => Source.value(field)), max_size)
   columns.push(List.filled(columns[0].size, 1))
-  Probe { fields, columns }
+  indexes = Map.of_pairs(List.filled_by(fields.size, i => (fields[i], i)))
+  all_rows = List.filled_by(columns[0].size, row => row)
+  Probe { fields, indexes, columns, all_rows }
 }
 
 // Adds what's needed to search for keys.
 fn Probe.survey(edit self) {
   for key, column in @columns[..@fields.size] {
     @spreads.push(Spread.of(column))
+    if @varies(key) { @varying_fields.push(@fields[key]) }
     values = probes.categories(column, max_values_per_key) else continue
     group_of = column.map(value => values.partition_point(other => other < value))
     @single_keys.push(Grouping { keys: [key], group_of, count: values.size })
@@ -167,8 +172,14 @@ fn Probe.survey(edit self) {
 
 fn Probe.no_quantity(self) -> Size { @fields.size }
 
+fn Probe.without_quantity(self, target: Size) -> Pairing {
+  Pairing { target, quantity: @no_quantity(), rows: @all_rows }
+}
+
+fn Probe.varies(self, column: Size) -> Bool { @spreads[column].value_count() > 1 }
+
 fn Probe.index_of(self, field: Field) -> Int {
-  @fields.find(field) else panic("a search only uses its probe's fields")
+  @indexes.get(field) else panic("a search only uses its probe's fields")
 }
 
 fn Probe.column(self, field: Field) -> [Int] { @columns[@index_of(field)] }
@@ -176,24 +187,33 @@ fn Probe.column(self, field: Field) -> [Int] { @columns[@index_of(field)] }
 // Returns the rows that have some quantity, from least to most.
 fn Probe.rows_by(self, quantity: Size) -> List<Int> {
   quantities = @columns[quantity]
-  var rows = List.filled_by(quantities.size, row => row).filter(row => quantities[row] != 0)
+  var rows = @all_rows.filter(row => quantities[row] != 0)
   rows.sort_by_int(row => quantities[row])
   rows
 }
 
-// Starts from each of the best single keys, and adds more for as long as they help.
+// Fitting is slow, and most pairs of fields are unrelated.
 fn Probe.likely_keys(self, pairing: Pairing) -> List<KeySet> {
+  promising = @scatter(pairing) * 7 / 8
+  @key_sets(pairing).filter(set => set.roughness < promising)
+}
+
+// Starts from each of the best single keys, and adds more for as long as they help.
+fn Probe.key_sets(self, pairing: Pairing) -> List<KeySet> {
   usable = List
     .filled_by(@single_keys.size, i => i)
     .filter(i => { not @single_keys[i].keys.has(pairing.target) })
 
   ranked = usable.map(i => (@roughness(pairing, @single_keys[i]), i)).sorted()
   ungrouped = Grouping { keys: [], group_of: List.filled(@columns[0].size, 0), count: 1 }
-  var tried: List<(List<Int>, Int)> = [([], @roughness(pairing, ungrouped))]
+  var tried = List<KeySet>()
+  tried.push(KeySet { fields: [], roughness: @roughness(pairing, ungrouped), grouping: ungrouped })
   for (first_roughness, first) in ranked.first_items(first_keys_tried) {
     var grouping = @single_keys[first], roughness = first_roughness
     loop {
-      tried.push_unique((grouping.keys.sorted(), roughness))
+      fields = grouping.keys.sorted().map(key => @fields[key])
+      if tried.any(set => set.fields == fields) { break }
+      tried.push(KeySet { fields, grouping, roughness })
       if grouping.keys.size == max_key_count { break }
       options = usable.map(i => grouping.split_by(@single_keys[i]))
       finer = options.min_by(option => @roughness(pairing, option)) else break
@@ -203,10 +223,7 @@ fn Probe.likely_keys(self, pairing: Pairing) -> List<KeySet> {
     }
   }
 
-  // Fitting is slow, and most pairs of fields are unrelated.
-  promising = @scatter(pairing) * 7 / 8
-  tried.retain(((_, roughness)) => roughness < promising)
-  tried.map(((keys, roughness)) => KeySet { fields: keys.map(key => @fields[key]), roughness })
+  tried
 }
 
 // Estimates the bits that the amounts take with no formula, from neighbors in the probe's random

@@ -64,6 +64,7 @@ pub data Bunching { fine: F64, broad: F64 }
 
 // Returns none if the differences could well be chance.
 pub fn Spread.bunching(self, rows: [Signed]) -> Bunching? {
+  if @bin_count < 2 { return none }
   var bins = List.filled(@bin_count, Bin {}), squares = 0
   for signed in rows {
     edit bin = bins[@bin_of[signed.row]]

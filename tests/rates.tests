@@ -80,3 +80,16 @@ test "a charge is priced from its call, though it could be worked back from the 
   expect formulas.map(formula => formula.lines()[0])
     == ["calls.gross = round_nearest(calls.net * 6 / 5)", "calls.net = by calls.zone"]
 }
+
+test "a price that only one plan pays is found among many other fields" {
+  layout = Layout { summary: List.filled(40, "other") + ["plan", "seconds", "charge"] }
+  formulas = learned(layout, 400, (edit rng) => {
+    (plan, seconds) = (rng.below(10), rng.between(1, 3_000))
+    charge = if plan == 0 { seconds.ceil_div(60) * 1_200 } else { 0 }
+    Bill { summary: List.filled_by(40, _ => rng.below(4_096)) + [plan, seconds, charge] }
+  })
+
+  expect formulas.any(formula => {
+    formula.starts_with("charge = by plan") and formula.contains(": ceil(seconds / 60) * 1200")
+  })
+}
