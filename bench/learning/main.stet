@@ -4,9 +4,9 @@
 // The argument, if there is one, is a seed.
 
 import billpack { Model }
-import random
+import random { Rng }
 import ../../demo/carrier
-import ./samples { Sample }
+import ./samples { Sample, Services }
 
 data Goal { max_multiple: Int, formula_count: Size? = none, max_record_size: Size? = none }
 
@@ -53,10 +53,11 @@ fn main() -> u8 {
   var rng = random.new(Env.args().first()?.to_int() else 1)
   var judge = Judge { benchmark_time: time_benchmark() }
   judge.check_wide_summaries(edit rng)
+  judge.check_services(edit rng)
   u8(Int(judge.has_failures))
 }
 
-fn Judge.check_wide_summaries(edit self, edit rng: random.Rng) {
+fn Judge.check_wide_summaries(edit self, edit rng: Rng) {
   no_bills = samples.unrelated(edit rng, 600, 0, 0)
   @check("600 fields, and no bills", no_bills, Goal { max_multiple: 1, formula_count: 0 })
   mostly_unused = samples.unrelated(edit rng, 600, 20, 100)
@@ -70,5 +71,12 @@ fn Judge.check_wide_summaries(edit self, edit rng: random.Rng) {
     name = "{field_count} fields, with {used_count} in use on {bill_count} bills"
     sample = samples.unrelated(edit rng, field_count, used_count, bill_count)
     @check(name, sample, Goal { max_multiple: 2 })
+  }
+}
+
+fn Judge.check_services(edit self, edit rng: Rng) {
+  for (count, max_multiple, max_record_size) in [(6, 2, 16), (24, 20, 49)] {
+    goal = Goal { max_multiple, formula_count: 3 * count + 1, max_record_size }
+    @check("{count} services", Services { count }.sample(edit rng), goal)
   }
 }

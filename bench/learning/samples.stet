@@ -18,3 +18,23 @@ pub fn unrelated(edit rng: Rng, field_count: Size, used_count: Size, bill_count:
     List.filled_by(field_count, i => if i < used_count { rng.below(10_000) } else { 0 })
   })
 }
+
+fn tax_on(amount: Int, percent: Int) -> Int { (amount * percent + 50) / 100 }
+
+pub data Services { count: Size, step: Int = 60, first_price: Int = 11, tax_percent: Int = 20 }
+
+// Each service has its units, a charge, a tax and their sum. The last field is the total.
+pub fn Services.sample(self, edit rng: Rng) -> Sample {
+  summaries(4 * @count + 1, 2_000, () => {
+    var summary = List<Int>(), total = 0
+    for service in 0..@count {
+      units = rng.between(1, 3_000)
+      charge = units.ceil_div(@step) * (@first_price + service)
+      tax = tax_on(charge, @tax_percent)
+      summary.extend([units, charge, tax, charge + tax])
+      total += charge + tax
+    }
+
+    summary + [total]
+  })
+}
