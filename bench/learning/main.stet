@@ -79,4 +79,17 @@ fn Judge.check_services(edit self, edit rng: Rng) {
     goal = Goal { max_multiple, formula_count: 3 * count + 1, max_record_size }
     @check("{count} services", Services { count }.sample(edit rng), goal)
   }
+
+  for (step, slip_chance) in [(6, 0.0), (30, 0.02), (120, 0.005)] {
+    services = Services {
+      count: rng.between(4, 6),
+      step,
+      first_price: rng.between(5, 60),
+      tax_percent: rng.between(5, 27),
+      slip_chance,
+    }
+
+    goal = Goal { max_multiple: 2, formula_count: 3 * services.count + 1 }
+    @check("{services}", services.sample(edit rng), goal)
+  }
 }

@@ -21,7 +21,17 @@ pub fn unrelated(edit rng: Rng, field_count: Size, used_count: Size, bill_count:
 
 fn tax_on(amount: Int, percent: Int) -> Int { (amount * percent + 50) / 100 }
 
-pub data Services { count: Size, step: Int = 60, first_price: Int = 11, tax_percent: Int = 20 }
+fn slip(edit rng: Rng, chance: F64) -> Int {
+  if rng.chance(chance) { rng.between(1, 9) } else { 0 }
+}
+
+pub data Services {
+  count: Size,
+  step: Int = 60,
+  first_price: Int = 11,
+  tax_percent: Int = 20,
+  slip_chance: F64 = 0.0,
+}
 
 // Each service has its units, a charge, a tax and their sum. The last field is the total.
 pub fn Services.sample(self, edit rng: Rng) -> Sample {
@@ -29,7 +39,7 @@ pub fn Services.sample(self, edit rng: Rng) -> Sample {
     var summary = List<Int>(), total = 0
     for service in 0..@count {
       units = rng.between(1, 3_000)
-      charge = units.ceil_div(@step) * (@first_price + service)
+      charge = units.ceil_div(@step) * (@first_price + service) + slip(edit rng, @slip_chance)
       tax = tax_on(charge, @tax_percent)
       summary.extend([units, charge, tax, charge + tax])
       total += charge + tax
