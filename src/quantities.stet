@@ -33,6 +33,15 @@ fn Probe.bits_left_out(self, pairing: Pairing) -> Int {
   amounts.sum(rough_bits) - pairing.rows.sum(row => rough_bits(amounts[row]))
 }
 
+// Whether a rate with these groups has any use for its quantity. Keys that give the amounts by
+// themselves, as a charge gives its tax, would otherwise be fitted again with every quantity.
+fn Probe.suits_quantity(self, pairing: Pairing, grouping: Grouping) -> Bool {
+  if @suits_flat_fees(pairing) { return true }
+  tariff_bits = bits_per_tariff * grouping.count
+  bits_without = @roughness(@without_quantity(pairing.target), grouping) - tariff_bits
+  @roughness(pairing, grouping) - tariff_bits < bits_without * 15 / 16
+}
+
 // Whether there's no quantity, or the rows where it's 0 are charged less than half as often as the
 // others.
 fn Probe.suits_flat_fees(self, pairing: Pairing) -> Bool {

@@ -90,6 +90,7 @@ fn RangeSearch.follow(self, take leads: List<Lead>, edit tried: List<List<Key>>)
       leads.insert(0, Lead { guess: Guess { by_value: guess.by_value }, field: second.field })
     }
 
+    if not @probe.suits_quantity(@pairing, @probe.grouping_by(keys)) { continue }
     if @steps_worth_fitting(keys) is some(steps) {
       scored = @probe.fit_ranges(@pairing, guess, steps)
       found.push(scored)

@@ -195,7 +195,8 @@ fn Probe.rows_by(self, quantity: Size) -> List<Int> {
 // Fitting is slow, and most pairs of fields are unrelated.
 fn Probe.likely_keys(self, pairing: Pairing) -> List<KeySet> {
   promising = @scatter(pairing) * 7 / 8
-  @key_sets(pairing).filter(set => set.roughness < promising)
+  @key_sets(pairing)
+    .filter(set => set.roughness < promising and @suits_quantity(pairing, set.grouping))
 }
 
 // Starts from each of the best single keys, and adds more for as long as they help.
@@ -205,7 +206,7 @@ fn Probe.key_sets(self, pairing: Pairing) -> List<KeySet> {
     .filter(i => { not @single_keys[i].keys.has(pairing.target) })
 
   ranked = usable.map(i => (@roughness(pairing, @single_keys[i]), i)).sorted()
-  ungrouped = Grouping { keys: [], group_of: List.filled(@columns[0].size, 0), count: 1 }
+  ungrouped = @grouping_by([])
   var tried = List<KeySet>()
   tried.push(KeySet { fields: [], roughness: @roughness(pairing, ungrouped), grouping: ungrouped })
   for (first_roughness, first) in ranked.first_items(first_keys_tried) {
@@ -215,7 +216,10 @@ fn Probe.key_sets(self, pairing: Pairing) -> List<KeySet> {
       if tried.any(set => set.fields == fields) { break }
       tried.push(KeySet { fields, grouping, roughness })
       if grouping.keys.size == max_key_count { break }
-      options = usable.map(i => grouping.split_by(@single_keys[i]))
+
+      // With any more groups, the tariffs alone would take more bits than there are to save.
+      max_count = roughness / bits_per_tariff
+      options = usable.filter_map(i => grouping.split_by(@single_keys[i], max_count))
       finer = options.min_by(option => @roughness(pairing, option)) else break
       finer_roughness = @roughness(pairing, finer)
       if finer_roughness >= roughness { break }
@@ -233,15 +237,28 @@ fn Probe.scatter(self, pairing: Pairing) -> Int {
   pairing.rows.sum(row => rough_bits(amounts[row] -% amounts[(row + 1) % amounts.size]))
 }
 
-fn Grouping.split_by(self, other: Grouping) -> Grouping {
+fn Probe.grouping_by(self, keys: [Key]) -> Grouping {
+  groups = @by_category(@all_rows, keys).values()
+  var group_of = List.filled(@all_rows.size, 0)
+  for group, rows in groups {
+    for row in rows { group_of[row] = group }
+  }
+
+  Grouping { keys: keys.map(key => @index_of(key.field)), group_of, count: groups.size }
+}
+
+// Returns none if that makes too many groups.
+fn Grouping.split_by(self, other: Grouping, max_count: Int) -> Grouping? {
   var numbers: List<Int?> = List.filled(@count * other.count, none), count = 0
-  group_of = List.filled_by(@group_of.size, row => {
-    edit number = numbers[@group_of[row] * other.count + other.group_of[row]]
-    if number is some(known) { return known }
+  var group_of = List<Int>()
+  for row, group in @group_of {
+    edit number = numbers[group * other.count + other.group_of[row]]
+    group_of.push(number else count)
+    if number is not none { continue }
+    if count == max_count { return none }
     number = count
     count += 1
-    count - 1
-  })
+  }
 
   Grouping { keys: @keys + other.keys, group_of, count }
 }
