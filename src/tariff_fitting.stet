@@ -28,6 +28,9 @@ const fee_voter_count = 31
 // Rounding keeps an amount within a cent of the true line. The rest allows for an imperfect fit.
 const tolerance = 1.5
 
+// A line can't tell prices apart if they differ by less than this much of a cent from end to end.
+const resolution = 0.02
+
 // Amounts that are all within a few cents lie near a line, whether or not they have a price.
 pub fn differ_widely(amounts: [Int]) -> Bool {
   amounts.min() is some(least)
@@ -37,28 +40,50 @@ pub fn differ_widely(amounts: [Int]) -> Bool {
 // Returns a tariff that explains most of the points. They have to be in order of quantity.
 pub fn fit(all_points: [Point], steps: [Positive]) -> Tariff? {
   if all_points.size < 2 { return none }
-  var points = thinned(all_points, max_point_count)
+  points = thinned(all_points, max_point_count)
   amounts = points.map(point => point.amount)
+  var contest = Contest { points, misses_to_beat: points.size.ceil_div(2) }
+  contest.enter(Tariff { price: 0, fee: majority(amounts) })
+  contest.enter_prices(points, steps, none)
 
-  // If there's a minimum charge, the smallest quantities show it.
-  smallest_charge = majority(amounts.first_items(5))
-  var candidates: List<Tariff> = [Tariff { price: 0, fee: majority(amounts) }]
-  for minimum in [none, some(smallest_charge)] {
-    sloped = points.filter(point => point.amount != minimum)
-    for step in steps { candidates.append(tariffs_near(sloped, step, minimum)) }
+  // If there's a minimum charge, the smallest quantities show it, and no price explains them.
+  minimum = majority(amounts.first_items(5))
+  at_minimum = points.filter(point => point.amount == minimum)
+  is_explained =
+    contest.best is some(best) and best.price != 0 and miss_count(best, at_minimum, 1) == 0
+  if at_minimum.size > 1 and not is_explained { contest.enter_prices(points, steps, minimum) }
+  contest.best
+}
+
+// Keeps the first of the tariffs that miss the fewest points.
+data Contest { points: List<Point>, best: Tariff? = none, misses_to_beat: Int }
+
+fn Contest.enter(edit self, tariff: Tariff) {
+  misses = miss_count(tariff, @points, @misses_to_beat)
+  if misses == @misses_to_beat { return }
+  (@best, @misses_to_beat) = (tariff, misses)
+
+  // Most rivals miss the same points, so they're ruled out soonest if those are counted first.
+  @points.sort_by_int(point => Int(not point.is_charged_by(tariff)))
+}
+
+fn Contest.enter_prices(edit self, in_order: [Point], steps: [Positive], minimum: Int?) {
+  sloped = in_order.filter(point => point.amount != minimum)
+  for step in steps {
+    if @misses_to_beat == 0 { return }
+    if fewest_misses(in_order, step) >= @misses_to_beat { continue }
+    for tariff in tariffs_near(sloped, step, minimum) { @enter(tariff) }
   }
+}
 
-  var best: Tariff? = none, misses_to_beat = points.size.ceil_div(2)
-  for tariff in candidates {
-    misses = miss_count(tariff, points, misses_to_beat)
-    if misses == misses_to_beat { continue }
-    (best, misses_to_beat) = (tariff, misses)
-
-    // Most rivals miss the same points, so they're ruled out soonest if those are counted first.
-    points.sort_by_int(point => Int(not point.is_charged_by(tariff)))
-  }
-
-  best
+// Any tariff with this step misses at least this many points, since it has just one charge for each
+// count of steps.
+fn fewest_misses(points: [Point], step: Positive) -> Int {
+  points.chunks_by(point => point.quantity.ceil_div(step)).sum(run => {
+    if run.size == 1 { return 0 }
+    usual = majority(run.map(point => point.amount))
+    min(run.count(point => point.amount != usual), run.size.ceil_div(2))
+  })
 }
 
 // Returns at most `count` of the points, evenly spaced.
@@ -90,18 +115,27 @@ fn tariffs_near(points: [Point], step: Positive, minimum: Int?) -> List<Tariff> 
   })
 
   line = fit_line(levels) else return []
+
+  // The voters' quantities are turned into steps just once, for all the prices.
   voters = thinned(points, fee_voter_count)
-  var tariffs = List<Tariff>()
+    .map(point => { Point { ..point, quantity: point.quantity.ceil_div(step) } })
+
+  var polled = List<(Tariff, Int)>(), most_votes = 0
   for (price, per) in prices_near(line) {
     for rounding in Rounding.all {
       if per == 1 and rounding != :down { continue }
-      bare = Tariff { step, price, per, rounding }
-      fee = majority(voters.map(point => point.amount -% bare.charge(point.quantity)))
-      tariffs.push(Tariff { ..bare, fee, minimum })
+      bare = Tariff { price, per, rounding }
+      fees = voters.map(point => point.amount -% bare.charge(point.quantity))
+      fee = majority(fees)
+      votes = fees.count(other => other == fee)
+      polled.push((Tariff { ..bare, step, fee, minimum }, votes))
+      most_votes = max(most_votes, votes)
     }
   }
 
-  tariffs
+  // Trying a tariff on all the points is slow, so that's only for those that do well here.
+  votes_needed = max(most_votes - voters.size / 8, voters.size / 3)
+  polled.filter_map(((tariff, votes)) => if votes >= votes_needed { tariff } else { none })
 }
 
 // Returns fractions, in their lowest terms, that stay close to the line from end to end.
@@ -116,6 +150,8 @@ fn prices_near(line: Line) -> List<(Int, Int)> {
       common = price.gcd(per)
       fractions.push_unique((price / common, per / common))
     }
+
+    if line.span / F64(per) < resolution { break }
   }
 
   fractions
