@@ -203,3 +203,75 @@ test "a total can't both follow from the charges and choose their price" {
   expect formulas.count(formula => formula.contains("usage") and formula.contains("calls.charge"))
     <= 1
 }
+
+// Which of a price list's prices a call pays. The night's comes before the day's.
+table Chooser | column: Str {
+  two_zones   | "zone"
+  three_zones | "zone"
+  time_of_day | "minute"
+}
+
+// Returns the call's value in that column, and the index of its price.
+fn Chooser.draw(self, edit rng: Rng) -> (Int, Int) {
+  if self == :time_of_day {
+    minute = rng.below(1_440)
+    return (minute, Int(is_daytime(minute)))
+  }
+
+  index = rng.below(@price_count())
+  (index + 1, index)
+}
+
+fn Chooser.price_count(self) -> Size {
+  if self == :three_zones { 3 } else { 2 }
+}
+
+// Each price list lasts for some days, with a bill on each. Returns the charge's formula, and the
+// size of a record on average, rounded up.
+fn learned_from_lists(chooser: Chooser, lists: [(List<Int>, Size)], seed: Int) -> (Text, Int) {
+  var rng = random.new(seed), sample = List<Bill>()
+  for (prices, day_count) in lists {
+    for _ in 0..day_count {
+      calls = List.filled_by(40, _ => {
+        (value, index) = chooser.draw(edit rng)
+        ([value].list(), prices[index])
+      })
+
+      sample.push(Bill { summary: [19_000 + sample.size], sections: [calls_at(edit rng, calls)] })
+    }
+  }
+
+  model = model_of(layout_of(["date"], [chooser.column, "seconds", "charge"]), sample)
+  charge = model.formulas().filter(formula => formula.starts_with("calls.charge")).join("")
+  (charge, sample.sum(bill => model.encode(bill).size).ceil_div(sample.size))
+}
+
+test "one zone's price can fall as another's rises" {
+  set_time_limit(120s)
+  (first, second) = each((9, 40), (12, 15))
+  (charge, size) =
+    learned_from_lists(:two_zones, [([10, 20], 500), ([first, second], 500)], each(1, 2))
+  expect size <= 70
+  expect charge == """
+    calls.charge = by calls.zone, date
+      1, before 19500: ceil(calls.seconds / 60) * 10
+      1, from 19500: ceil(calls.seconds / 60) * {first}
+      2, before 19500: ceil(calls.seconds / 60) * 20
+      2, from 19500: ceil(calls.seconds / 60) * {second}
+    """
+}
+
+test "the night's price can fall as the day's rises" {
+  set_time_limit(120s)
+  (charge, size) = learned_from_lists(:time_of_day, [([5, 10], 500), ([3, 12], 500)], each(1, 2))
+  expect size <= 117
+  expect charge == """
+    calls.charge = by calls.minute, date
+      before 420, before 19500: ceil(calls.seconds / 60) * 5
+      before 420, from 19500: ceil(calls.seconds / 60) * 3
+      420 to 1139, before 19500: ceil(calls.seconds / 60) * 10
+      420 to 1139, from 19500: ceil(calls.seconds / 60) * 12
+      from 1140, before 19500: ceil(calls.seconds / 60) * 5
+      from 1140, from 19500: ceil(calls.seconds / 60) * 3
+    """
+}
