@@ -275,3 +275,33 @@ test "the night's price can fall as the day's rises" {
       from 1140, from 19500: ceil(calls.seconds / 60) * 3
     """
 }
+
+// With so few, prices often stay, swap, merge or split.
+type Level = Int where 0 <= it < 5
+
+table Timing | old_days: Size | new_days: Size {
+  early      | 15             | 45
+  halfway    | 30             | 30
+  late       | 45             | 15
+}
+
+// Fifteen days give each tariff just over the 100 lines that the README asks for.
+test "a new price list is found, whichever way each price moves" (
+  chooser: Chooser,
+  levels: [[Level; 3]; 2],
+  timing: Timing,
+  seed: Int,
+) {
+  set_time_limit(120s)
+  lists = levels.map(list => list[..chooser.price_count()].map(level => [3, 9, 10, 11, 40][level]))
+  if lists[0] == lists[1] { return }
+
+  (charge, _) =
+    learned_from_lists(chooser, [(lists[0], timing.old_days), (lists[1], timing.new_days)], seed)
+  for i, side in ["before", "from"] {
+    for price in lists[i] {
+      tariff = "{side} {19_000 + timing.old_days}: ceil(calls.seconds / 60) * {price}"
+      expect charge.lines().any(line => line.ends_with(tariff))
+    }
+  }
+}
