@@ -30,6 +30,7 @@ None.
 - In a formula's description, `round_down` is toward 0. `round_up`, and a tie in `round_nearest`, are away from it.
 - `learn` only tries subtotals by a column with at most 32 values, and a tariff for each value of a field with at most 512. A field that chooses by range may have any number of values. It only finds a price that explains most of its lines, and that the sample shows for at least three different counts of steps.
 - Of the fields beside an amount, `learn` only tries the 16 likeliest as its quantity.
+- The search may miss day and night prices that exactly swap, or a flat fee in a section with no column that's reliably above 0. It may choose by the bill's date where the call's own would do a little better.
 - A layout's names are only labels. Any text will do, they needn't differ, and a description shows them as they were given.
 - A model's saved bytes depend only on what was learned and on the names that it has now. So under the names that it was learned with, it saves as it first did.
 - Two models that were learned under different names stay two models, and refuse each other's records, even if one is given the other's names.

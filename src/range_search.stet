@@ -4,6 +4,7 @@
 part of rate_search
 
 const suspects_tried = 4
+const fields_taken_on_trust = 8
 const max_fits_per_start = 8
 
 // A guess is tried on a few lines of a few categories before its boundaries are fitted.
@@ -41,16 +42,19 @@ fn RangeSearch.run(self, key_sets: [KeySet], plain: [Scored]) -> List<Scored> {
   if @barred.any(field => field == @quantity()) { return [] }
   if @steps.is_empty() and not @is_for_flat_fees() { return [] }
 
-  var found = List<Scored>(), tried = plain.map(scored => scored.rate.keys)
-  for i, start in plain {
-    if start.rate.keys.any(key => @barred.has(key.field)) { continue }
-    found.push(start)
-    if not is_good_start(key_sets, i) { continue }
+  var found = List<Scored>(), starts = List<Rate>()
+  for i, scored in plain {
+    if scored.rate.keys.any(key => @barred.has(key.field)) { continue }
+    found.push(scored)
+    if is_good_start(key_sets, i) { starts.push(scored.rate) }
+  }
 
+  var tried = starts.map(start => start.keys)
+  for start in starts {
     // With no tariff, only like quantities are compared, which can't show a price for large ones.
-    var leads = @leads(Guess.of(start.rate), start.rate)
-    if start.rate.tariffs.is_empty() and @quantity() is some(field) {
-      leads.insert(0, Lead { guess: Guess.of(start.rate), field })
+    var leads = @leads(Guess.of(start), start)
+    if start.tariffs.is_empty() and @quantity() is some(field) {
+      leads.insert(0, Lead { guess: Guess.of(start), field })
     }
 
     found += @follow(leads, edit tried)
@@ -61,6 +65,7 @@ fn RangeSearch.run(self, key_sets: [KeySet], plain: [Scored]) -> List<Scored> {
     found += @follow(@leads(Guess { by_value: [] }, @without_tariffs([])), edit tried)
   }
 
+  if @has_hidden_prices(found) { found += @follow(@paired_leads(), edit tried) }
   found += found.filter_map(scored => @probe.with_values_joined(@pairing, scored, @steps))
   found.retain(scored => scored.rate.has_ranges())
   found
@@ -173,9 +178,10 @@ fn RangeSearch.leads(self, guess: Guess, rate: Rate) -> List<Lead> {
   fields = @probe.varying_fields.filter(field => @may_read(field) and guess.has_room_for(field))
   if fields.is_empty() { return [] }
 
-  signs = @signs(rate)
+  var groups = @signs(rate).filter_map(signs => spreads.Group.of(signs))
+  groups.sort_by(group => -group.squares)
   var ranked =
-    fields.filter_map(field => @spread(field).bunching(signs).map(bunching => (bunching, field)))
+    fields.filter_map(field => @spread(field).bunching(groups).map(bunching => (bunching, field)))
   (best, _) = ranked.max_by(((bunching, _)) => bunching.fine) else return []
   ranked.sort_by(((bunching, _)) => -bunching.broad)
   var suspects = List<Field>()
@@ -188,14 +194,40 @@ fn RangeSearch.leads(self, guess: Guess, rate: Rate) -> List<Lead> {
   suspects.reversed().map(field => Lead { guess, field })
 }
 
+// Whether the amounts look like a mix of a few exact prices, which no rate so far tells apart.
+fn RangeSearch.has_hidden_prices(self, found: [Scored]) -> Bool {
+  @pairing.rows.size >= 4 * spreads.min_rows_per_bin
+    and not found.any(scored => scored.rate.has_ranges())
+    and tariff_fitting.differ_widely(@probe.columns[@pairing.target])
+    and @probe.suits_quantity(@pairing, @probe.grouping_by([]))
+    and 0.125 <= @share_as_expected(@without_tariffs([])) < 0.75
+    and found.all(scored => @share_as_expected(scored.rate) < 0.75)
+}
+
+fn RangeSearch.share_as_expected(self, rate: Rate) -> F64 {
+  F64(@signs(rate).sum(signs => signs.count(signed => signed.sign == 0))) / F64(@pairing.rows.size)
+}
+
+// Where prices trade places, neither field shows anything alone. So this takes each of the first
+// few on trust, and sees what's suspected then.
+fn RangeSearch.paired_leads(self) -> List<Lead> {
+  fields = @probe.varying_fields.filter(field => @may_read(field) and field != @quantity())
+  var leads = List<Lead>()
+  for field in fields.first_items(fields_taken_on_trust) {
+    guess = @guess_from(Lead { guess: Guess { by_value: [] }, field }) else continue
+    leads += @leads(guess, @without_tariffs(guess.keys())).last_items(1)
+  }
+
+  leads
+}
+
 // Compares each amount with its tariff's charge. With no tariff, it's compared with the amount for
-// the next smaller quantity, as it stands or scaled up.
-fn RangeSearch.signs(self, rate: Rate) -> List<Signed> {
-  var signs = List<Signed>()
-  for category, rows in @probe.by_category(@pairing.rows, rate.keys) {
+// the next smaller quantity, as it stands or scaled up. There's a list for each category.
+fn RangeSearch.signs(self, rate: Rate) -> List<List<Signed>> {
+  @probe.by_category(@pairing.rows, rate.keys).map((category, rows) => {
     tariff = rate.tariffs.get(category)
     var below = @probe.point(@pairing, rows[0])
-    for row in rows {
+    rows.map(row => {
       point = @probe.point(@pairing, row)
       expected = if tariff is some(known) {
         known.charge(point.quantity)
@@ -205,12 +237,10 @@ fn RangeSearch.signs(self, rate: Rate) -> List<Signed> {
         scaled_amount(below, point.quantity)
       }
 
-      signs.push(Signed { row, sign: Int(point.amount > expected) - Int(point.amount < expected) })
       below = point
-    }
-  }
-
-  signs
+      Signed { row, sign: Int(point.amount > expected) - Int(point.amount < expected) }
+    })
+  })
 }
 
 fn RangeSearch.may_read(self, field: Field) -> Bool {

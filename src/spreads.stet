@@ -6,6 +6,8 @@ import ./boundary_fitting { max_range_count }
 pub const max_bin_count = 2 * max_range_count
 pub const min_rows_per_bin = 10
 
+const groups_weighed_apart = 16
+
 data Run { value: Int, count: Size }
 
 pub type Spread { runs: List<Run>, bin_of: List<Int>, bin_count: Size }
@@ -56,44 +58,80 @@ pub fn Spread.is_like(self, other: Spread) -> Bool {
 // A row's sign is 1 if its amount is more than expected, -1 if it's less, and otherwise 0.
 pub data Signed { row: Int, sign: Int }
 
-data Bin { sum: Int = 0, count: Int = 0 }
+// The signs of some rows that should share a tariff, each less their mean. So a column only stands
+// out by what it shows within groups, and not by telling one group from another.
+pub type Group { deviations: List<Deviation>, pub readonly squares: F64 }
+
+data Deviation { row: Int, size: F64 }
+
+// Returns none if the signs are all alike.
+pub fn Group.of(signs: [Signed]) -> Group? {
+  if signs.all(signed => signed.sign == signs[0].sign) { return none }
+  mean = F64(signs.sum(signed => signed.sign)) / F64(signs.size)
+  deviations = signs.map(signed => Deviation { row: signed.row, size: F64(signed.sign) - mean })
+  Group { squares: deviations.sum(deviation => deviation.size.powi(2)), deviations }
+}
 
 // How much the signs differ between bins. `broad` also counts bins that are joined into wider ones,
 // so it's highest where the signs change with the order of the values.
 pub data Bunching { fine: F64, broad: F64 }
 
-// Returns none if the differences could well be chance.
-pub fn Spread.bunching(self, rows: [Signed]) -> Bunching? {
+// Returns none if the differences could well be chance. A small change shows best with the groups
+// together. But one group's signs may rise where another's fall, so the first few are also weighed
+// apart.
+pub fn Spread.bunching(self, groups: [Group]) -> Bunching? {
   if @bin_count < 2 { return none }
-  var bins = List.filled(@bin_count, Bin {}), squares = 0
-  for signed in rows {
-    edit bin = bins[@bin_of[signed.row]]
-    bin.sum += signed.sign
-    bin.count += 1
-    squares += signed.sign * signed.sign
+  var together = Evidence {}, apart = Evidence {}
+  together.add(self, groups)
+  if groups.size > 1 {
+    for alone in groups.first_items(groups_weighed_apart).chunks(1) { apart.add(self, alone) }
+  }
+
+  [together, apart].filter_map(evidence => evidence.bunching()).max_by(bunching => bunching.broad)
+}
+
+// A chi-squared statistic, less its mean, which is its degrees of freedom.
+data Excess { size: F64 = 0.0, degrees: F64 = 0.0 }
+
+// That's four standard deviations, and a little more for the long tail that few bins give.
+fn Excess.beats_chance(self) -> Bool { @size > 4.0 * (2.0 * @degrees).sqrt() + 4.0 }
+
+// An excess for the bins as they are, and then as they're joined into ever wider ones.
+data Evidence { excesses: [Excess; 4] = [Excess {}; 4] }
+
+data Bin { sum: F64 = 0.0, count: Int = 0 }
+
+fn Evidence.add(edit self, spread: Spread, groups: [Group]) {
+  var bins = List.filled(spread.bin_count, Bin {})
+  for group in groups {
+    for deviation in group.deviations {
+      edit bin = bins[spread.bin_of[deviation.row]]
+      bin.sum += deviation.size
+      bin.count += 1
+    }
   }
 
   bins.retain(bin => bin.count > 0)
-  if bins.size < 2 { return none }
-  variance = (F64(squares) - weight(bins)) / F64(rows.size)
-  if variance == 0.0 { return none }
+  if bins.size < 2 { return }
+  variance =
+    groups.sum(group => group.squares) / F64(groups.sum(group => group.deviations.size - 1))
+  for i, part_count in [Int(bins.size), 16, 8, 4] {
+    width = bins.size.ceil_div(part_count)
+    var explained = 0.0
+    for part in bins.chunks(width) { explained += weight(part) }
 
-  // Each is a chi-squared statistic, less its mean.
-  var excesses = List<F64>(), beats_chance = false
-  for part_count in [Int(bins.size), 16, 8, 4] {
-    parts = bins.chunks(bins.size.ceil_div(part_count)).map(part => weight(part))
-    degrees = F64(parts.size - 1)
-    excess = (parts.sum() - weight(bins)) / variance - degrees
-    excesses.push(excess)
-
-    // That's four standard deviations, and a little more for the long tail that few bins give.
-    beats_chance = beats_chance or excess > 4.0 * (2.0 * degrees).sqrt() + 4.0
+    degrees = F64(bins.size.ceil_div(width) - 1)
+    @excesses[i].size += explained / variance - degrees
+    @excesses[i].degrees += degrees
   }
-
-  if beats_chance { Bunching { fine: excesses[0], broad: excesses.sum() } } else { none }
 }
 
-// The part of the squared signs in these bins that their mean accounts for.
+fn Evidence.bunching(self) -> Bunching? {
+  if not @excesses.any(excess => excess.beats_chance()) { return none }
+  Bunching { fine: @excesses[0].size, broad: @excesses.sum(excess => excess.size) }
+}
+
+// The part of the squared deviations in these bins that their mean accounts for.
 fn weight(bins: [Bin]) -> F64 {
-  F64(bins.sum(bin => bin.sum)).powi(2) / F64(bins.sum(bin => bin.count))
+  bins.sum(bin => bin.sum).powi(2) / F64(bins.sum(bin => bin.count))
 }
