@@ -6,9 +6,14 @@
 import billpack { Model }
 import random { Rng }
 import ../../demo/carrier
-import ./samples { Sample, Services }
+import ./samples { Rises, Sample, Services }
 
-data Goal { max_multiple: Int, formula_count: Size? = none, max_record_size: Size? = none }
+data Goal {
+  max_multiple: Int,
+  formula_count: Size? = none,
+  max_record_size: Size? = none,
+  formula: Text? = none,
+}
 
 fn timed(sample: Sample) -> (Model, Duration) {
   start = Clock.monotonic()
@@ -41,6 +46,7 @@ fn Judge.check(edit self, name: Str, sample: Sample, goal: Goal) {
   @insist(time <= @benchmark_time * goal.max_multiple, "too slow")
   @insist(formula_count == (goal.formula_count else formula_count), "the wrong number of formulas")
   @insist(record_size <= (goal.max_record_size else record_size), "the records are too large")
+  if goal.formula is some(formula) { @insist(model.formulas().has(formula), "no {formula}") }
 }
 
 fn Judge.insist(edit self, holds: Bool, complaint: Str) {
@@ -54,6 +60,7 @@ fn main() -> u8 {
   var judge = Judge { benchmark_time: time_benchmark() }
   judge.check_wide_summaries(edit rng)
   judge.check_services(edit rng)
+  judge.check_rises(edit rng)
   u8(Int(judge.has_failures))
 }
 
@@ -91,5 +98,34 @@ fn Judge.check_services(edit self, edit rng: Rng) {
 
     goal = Goal { max_multiple: 2, formula_count: 3 * services.count + 1 }
     @check("{services}", services.sample(edit rng), goal)
+  }
+}
+
+// Each year's range starts with its first bill.
+fn six_prices(sample: Sample) -> Text {
+  dates = sample.bills.map(bill => bill.summary[0])
+  starts = dates.chunks_by(date => (date - 19_000) / 365).map(year => year[0])
+  """
+    calls.charge = by date
+      before {starts[1]}: round_up(calls.seconds / 3)
+      {starts[1]} to {starts[2] - 1}: round_up(calls.seconds * 23 / 60)
+      {starts[2]} to {starts[3] - 1}: round_up(calls.seconds * 13 / 30)
+      {starts[3]} to {starts[4] - 1}: round_up(calls.seconds * 29 / 60)
+      {starts[4]} to {starts[5] - 1}: round_up(calls.seconds * 8 / 15)
+      from {starts[5]}: round_up(calls.seconds * 7 / 12)
+    """
+}
+
+fn Judge.check_rises(edit self, edit rng: Rng) {
+  for bill_count in [500, 2_000] {
+    sample = Rises { bill_count }.sample(edit rng)
+    goal = Goal {
+      max_multiple: 3,
+      formula_count: 7,
+      max_record_size: 57,
+      formula: six_prices(sample),
+    }
+
+    @check("Yearly rises on {bill_count} bills", sample, goal)
   }
 }

@@ -1,6 +1,6 @@
 // Samples of the kinds that give the searches the most to try.
 
-import billpack { Bill, Layout }
+import billpack { Bill, Layout, Lines, Section }
 import random { Rng }
 
 pub data Sample { layout: Layout, bills: List<Bill> }
@@ -47,4 +47,40 @@ pub fn Services.sample(self, edit rng: Rng) -> Sample {
 
     summary + [total]
   })
+}
+
+// Prices are for a minute, and are charged by the second.
+pub data Rises {
+  bill_count: Size,
+  first_price: Int = 20,
+  rise: Int = 3,
+  longest_call: Int = 600,
+  tax_percent: Int = 20,
+  slip_chance: F64 = 0.0,
+}
+
+// Six years of bills, with VAT on each call and a rise in each year.
+pub fn Rises.sample(self, edit rng: Rng) -> Sample {
+  layout = Layout {
+    summary: ["date", "due", "net", "tax", "total"],
+    sections: [Section { name: "calls", columns: ["seconds", "charge", "vat", "gross"] }],
+  }
+
+  bills = List.filled_by(@bill_count, i => {
+    day = i * 2_190 / @bill_count
+    price = @first_price + @rise * (day / 365)
+    var calls = Lines(4), net = 0
+    for _ in 0..40 {
+      seconds = rng.between(1, @longest_call)
+      charge = (seconds * price).ceil_div(60) + slip(edit rng, @slip_chance)
+      vat = tax_on(charge, @tax_percent)
+      calls.add([seconds, charge, vat, charge + vat])
+      net += charge
+    }
+
+    tax = tax_on(net, @tax_percent)
+    Bill { summary: [19_000 + day, 19_021 + day, net, tax, net + tax], sections: [calls] }
+  })
+
+  Sample { layout, bills }
 }
