@@ -128,4 +128,18 @@ fn Judge.check_rises(edit self, edit rng: Rng) {
 
     @check("Yearly rises on {bill_count} bills", sample, goal)
   }
+
+  // With up to 512 bills, each date or total can choose a tariff by its value.
+  for (fewest, most, slip_chance) in [(200, 512, 0.0), (400, 512, 0.01), (513, 1_000, 0.005)] {
+    rises = Rises {
+      bill_count: rng.between(fewest, most),
+      first_price: rng.between(10, 50),
+      rise: rng.between(1, 5),
+      longest_call: rng.between(300, 1_800),
+      tax_percent: rng.between(5, 27),
+      slip_chance,
+    }
+
+    @check("{rises}", rises.sample(edit rng), Goal { max_multiple: 3, formula_count: 7 })
+  }
 }
