@@ -34,24 +34,41 @@ pub fn fit(lines_by_group: [List<Line>], steps: [Positive]) -> List<Int> {
   boundaries
 }
 
+// Some lines in a row, and the share of the lines around them that their best tariff misses.
+data Stretch { start: Int, end: Int, usual_share: F64 }
+
+// Wrong amounts, and those that a tariff only comes close to, are missed evenly. Fitting each part
+// of them again would find nothing new.
+fn Stretch.may_have_own_tariff(self, misses: Int) -> Bool {
+  usual = @usual_share * F64(@end - @start)
+  4 * misses >= 3 * (@end - @start) or F64(misses) > usual + 2.0 * usual.sqrt()
+}
+
 // Fits a tariff to all the lines, and then to each half of any stretch that's still unexplained.
 fn tariffs_among(lines: [Line], steps: [Positive]) -> List<Tariff> {
-  var tariffs = List<Tariff>(), stretches = Deque<(Int, Int)>()
-  stretches.push_back((0, lines.size))
-  while tariffs.size < max_tariffs_per_group and stretches.pop_front() is some((start, end)) {
+  var tariffs = List<Tariff>(), stretches = Deque<Stretch>()
+  stretches.push_back(Stretch { start: 0, end: lines.size, usual_share: 0.0 })
+  while tariffs.size < max_tariffs_per_group and stretches.pop_front() is some(stretch) {
+    Stretch { start, end, .. } = stretch
     var points = lines[start..end].map(line => line.point), misses: Int = points.size
     for tariff in tariffs { misses = miss_count(tariff, points, misses) }
     if misses < lines_per_tariff { continue }
 
-    points.sort_by_int(point => point.quantity)
-    if tariff_fitting.fit(points, steps) is some(tariff)
-        and miss_count(tariff, points, misses) + lines_per_tariff <= misses {
-      tariffs.push(tariff)
+    var usual_share = min(stretch.usual_share, F64(misses) / F64(points.size))
+    if stretch.may_have_own_tariff(misses) {
+      points.sort_by_int(point => point.quantity)
+      if tariff_fitting.fit(points, steps) is some(tariff) {
+        misses_left = miss_count(tariff, points, misses)
+        if misses_left + lines_per_tariff <= misses { tariffs.push(tariff) }
+        misses = misses_left
+      }
+
+      usual_share = F64(misses) / F64(points.size)
     }
 
     middle = (start + end) / 2
-    stretches.push_back((start, middle))
-    stretches.push_back((middle, end))
+    stretches.push_back(Stretch { start, end: middle, usual_share })
+    stretches.push_back(Stretch { start: middle, end, usual_share })
   }
 
   tariffs

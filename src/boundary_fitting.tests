@@ -63,3 +63,16 @@ test "boundaries rise, whatever the values and prices" (groups: [List<(Int, Pric
   found = fit(lines, steps)
   expect found == Set.of(found).keys().sorted() and found.size < max_range_count
 }
+
+test "a hundred lines make a range among many wrong amounts" {
+  var rng = random.new(1)
+  (start, chance) = (500 + 271 * each(0..8), each(0.02, 0.2))
+  lines = calls_at(multiples(4_000), (value, seconds) => {
+    slip = if rng.chance(chance) { rng.between(1, 9) } else { 0 }
+    seconds.ceil_div(60) * (if start <= value < start + 100 { 30 } else { 12 }) + slip
+  })
+
+  // Wrong amounts beside a boundary shift it.
+  found = fit([lines], steps)
+  expect found.size == 2 and 0 <= found[0] - start < 5 and 0 <= found[1] - start - 100 < 5
+}
