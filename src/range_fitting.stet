@@ -100,7 +100,7 @@ fn Probe.with_values_joined(self, pairing: Pairing, scored: Scored, steps: [Posi
     key = rate.keys[index]
     var guess = Guess.of(best.rate)
     if guess.by_range.size == max_keys_with_ranges { break }
-    if key.has_ranges() or not has_neighbors_alike(rate, index, choices[index]) { continue }
+    if key.has_ranges() or not falls_into_ranges(rate, index, choices[index]) { continue }
 
     guess.by_value.retain(field => field != key.field)
     guess.by_range.push(key)
@@ -111,16 +111,24 @@ fn Probe.with_values_joined(self, pairing: Pairing, scored: Scored, steps: [Posi
   if best.saving > scored.saving { best } else { none }
 }
 
-// Whether a key has two values in a row that share some tariff, and differ in none. It also has to
-// have a third, or joining them would leave it nothing to choose.
-fn has_neighbors_alike(rate: Rate, key: Size, values: [Int]) -> Bool {
+// Whether a key has two values in a row that share some tariff and differ in none, and isn't
+// changing its tariffs far more often than ranges could. It also has to have a third value, or
+// joining the two would leave it nothing to choose.
+fn falls_into_ranges(rate: Rate, key: Size, values: [Int]) -> Bool {
   lists = values.map(value => price_list(rate, key, value))
-  lists.size > 2 and any i in 1..lists.size {
+  var has_neighbors_alike = false, change_count = 0
+  for i in 1..lists.size {
     matches = lists[i].filter_map(
       (others, tariff) => lists[i - 1].get(others).map(below => below == tariff)
     )
-    matches.has(true) and not matches.has(false)
+    if matches.has(false) {
+      change_count += 1
+    } else if matches.has(true) {
+      has_neighbors_alike = true
+    }
   }
+
+  lists.size > 2 and has_neighbors_alike and change_count < 2 * max_range_count
 }
 
 // A probe leaves out lines beside each boundary, so the last fit is to every line of the sample.

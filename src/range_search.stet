@@ -42,15 +42,22 @@ fn RangeSearch.run(self, key_sets: [KeySet], plain: [Scored]) -> List<Scored> {
   if @barred.any(field => field == @quantity()) { return [] }
   if @steps.is_empty() and not @is_for_flat_fees() { return [] }
 
-  var found = List<Scored>(), starts = List<Rate>()
+  var found = List<Scored>(), starts = List<(Rate, Size)>()
   for i, scored in plain {
     if scored.rate.keys.any(key => @barred.has(key.field)) { continue }
     found.push(scored)
-    if is_good_start(key_sets, i) { starts.push(scored.rate) }
+    if is_good_start(key_sets, i) { starts.push((scored.rate, key_sets[i].grouping.count)) }
   }
 
-  var tried = starts.map(start => start.keys)
-  for start in starts {
+  // Under many prices, an amount can look unrelated to its quantity.
+  var tried = starts.map(((start, _)) => start.keys)
+  if key_sets.all(set => not set.fields.is_empty()) {
+    found += @follow(@leads(Guess { by_value: [] }, @without_tariffs([])), edit tried)
+  }
+
+  for (start, category_count) in starts {
+    if found.any(scored => @outdoes(scored, category_count)) { continue }
+
     // With no tariff, only like quantities are compared, which can't show a price for large ones.
     var leads = @leads(Guess.of(start), start)
     if start.tariffs.is_empty() and @quantity() is some(field) {
@@ -60,24 +67,36 @@ fn RangeSearch.run(self, key_sets: [KeySet], plain: [Scored]) -> List<Scored> {
     found += @follow(leads, edit tried)
   }
 
-  // Under many prices, an amount can look unrelated to its quantity.
-  if key_sets.all(set => not set.fields.is_empty()) {
-    found += @follow(@leads(Guess { by_value: [] }, @without_tariffs([])), edit tried)
-  }
-
   if @has_hidden_prices(found) { found += @follow(@paired_leads(), edit tried) }
   found += found.filter_map(scored => @probe.with_values_joined(@pairing, scored, @steps))
   found.retain(scored => scored.rate.has_ranges())
   found
 }
 
-// Whether each key of a set helps, and it doesn't just group the rows as an earlier set does.
+// Whether a rate with ranges takes fewer bits, even with all of the sample's exceptions, than the
+// tariffs for this many categories would by themselves.
+fn RangeSearch.outdoes(self, scored: Scored, category_count: Size) -> Bool {
+  if not scored.rate.has_ranges() { return false }
+  amount_bits = @pairing.rows.sum(row => rough_bits(@probe.columns[@pairing.target][row]))
+  bits_in_probe = amount_bits - scored.saving - model_bits(scored.rate)
+  bits_in_sample = bits_in_probe * @probe.line_count / @probe.all_rows.size
+  bits_in_sample + model_bits(scored.rate) < bits_per_tariff * category_count
+}
+
+// Whether each key of a set helps, and it doesn't just group the rows much as a better set does.
 fn is_good_start(key_sets: [KeySet], index: Int) -> Bool {
   set = key_sets[index]
   key_sets[..index].all(earlier => earlier.roughness != set.roughness)
-    and not key_sets.any(
-      part => part.roughness < set.roughness and part.fields.all(field => set.fields.has(field))
-    )
+    and not key_sets.any(other => {
+      is_part = other.fields.all(field => set.fields.has(field))
+      is_alike = other.tells_bills_apart() and set.tells_bills_apart()
+      other.roughness < set.roughness and (is_part or is_alike)
+    })
+}
+
+// Summary fields with this many values, such as a date or a total, do little else.
+fn KeySet.tells_bills_apart(self) -> Bool {
+  @grouping.count > 4 * max_range_count and @fields.all(field => field.section is none)
 }
 
 // Adds keys, one at a time, for as long as some field is suspected. It follows each lead to its end

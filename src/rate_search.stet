@@ -42,6 +42,9 @@ data Probe {
   indexes: Map<Field, Int>,
   columns: List<List<Int>>,
   all_rows: List<Int>,
+
+  // How many lines of the sample the rows were drawn from.
+  line_count: Int,
   single_keys: List<Grouping> = [],
   spreads: List<Spread> = [],
   varying_fields: List<Field> = [],
@@ -66,7 +69,7 @@ fn propose_among(
   [first_field, ..] = own else return []
   var probe = Probe.draw(sample, first_field.section, own + further_keys, probe_size)
   probe.survey()
-  lines_per_row = line_count(sample, first_field.section).ceil_div(probe_size)
+  lines_per_row = probe.line_count.ceil_div(probe_size)
   rows_by_quantity = List.filled_by(own.size, quantity => probe.rows_by(quantity))
   var found = List.filled(own.size, List<Scored>())
 
@@ -156,7 +159,7 @@ fn Probe.draw(sample: [Bill], section: Size?, take fields: List<Field>, max_size
   columns.push(List.filled(columns[0].size, 1))
   indexes = Map.of_pairs(List.filled_by(fields.size, i => (fields[i], i)))
   all_rows = List.filled_by(columns[0].size, row => row)
-  Probe { fields, indexes, columns, all_rows }
+  Probe { fields, indexes, columns, all_rows, line_count: line_count(sample, section) }
 }
 
 // Adds what's needed to search for keys.
