@@ -64,3 +64,15 @@ fn exception_count(sample: [Bill], target: Field, rate: Rate) -> Int {
   formula = Formula.rate(rate)
   sample.sum(bill => formula.discrepancies(bill, target).count(discrepancy => discrepancy != 0))
 }
+
+// Whether a rate's quantity is itself priced from the target, and that saves far more. A call's
+// seconds roughly follow from its charge, but such a rate is slow to finish, and would only close a
+// loop.
+fn Probe.is_backward(self, scored: Scored, target: Field, found: [List<Scored>]) -> Bool {
+  quantity = scored.rate.quantity else return false
+  found[@index_of(quantity)].any(other => {
+    other.rate.quantity == target
+      and other.rate.has_price()
+      and 2 * other.saving > 3 * scored.saving
+  })
+}

@@ -91,6 +91,7 @@ fn propose_among(
   var proposals = List<Proposal>()
   for target, field in own {
     for scored in found[target] {
+      if scored.rate.has_ranges() and probe.is_backward(scored, field, found) { continue }
       rate = fitted_to_all(sample, field, scored.rate, steps)
       proposals.push(Proposal { field, formula: :rate(without_false_waiver(sample, field, rate)) })
     }
