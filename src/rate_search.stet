@@ -1,5 +1,5 @@
-// Proposes rates: for each pair of fields, it looks for the keys that choose a tariff, and then
-// fits a tariff to each category.
+// Proposes rates: for each field and each likely quantity, it looks for the keys that choose a
+// tariff, and then fits a tariff to each category.
 
 part range_search, range_fitting, quantities
 
