@@ -1,28 +1,10 @@
-// Charges that don't grow with any quantity. A record's size shows what was predicted, since a
-// predicted amount takes the fewest bytes.
+// Charges that don't grow with any quantity.
 
-import billpack { Bill, Lines, Model }
+import billpack { Bill, Layout, Model }
 import codec
 import random
-import ./helpers { layout_of, model_of }
-
-fn bill_of(calls: [List<Int>]) -> Bill {
-  var lines = Lines(calls[0].size)
-  for call in calls { lines.add(call) }
-  Bill { summary: [], sections: [lines] }
-}
-
-fn sample_of(bill_count: Size, call: fn(Int) -> List<Int>) -> List<Bill> {
-  List.filled_by(bill_count, bill => bill_of(List.filled_by(40, line => call(40 * bill + line))))
-}
-
-fn record_of_100(model: Model, take call: List<Int>) -> List<u8> {
-  model.encode(bill_of(List.filled(100, call)))
-}
-
-fn prefers(model: Model, take call: List<Int>, take other: List<Int>) -> Bool {
-  record_of_100(model, call).size < record_of_100(model, other).size
-}
+import ./helpers { bill_of, calls_on, layout_of, model_of, prefers, record_of_100, sample_of }
+import ./samples
 
 test "the night's fee applies at midnight" {
   var rng = random.new(each(1..4))
@@ -52,7 +34,7 @@ test "an old model still waives its fee at midnight, and says so" {
   expect model.to_bytes() == parts[0]
   for i, charge in [5, 0] {
     expect record_of_100(model, [0, charge]) == parts[i + 1]
-    expect model.decode(parts[i + 1]) == bill_of(List.filled(100, [0, charge].list()))
+    expect model.decode(parts[i + 1]) == bill_of([], List.filled(100, [0, charge].list()))
   }
 
   expect model.formulas().join("\n") == """
@@ -131,4 +113,39 @@ test "learned fees are waived just as the sample's are" (
       expect prefers(model, call + [charge], call + [other])
     }
   }
+}
+
+test "a fee among prices is waived where their quantity is 0" {
+  model = model_of(samples.zoned, samples.price_and_fee())
+  expect prefers(model, [2, 0, 0], [2, 0, 25])
+  expect model.formulas().join("\n") == """
+    calls.charge = by calls.zone
+      1: ceil(calls.seconds / 60) * 12
+      2: 25, or 0 if calls.seconds is 0
+    """
+}
+
+test "a text's fee can rise, though the only other column is mostly 0" {
+  sample = List.filled_by(200, i => bill_of([19_000 + i], calls_on(i, n => {
+    if n * n % 101 % 5 == 0 {
+      [1, 30]
+    } else {
+      [0, if i < 100 { 10 } else { 12 }]
+    }
+  })))
+
+  expect model_of(layout_of(["date"], ["abroad", "charge"]), sample).formulas().join("\n") == """
+    calls.charge = by calls.abroad, date
+      0, before 19100: 10
+      0, from 19100: 12
+      1, before 19100: 30
+      1, from 19100: 30
+    """
+}
+
+test "a plan's fee gets no formula if that would only save padding" {
+  sample = List.filled_by(600, i => Bill { summary: [i % 3, [999, 1_500, 2_999][i % 3]] })
+  model = model_of(Layout { summary: ["plan", "fee"] }, sample)
+  expect model.formulas() == []
+  expect sample.all(bill => model.encode(bill).size == 5)
 }

@@ -1,4 +1,4 @@
-import billpack { Bill, Layout, Model, Section }
+import billpack { Bill, Layout, Lines, Model, Positive, Section }
 import random { Rng }
 
 // Returns the formulas that are learned from some made-up bills, in alphabetical order.
@@ -14,8 +14,8 @@ pub fn learned(layout: Layout, count: Size, make_bill: fn(edit Rng) -> Bill) -> 
 }
 
 // Learns a model, and checks that each bill comes back from a saved copy of it.
-pub fn model_of(layout: Layout, sample: [Bill]) -> Model {
-  model = billpack.learn(layout, sample)
+pub fn model_of(layout: Layout, sample: [Bill], steps: [Positive] = billpack.usual_steps) -> Model {
+  model = billpack.learn(layout, sample, steps)
   loaded = Model.from_bytes(model.to_bytes())
   for bill in sample {
     if loaded.decode(model.encode(bill)) != bill { panic("a bill came back changed") }
@@ -30,4 +30,37 @@ pub fn slip(edit rng: Rng, chance: F64) -> Int {
 
 pub fn layout_of(take summary: List<Text>, take columns: List<Text>) -> Layout {
   Layout { summary, sections: [Section { name: "calls", columns }] }
+}
+
+pub fn bill_of(take summary: List<Int>, calls: [List<Int>]) -> Bill {
+  var lines = Lines(calls[0].size)
+  for call in calls { lines.add(call) }
+  Bill { summary, sections: [lines] }
+}
+
+// Returns the 40 calls on one of a sample's bills. `call` is given each one's position in the whole
+// sample.
+pub fn calls_on(bill: Int, call: fn(Int) -> List<Int>) -> List<List<Int>> {
+  List.filled_by(40, line => call(40 * bill + line))
+}
+
+// Returns bills that have such calls, and no summary.
+pub fn sample_of(bill_count: Size, call: fn(Int) -> List<Int>) -> List<Bill> {
+  List.filled_by(bill_count, bill => bill_of([], calls_on(bill, call)))
+}
+
+// Returns a bill's record, once it's seen to give the bill back.
+pub fn record_of(model: Model, bill: Bill) -> List<u8> {
+  record = model.encode(bill)
+  if model.decode(record) != bill { panic("a bill came back changed") }
+  record
+}
+
+pub fn record_of_100(model: Model, take call: List<Int>) -> List<u8> {
+  record_of(model, bill_of([], List.filled(100, call)))
+}
+
+// A record's size shows what was predicted, since a predicted amount takes the fewest bytes.
+pub fn prefers(model: Model, take call: List<Int>, take other: List<Int>) -> Bool {
+  record_of_100(model, call).size < record_of_100(model, other).size
 }

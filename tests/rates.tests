@@ -1,5 +1,8 @@
 import billpack { Bill, Layout, Lines, Section }
-import ./helpers { learned, slip }
+import ./helpers {
+  bill_of, calls_on, layout_of, learned, model_of, prefers, record_of, sample_of, slip,
+}
+import ./samples { seconds_on }
 
 test "a tax and the total that includes it are both derived" {
   formulas = learned(Layout { summary: ["total", "tax", "net"] }, 200, (edit rng) => {
@@ -9,6 +12,17 @@ test "a tax and the total that includes it are both derived" {
   })
 
   expect formulas == ["tax = round_nearest(net * 19 / 100)", "total = tax + net"]
+}
+
+test "VAT on a credit rounds a tie away from 0" {
+  sample = sample_of(100, n => {
+    net = n * n % 4_001 - 2_000
+    [net, net.sign() * ((net.abs() + 5) / 10)]
+  })
+
+  model = model_of(layout_of([], ["net", "vat"]), sample)
+  expect model.formulas() == ["calls.vat = round_nearest(calls.net / 10)"]
+  expect prefers(model, [-25, -3], [-25, -2])
 }
 
 test "a tariff can depend on the plan, the zone and the time of day" {
@@ -41,6 +55,36 @@ test "a tariff can depend on the plan, the zone and the time of day" {
       1, 1, 0: ceil(calls.seconds / 60) * 2
       1, 1, 1: ceil(calls.seconds / 60) * 55
     """
+}
+
+fn bill_in(year: Int, price: Int, index: Int = 0) -> Bill {
+  bill_of([year], calls_on(index, n => [seconds_on(n), seconds_on(n).ceil_div(60) * price]))
+}
+
+test "a few years choose by value, so one that the sample lacks is predicted as 0" {
+  sample = List.filled_by(120, i => bill_in(2_020 + i % 6, 10 + i % 6, i))
+  model = model_of(layout_of(["year"], ["seconds", "charge"]), sample)
+  expect model.formulas().join("\n") == """
+    calls.charge = by year
+      2020: ceil(calls.seconds / 60) * 10
+      2021: ceil(calls.seconds / 60) * 11
+      2022: ceil(calls.seconds / 60) * 12
+      2023: ceil(calls.seconds / 60) * 13
+      2024: ceil(calls.seconds / 60) * 14
+      2025: ceil(calls.seconds / 60) * 15
+    """
+
+  expect record_of(model, bill_in(2_025, 15)).size < record_of(model, bill_in(2_025, 0)).size
+  expect record_of(model, bill_in(2_026, 0)).size < record_of(model, bill_in(2_026, 15)).size
+}
+
+test "only the steps that are passed are tried" {
+  layout = Layout { summary: ["seconds", "charge"] }
+  sample = List.filled_by(200, i => Bill { summary: [7 * i, (7 * i + 59) / 60 * 12] })
+  expect model_of(layout, sample).formulas() == ["charge = ceil(seconds / 60) * 12"]
+  for model in [model_of(layout, sample, steps: [45]), model_of(layout, sample, steps: [])] {
+    expect not model.formulas().any(formula => formula.contains("/ 60"))
+  }
 }
 
 test "a caller can name an unusual billing step" {

@@ -2,7 +2,8 @@
 
 import billpack { Bill, Layout, Lines, Model, Section, WrongShape }
 import random
-import ./helpers { layout_of }
+import ./helpers { layout_of, model_of, record_of_100 }
+import ./samples
 
 const learned_names = layout_of(["total"], ["seconds", "charge"])
 const swapped_names = layout_of(["total"], ["charge", "seconds"])
@@ -83,6 +84,21 @@ test "a field that chooses by range can be renamed" {
         420 to 1139: ceil(calls.seconds / 60) * 8
         from 1140: ceil(calls.seconds / 60) * 2
       """
+  }
+}
+
+test "the field that waives a fee can be renamed" {
+  original = model_of(samples.zoned, samples.price_and_fee())
+  voice = Section { name: "voice", columns: ["area", "duration", "cost"] }
+  model = reloaded(original.renamed(Layout { summary: [], sections: [voice] }))
+  expect model.formulas().join("\n") == """
+    voice.cost = by voice.area
+      1: ceil(voice.duration / 60) * 12
+      2: 25, or 0 if voice.duration is 0
+    """
+
+  for charge in [0, 25] {
+    expect record_of_100(model, [2, 0, charge]) == record_of_100(original, [2, 0, charge])
   }
 }
 
