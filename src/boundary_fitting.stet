@@ -5,8 +5,8 @@
 // share their boundaries, so it takes the fewest that fall in all the gaps, and keeps those that
 // pay.
 
-import ./rates { Positive, Tariff }
-import ./tariff_fitting { Point, miss_count }
+import ./rates { Tariff }
+import ./tariff_fitting { Point, Pricing, miss_count }
 
 pub const max_range_count = 16
 
@@ -23,10 +23,10 @@ pub data Line { value: Int, point: Point }
 data Group { lines: [Line], tariffs: List<Tariff> }
 
 // Returns boundaries that strictly rise. Each group's lines have to be in order of value.
-pub fn fit(lines_by_group: [List<Line>], steps: [Positive]) -> List<Int> {
+pub fn fit(lines_by_group: [List<Line>], pricing: Pricing) -> List<Int> {
   var groups = List<Group>()
   for lines in lines_by_group {
-    groups.push(Group { lines, tariffs: tariffs_among(lines, steps) })
+    groups.push(Group { lines, tariffs: tariffs_among(lines, pricing) })
   }
 
   var boundaries = those_that_pay(groups, candidates(groups))
@@ -45,7 +45,7 @@ fn Stretch.may_have_own_tariff(self, misses: Int) -> Bool {
 }
 
 // Fits a tariff to all the lines, and then to each half of any stretch that's still unexplained.
-fn tariffs_among(lines: [Line], steps: [Positive]) -> List<Tariff> {
+fn tariffs_among(lines: [Line], pricing: Pricing) -> List<Tariff> {
   var tariffs = List<Tariff>(), stretches = Deque<Stretch>()
   stretches.push_back(Stretch { start: 0, end: lines.size, usual_share: 0.0 })
   while tariffs.size < max_tariffs_per_group and stretches.pop_front() is some(stretch) {
@@ -57,7 +57,7 @@ fn tariffs_among(lines: [Line], steps: [Positive]) -> List<Tariff> {
     var usual_share = min(stretch.usual_share, F64(misses) / F64(points.size))
     if stretch.may_have_own_tariff(misses) {
       points.sort_by_int(point => point.quantity)
-      if tariff_fitting.fit(points, steps) is some(tariff) {
+      if tariff_fitting.fit(points, pricing) is some(tariff) {
         misses_left = miss_count(tariff, points, misses)
         if misses_left + lines_per_tariff <= misses { tariffs.push(tariff) }
         misses = misses_left

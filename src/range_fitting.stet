@@ -20,16 +20,16 @@ fn Guess.keys(self) -> List<Key> {
 
 // Fits each key's boundaries while the other's stand still. Those may be rough at first, so two
 // keys get two turns each.
-fn Probe.fit_ranges(self, pairing: Pairing, take guess: Guess, steps: [Positive]) -> Scored {
+fn Probe.fit_ranges(self, pairing: Pairing, take guess: Guess, pricing: Pricing) -> Scored {
   for turn in 0..[0, 1, 4][guess.by_range.size] {
     key = guess.by_range.pop() else panic("the guess has a key by range")
-    boundaries = @fit_boundaries(pairing, key.field, guess.keys(), steps)
+    boundaries = @fit_boundaries(pairing, key.field, guess.keys(), pricing)
     guess.by_range.insert(0, Key { field: key.field, boundaries })
     if turn > 0 and boundaries == key.boundaries { break }
   }
 
   loop {
-    scored = @fit(pairing, guess.keys(), steps)
+    scored = @fit(pairing, guess.keys(), pricing)
     guess.by_range = without_idle_boundaries(scored.rate)
     if guess.keys() == scored.rate.keys { return scored }
   }
@@ -40,7 +40,7 @@ fn Probe.fit_boundaries(
   pairing: Pairing,
   field: Field,
   others: [Key],
-  steps: [Positive],
+  pricing: Pricing,
 ) -> List<Int> {
   values = @column(field)
 
@@ -53,7 +53,7 @@ fn Probe.fit_boundaries(
     members.map(row => Line { value: values[row], point: @point(pairing, row) })
   })
 
-  boundary_fitting.fit(groups, steps)
+  boundary_fitting.fit(groups, pricing)
 }
 
 // Returns the keys that have ranges, less each boundary that has the same tariffs on both sides.
@@ -89,7 +89,7 @@ fn price_list(rate: Rate, key: Size, choice: Int) -> Map<Category, Tariff> {
 
 // Turns keys by value into keys by range where that saves bits, as it does for the hour of the day.
 // The key with the most values has the most to gain, so it goes first.
-fn Probe.with_values_joined(self, pairing: Pairing, scored: Scored, steps: [Positive]) -> Scored? {
+fn Probe.with_values_joined(self, pairing: Pairing, scored: Scored, pricing: Pricing) -> Scored? {
   rate = scored.rate
   choices = List.filled_by(rate.keys.size, key => {
     Set.of(rate.tariffs.map((category, _) => category[key])).keys().sorted()
@@ -104,7 +104,7 @@ fn Probe.with_values_joined(self, pairing: Pairing, scored: Scored, steps: [Posi
 
     guess.by_value.retain(field => field != key.field)
     guess.by_range.push(key)
-    joined = @fit_ranges(pairing, guess, steps)
+    joined = @fit_ranges(pairing, guess, pricing)
     if joined.saving > best.saving { best = joined }
   }
 
@@ -132,15 +132,13 @@ fn falls_into_ranges(rate: Rate, key: Size, values: [Int]) -> Bool {
 }
 
 // A probe leaves out lines beside each boundary, so the last fit is to every line of the sample.
-fn fitted_to_all(sample: [Bill], target: Field, rate: Rate, steps: [Positive]) -> Rate {
+fn fitted_to_all(sample: [Bill], target: Field, rate: Rate, pricing: Pricing) -> Rate {
   size = line_count(sample, target.section)
   if not rate.has_ranges() or size <= probe_size { return rate }
 
   whole = Probe.draw(sample, target.section, [target] + rate.inputs(), size)
   quantity = rate.quantity.map(field => whole.index_of(field)) else whole.no_quantity()
   rows = whole.rows_by(quantity)
-
-  // Flat fees are far quicker to fit.
-  useful_steps = if rate.has_price() { steps } else { [] }
-  whole.fit_ranges(Pairing { target: 0, quantity, rows }, Guess.of(rate), useful_steps).rate
+  needed = if rate.has_price() { pricing } else { :flat_only }
+  whole.fit_ranges(Pairing { target: 0, quantity, rows }, Guess.of(rate), needed).rate
 }

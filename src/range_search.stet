@@ -15,7 +15,7 @@ const rows_per_trial = 16
 const quantity_bin_count = 4
 
 // The search for one pairing's rates with ranges. They may not read the barred fields.
-data RangeSearch { probe: read Probe, pairing: Pairing, barred: [Field], steps: [Positive] }
+data RangeSearch { probe: read Probe, pairing: Pairing, barred: [Field], pricing: Pricing }
 
 // A guess, and a field that it's suspected to lack.
 data Lead { guess: Guess, field: Field }
@@ -40,7 +40,7 @@ fn Probe.priced_by(self, code: Size, found: [List<Scored>]) -> List<Field> {
 // `plain` has the rate that was fitted for each set of keys by value.
 fn RangeSearch.run(self, key_sets: [KeySet], plain: [Scored]) -> List<Scored> {
   if @barred.any(field => field == @quantity()) { return [] }
-  if @steps.is_empty() and not @is_for_flat_fees() { return [] }
+  if @pricing is :flat_only and not @is_for_flat_fees() { return [] }
 
   var found = List<Scored>(), starts = List<(Rate, Size)>()
   for i, scored in plain {
@@ -68,7 +68,7 @@ fn RangeSearch.run(self, key_sets: [KeySet], plain: [Scored]) -> List<Scored> {
   }
 
   if @has_hidden_prices(found) { found += @follow(@paired_leads(), edit tried) }
-  found += found.filter_map(scored => @probe.with_values_joined(@pairing, scored, @steps))
+  found += found.filter_map(scored => @probe.with_values_joined(@pairing, scored, @pricing))
   found.retain(scored => scored.rate.has_ranges())
   found
 }
@@ -115,8 +115,8 @@ fn RangeSearch.follow(self, take leads: List<Lead>, edit tried: List<List<Key>>)
     }
 
     if not @probe.suits_quantity(@pairing, @probe.grouping_by(keys)) { continue }
-    if @steps_worth_fitting(keys) is some(steps) {
-      scored = @probe.fit_ranges(@pairing, guess, steps)
+    if @pricing_worth_fitting(keys) is some(pricing) {
+      scored = @probe.fit_ranges(@pairing, guess, pricing)
       found.push(scored)
       if scored.rate.keys.any(key => key.field == lead.field) {
         leads += @leads(guess, scored.rate)
@@ -161,8 +161,8 @@ fn Guess.has_room_for(self, field: Field) -> Bool {
 }
 
 // Fitting boundaries is slow, so this tries a few categories, which are picked by their size. It
-// returns none if their tariffs miss too many lines, and no steps if they're all flat fees.
-fn RangeSearch.steps_worth_fitting(self, keys: [Key]) -> List<Positive>? {
+// returns none if nothing is worth fitting.
+fn RangeSearch.pricing_worth_fitting(self, keys: [Key]) -> Pricing? {
   // With two fields in bins, more categories lie across a boundary. But if one amount is common,
   // tariffs explain many lines by chance.
   leeway = if keys.count(key => key.has_ranges()) == 2 { 0.8 } else { 0.65 }
@@ -174,7 +174,7 @@ fn RangeSearch.steps_worth_fitting(self, keys: [Key]) -> List<Positive>? {
     rows_passed += rows.size
     while (2 * trial + 1) * @pairing.rows.size < 2 * trial_count * rows_passed {
       points = rows.map(row => @probe.point(@pairing, row))
-      tariff = tariff_fitting.fit(tariff_fitting.thinned(points, rows_per_trial), @steps)
+      tariff = tariff_fitting.fit(tariff_fitting.thinned(points, rows_per_trial), @pricing)
       hits = points.filter(point => point.is_explained_by(tariff))
       missed += 1.0 - F64(hits.size) / F64(points.size)
       if missed > allowed { return none }
@@ -185,8 +185,8 @@ fn RangeSearch.steps_worth_fitting(self, keys: [Key]) -> List<Positive>? {
     }
   }
 
-  if shows_price { return copy @steps }
-  if @is_for_flat_fees() { List<Positive>() } else { none }
+  if shows_price { return @pricing }
+  if @is_for_flat_fees() { :flat_only } else { none }
 }
 
 fn RangeSearch.is_for_flat_fees(self) -> Bool { @probe.suits_flat_fees(@pairing) }

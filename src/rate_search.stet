@@ -12,7 +12,7 @@ import ./rate_keys { Key }
 import ./rates { Category, Positive, Rate, Tariff, max_key_count, max_keys_with_ranges }
 import ./spreads { Signed, Spread }
 import ./sums { Source }
-import ./tariff_fitting { Point }
+import ./tariff_fitting { Point, Pricing }
 
 // It's large so that a rare destination still has enough calls to show its tariff.
 const probe_size = 16_384
@@ -26,10 +26,11 @@ const bits_per_tariff = 64
 const bits_per_boundary = 24
 
 pub fn propose(layout: Layout, sample: [Bill], steps: [Positive]) -> List<Proposal> {
+  pricing = Pricing.allowed_by(steps)
   summary = layout.fields_in(none)
-  var proposals = propose_among(sample, summary, [], steps)
+  var proposals = propose_among(sample, summary, [], pricing)
   for section in 0..layout.sections.size {
-    proposals.append(propose_among(sample, layout.fields_in(section), summary, steps))
+    proposals.append(propose_among(sample, layout.fields_in(section), summary, pricing))
   }
 
   proposals
@@ -64,7 +65,7 @@ fn propose_among(
   sample: [Bill],
   own: [Field],
   further_keys: [Field],
-  steps: [Positive],
+  pricing: Pricing,
 ) -> List<Proposal> {
   [first_field, ..] = own else return []
   var probe = Probe.draw(sample, first_field.section, own + further_keys, probe_size)
@@ -80,9 +81,9 @@ fn propose_among(
     barred = probe.priced_by(target, found)
 
     // Of two rates that save as much, the first is kept, so those with no quantity come first.
-    var rates_found = probe.rates_for(probe.without_quantity(target), barred, steps)
+    var rates_found = probe.rates_for(probe.without_quantity(target), barred, pricing)
     for pairing in probe.likely_pairings(target, rows_by_quantity) {
-      rates_found += probe.rates_for(pairing, barred, steps)
+      rates_found += probe.rates_for(pairing, barred, pricing)
     }
 
     found[target] = worth_measuring(rates_found, lines_per_row)
@@ -92,7 +93,7 @@ fn propose_among(
   for target, field in own {
     for scored in found[target] {
       if scored.rate.has_ranges() and probe.is_backward(scored, field, found) { continue }
-      rate = fitted_to_all(sample, field, scored.rate, steps)
+      rate = fitted_to_all(sample, field, scored.rate, pricing)
       proposals.push(Proposal { field, formula: :rate(without_false_waiver(sample, field, rate)) })
     }
   }
@@ -100,16 +101,16 @@ fn propose_among(
   proposals
 }
 
-fn Probe.rates_for(self, pairing: Pairing, barred: [Field], steps: [Positive]) -> List<Scored> {
+fn Probe.rates_for(self, pairing: Pairing, barred: [Field], pricing: Pricing) -> List<Scored> {
   key_sets = @likely_keys(pairing)
-  plain = key_sets.map(set => @fit(pairing, Guess { by_value: set.fields }.keys(), steps))
+  plain = key_sets.map(set => @fit(pairing, Guess { by_value: set.fields }.keys(), pricing))
   can_show_price =
     pairing.quantity != @no_quantity() and tariff_fitting.differ_widely(@columns[pairing.target])
   search = RangeSearch {
     probe: self,
     pairing,
     barred,
-    steps: if can_show_price { steps } else { [] },
+    pricing: if can_show_price { pricing } else { :flat_only },
   }
 
   // A rate with no inputs is a constant, which a column's code deals with.
@@ -288,11 +289,11 @@ fn scaled_amount(point: Point, quantity: Int) -> Int {
   (point.amount *% quantity).checked_div(point.quantity) else point.amount
 }
 
-fn Probe.fit(self, pairing: Pairing, take keys: List<Key>, steps: [Positive]) -> Scored {
+fn Probe.fit(self, pairing: Pairing, take keys: List<Key>, pricing: Pricing) -> Scored {
   var tariffs = List<(Category, Tariff)>(), bits = 0
   for category, rows in @by_category(pairing.rows, keys) {
     points = rows.map(row => @point(pairing, row))
-    tariff = tariff_fitting.fit(points, steps) else continue
+    tariff = tariff_fitting.fit(points, pricing) else continue
     tariffs.push((category, tariff))
     bits += points.sum(point => bits_saved(tariff, point))
   }

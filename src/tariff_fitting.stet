@@ -16,6 +16,15 @@ pub fn Point.is_explained_by(self, tariff: Tariff?) -> Bool {
   tariff is some(present) and @is_charged_by(present)
 }
 
+// Which tariffs to try: flat fees alone, which is far quicker, or also a price for each of some
+// billing steps.
+pub type Pricing = flat_only | by_steps([Positive])
+
+// A price needs a step, so a caller who passes none leaves only flat fees.
+pub fn Pricing.allowed_by(steps: [Positive]) -> Pricing {
+  if steps.is_empty() { :flat_only } else { :by_steps(steps) }
+}
+
 // What prices are quoted per: decimal fractions of a unit, of a minute's seconds and of a
 // megabyte's kilobytes or bytes. The simplest come first, and win ties.
 const denominators = [
@@ -38,12 +47,13 @@ pub fn differ_widely(amounts: [Int]) -> Bool {
 }
 
 // Returns a tariff that explains most of the points. They have to be in order of quantity.
-pub fn fit(all_points: [Point], steps: [Positive]) -> Tariff? {
+pub fn fit(all_points: [Point], pricing: Pricing) -> Tariff? {
   if all_points.size < 2 { return none }
   points = thinned(all_points, max_point_count)
   amounts = points.map(point => point.amount)
   var contest = Contest { points, misses_to_beat: points.size.ceil_div(2) }
   contest.enter(Tariff { price: 0, fee: majority(amounts) })
+  :by_steps(steps) = pricing else return contest.best
   contest.enter_prices(points, steps, none)
 
   // If there's a minimum charge, the smallest quantities show it, and no price explains them.

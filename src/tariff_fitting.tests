@@ -1,6 +1,6 @@
 import random
 
-const steps: List<Positive> = [1, 6, 30, 60, 1_024]
+const pricing = Pricing.by_steps([1, 6, 30, 60, 1_024])
 
 // One charge in ten is wrong, and half of those by just a cent.
 fn charged_by(tariff: Tariff, seed: Int, longest: Int) -> List<Point> {
@@ -25,17 +25,17 @@ test "common tariffs are recovered exactly, in spite of slips" {
     (Tariff { price: 0, fee: 15 }, 3_600),
   )
 
-  expect fit(charged_by(tariff, each(0..8), longest), steps) == tariff
+  expect fit(charged_by(tariff, each(0..8), longest), pricing) == tariff
 }
 
 test "amounts that don't follow from the quantity have no tariff" {
   var rng = random.new(1)
   points = List.filled_by(300, i => Point { quantity: i + 1, amount: i + rng.below(20) })
-  expect fit(points, steps) is none
-  expect fit([], steps) is none
+  expect fit(points, pricing) is none
+  expect fit([], pricing) is none
 }
 
 test "a tariff that's found explains most of the points, however odd" (points: List<Point>) {
-  found = fit(points.sorted_by(point => point.quantity), steps)
+  found = fit(points.sorted_by(point => point.quantity), pricing)
   expect found.map(tariff => 2 * miss_count(tariff, points, points.size) < points.size) else true
 }
