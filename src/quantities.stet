@@ -9,47 +9,25 @@ const quantities_tried = 16
 
 // Pairs a target with the quantities that best smooth its amounts, either alone or under the keys
 // that help with no quantity. They stay in the layout's order.
-fn Probe.likely_pairings(self, target: Size, rows_by_quantity: [List<Int>]) -> List<Pairing> {
+fn Probe.likely_pairings(self, target: Field, quantities: [Quantity]) -> List<Pairing> {
   var pairings = List<Pairing>()
-  for quantity, rows in rows_by_quantity {
-    if quantity != target and @varies(quantity) {
-      pairings.push(Pairing { target, quantity, rows })
-    }
+  for quantity in quantities {
+    if quantity.field != target { pairings.push(Pairing.with_quantity(self, target, quantity)) }
   }
 
   if pairings.size <= quantities_tried { return pairings }
-  key_sets = @key_sets(@without_quantity(target))
+  key_sets = @key_sets(Pairing.without_quantity(self, target))
   gains = pairings.map(pairing => {
-    by_keys = key_sets.map(set => set.roughness - @roughness(pairing, set.grouping))
-    (by_keys.max() else panic("there's always the empty set")) - @bits_left_out(pairing)
+    by_keys = key_sets.map(set => set.roughness - pairing.roughness(set.grouping))
+    (by_keys.max() else panic("there's always the empty set")) - bits_left_out(pairing)
   })
 
   gains.sorted_indexes((a, b) => a > b).first_items(quantities_tried).sorted().map(i => pairings[i])
 }
 
 // Estimates the bits that the amounts take where the quantity is 0, and so a rate predicts 0.
-fn Probe.bits_left_out(self, pairing: Pairing) -> Int {
-  amounts = @columns[pairing.target]
-  amounts.sum(rough_bits) - pairing.rows.sum(row => rough_bits(amounts[row]))
-}
-
-// Whether a rate with these groups has any use for its quantity. Keys that give the amounts by
-// themselves, as a charge gives its tax, would otherwise be fitted again with every quantity.
-fn Probe.suits_quantity(self, pairing: Pairing, grouping: Grouping) -> Bool {
-  if @suits_flat_fees(pairing) { return true }
-  tariff_bits = bits_per_tariff * grouping.count
-  bits_without = @roughness(@without_quantity(pairing.target), grouping) - tariff_bits
-  @roughness(pairing, grouping) - tariff_bits < bits_without * 15 / 16
-}
-
-// Whether there's no quantity, or the rows where it's 0 are charged less than half as often as the
-// others.
-fn Probe.suits_flat_fees(self, pairing: Pairing) -> Bool {
-  if pairing.quantity == @no_quantity() { return true }
-  amounts = @columns[pairing.target]
-  charged_with = pairing.rows.count(row => amounts[row] != 0)
-  charged_without = amounts.count(amount => amount != 0) - charged_with
-  2 * charged_without * pairing.rows.size < charged_with * (amounts.size - pairing.rows.size)
+fn bits_left_out(pairing: Pairing) -> Int {
+  pairing.amounts.sum(rough_bits) - pairing.amount_bits()
 }
 
 // Takes the quantity from flat fees, unless they get more of the sample's amounts right with it.

@@ -50,7 +50,7 @@ fn Probe.fit_boundaries(
   rows.sort_by_int(row => row)
   rows.sort_by_int(row => values[row])
   groups = @by_category(rows, others).map((_, members) => {
-    members.map(row => Line { value: values[row], point: @point(pairing, row) })
+    members.map(row => Line { value: values[row], point: pairing.point(row) })
   })
 
   boundary_fitting.fit(groups, pricing)
@@ -137,8 +137,12 @@ fn fitted_to_all(sample: [Bill], target: Field, rate: Rate, pricing: Pricing) ->
   if not rate.has_ranges() or size <= probe_size { return rate }
 
   whole = Probe.draw(sample, target.section, [target] + rate.inputs(), size)
-  quantity = rate.quantity.map(field => whole.index_of(field)) else whole.no_quantity()
-  rows = whole.rows_by(quantity)
+  quantity = rate.quantity.map(field => Quantity.of(whole, field))
+  pairing = match quantity {
+    some(present) => Pairing.with_quantity(whole, target, present)
+    none => Pairing.without_quantity(whole, target)
+  }
+
   needed = if rate.has_price() { pricing } else { :flat_only }
-  whole.fit_ranges(Pairing { target: 0, quantity, rows }, Guess.of(rate), needed).rate
+  whole.fit_ranges(pairing, Guess.of(rate), needed).rate
 }

@@ -40,7 +40,7 @@ fn Probe.priced_by(self, code: Size, found: [List<Scored>]) -> List<Field> {
 // `plain` has the rate that was fitted for each set of keys by value.
 fn RangeSearch.run(self, key_sets: [KeySet], plain: [Scored]) -> List<Scored> {
   if @barred.any(field => field == @quantity()) { return [] }
-  if @pricing is :flat_only and not @is_for_flat_fees() { return [] }
+  if @pricing is :flat_only and not @pairing.suits_flat_fees() { return [] }
 
   var found = List<Scored>(), starts = List<(Rate, Size)>()
   for i, scored in plain {
@@ -77,8 +77,7 @@ fn RangeSearch.run(self, key_sets: [KeySet], plain: [Scored]) -> List<Scored> {
 // tariffs for this many categories would by themselves.
 fn RangeSearch.outdoes(self, scored: Scored, category_count: Size) -> Bool {
   if not scored.rate.has_ranges() { return false }
-  amount_bits = @pairing.rows.sum(row => rough_bits(@probe.columns[@pairing.target][row]))
-  bits_in_probe = amount_bits - scored.saving - model_bits(scored.rate)
+  bits_in_probe = @pairing.amount_bits() - scored.saving - model_bits(scored.rate)
   bits_in_sample = bits_in_probe * @probe.line_count / @probe.all_rows.size
   bits_in_sample + model_bits(scored.rate) < bits_per_tariff * category_count
 }
@@ -114,7 +113,7 @@ fn RangeSearch.follow(self, take leads: List<Lead>, edit tried: List<List<Key>>)
       leads.insert(0, Lead { guess: Guess { by_value: guess.by_value }, field: second.field })
     }
 
-    if not @probe.suits_quantity(@pairing, @probe.grouping_by(keys)) { continue }
+    if not @pairing.suits_quantity(@probe.grouping_by(keys)) { continue }
     if @pricing_worth_fitting(keys) is some(pricing) {
       scored = @probe.fit_ranges(@pairing, guess, pricing)
       found.push(scored)
@@ -166,14 +165,14 @@ fn RangeSearch.pricing_worth_fitting(self, keys: [Key]) -> Pricing? {
   // With two fields in bins, more categories lie across a boundary. But if one amount is common,
   // tariffs explain many lines by chance.
   leeway = if keys.count(key => key.has_ranges()) == 2 { 0.8 } else { 0.65 }
-  by_chance = 2.0 * @probe.spreads[@pairing.target].largest_share()
+  by_chance = 2.0 * @spread(@pairing.target).largest_share()
   allowed = F64(trial_count) * max(leeway - by_chance, 0.25)
 
   var rows_passed = 0, trial = 0, missed = 0.0, shows_price = false
   for _, rows in @probe.by_category(@pairing.rows, keys) {
     rows_passed += rows.size
     while (2 * trial + 1) * @pairing.rows.size < 2 * trial_count * rows_passed {
-      points = rows.map(row => @probe.point(@pairing, row))
+      points = rows.map(row => @pairing.point(row))
       tariff = tariff_fitting.fit(tariff_fitting.thinned(points, rows_per_trial), @pricing)
       hits = points.filter(point => point.is_explained_by(tariff))
       missed += 1.0 - F64(hits.size) / F64(points.size)
@@ -186,10 +185,8 @@ fn RangeSearch.pricing_worth_fitting(self, keys: [Key]) -> Pricing? {
   }
 
   if shows_price { return @pricing }
-  if @is_for_flat_fees() { :flat_only } else { none }
+  if @pairing.suits_flat_fees() { :flat_only } else { none }
 }
-
-fn RangeSearch.is_for_flat_fees(self) -> Bool { @probe.suits_flat_fees(@pairing) }
 
 // Suspects the fields that best tell a rate's dear lines from its cheap ones. The likeliest is
 // last.
@@ -217,8 +214,8 @@ fn RangeSearch.leads(self, guess: Guess, rate: Rate) -> List<Lead> {
 fn RangeSearch.has_hidden_prices(self, found: [Scored]) -> Bool {
   @pairing.rows.size >= 4 * spreads.min_rows_per_bin
     and not found.any(scored => scored.rate.has_ranges())
-    and tariff_fitting.differ_widely(@probe.columns[@pairing.target])
-    and @probe.suits_quantity(@pairing, @probe.grouping_by([]))
+    and tariff_fitting.differ_widely(@pairing.amounts)
+    and @pairing.suits_quantity(@probe.grouping_by([]))
     and 0.125 <= @share_as_expected(@without_tariffs([])) < 0.75
     and found.all(scored => @share_as_expected(scored.rate) < 0.75)
 }
@@ -245,9 +242,9 @@ fn RangeSearch.paired_leads(self) -> List<Lead> {
 fn RangeSearch.signs(self, rate: Rate) -> List<List<Signed>> {
   @probe.by_category(@pairing.rows, rate.keys).map((category, rows) => {
     tariff = rate.tariffs.get(category)
-    var below = @probe.point(@pairing, rows[0])
+    var below = @pairing.point(rows[0])
     rows.map(row => {
-      point = @probe.point(@pairing, row)
+      point = @pairing.point(row)
       expected = if tariff is some(known) {
         known.charge(point.quantity)
       } else if point.amount == below.amount {
@@ -263,10 +260,10 @@ fn RangeSearch.signs(self, rate: Rate) -> List<List<Signed>> {
 }
 
 fn RangeSearch.may_read(self, field: Field) -> Bool {
-  field != @probe.fields[@pairing.target] and not @barred.has(field)
+  field != @pairing.target and not @barred.has(field)
 }
 
-fn RangeSearch.quantity(self) -> Field? { @probe.fields.get(@pairing.quantity) }
+fn RangeSearch.quantity(self) -> Field? { @pairing.quantity?.field }
 
 fn RangeSearch.spread(self, field: Field) -> read Spread { @probe.spreads[@probe.index_of(field)] }
 

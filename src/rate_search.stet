@@ -1,7 +1,7 @@
 // Proposes rates: for each field and each likely quantity, it looks for the keys that choose a
 // tariff, and then fits a tariff to each category.
 
-part range_search, range_fitting, quantities
+part pairings, range_search, range_fitting, quantities
 
 import ./bills { Bill, Field, Layout }
 import ./boundary_fitting { Line, max_range_count }
@@ -36,8 +36,7 @@ pub fn propose(layout: Layout, sample: [Bill], steps: [Positive]) -> List<Propos
   proposals
 }
 
-// Some lines of one section. Targets, quantities and a grouping's keys are indexes of its columns.
-// After a column for each field comes one of ones, which is the quantity of a rate that has none.
+// Some lines of one section. A grouping's keys are indexes of its columns.
 data Probe {
   fields: List<Field>,
   indexes: Map<Field, Int>,
@@ -54,9 +53,6 @@ data Probe {
 // Sorts a probe's rows by the values of some keys. The groups are numbered from 0.
 data Grouping { keys: List<Int>, group_of: List<Int>, count: Size }
 
-// A target and a quantity, with the rows that have some quantity, from least to most.
-data Pairing { target: Size, quantity: Size, rows: [Int] }
-
 data KeySet { fields: List<Field>, grouping: Grouping, roughness: Int }
 
 data Scored { rate: Rate, saving: Int }
@@ -71,7 +67,8 @@ fn propose_among(
   var probe = Probe.draw(sample, first_field.section, own + further_keys, probe_size)
   probe.survey()
   lines_per_row = probe.line_count.ceil_div(probe_size)
-  rows_by_quantity = List.filled_by(own.size, quantity => probe.rows_by(quantity))
+  quantities =
+    own.filter(field => probe.varies(probe.index_of(field))).map(field => Quantity.of(probe, field))
   var found = List.filled(own.size, List<Scored>())
 
   // Amounts go before codes, so that it's known by then which prices a code chooses.
@@ -81,8 +78,8 @@ fn propose_among(
     barred = probe.priced_by(target, found)
 
     // Of two rates that save as much, the first is kept, so those with no quantity come first.
-    var rates_found = probe.rates_for(probe.without_quantity(target), barred, pricing)
-    for pairing in probe.likely_pairings(target, rows_by_quantity) {
+    var rates_found = probe.rates_for(Pairing.without_quantity(probe, own[target]), barred, pricing)
+    for pairing in probe.likely_pairings(own[target], quantities) {
       rates_found += probe.rates_for(pairing, barred, pricing)
     }
 
@@ -104,8 +101,7 @@ fn propose_among(
 fn Probe.rates_for(self, pairing: Pairing, barred: [Field], pricing: Pricing) -> List<Scored> {
   key_sets = @likely_keys(pairing)
   plain = key_sets.map(set => @fit(pairing, Guess { by_value: set.fields }.keys(), pricing))
-  can_show_price =
-    pairing.quantity != @no_quantity() and tariff_fitting.differ_widely(@columns[pairing.target])
+  can_show_price = pairing.quantity is not none and tariff_fitting.differ_widely(pairing.amounts)
   search = RangeSearch {
     probe: self,
     pairing,
@@ -157,8 +153,7 @@ fn shortlist(best_first: [Scored]) -> List<Scored> {
 
 // Returns a probe that's enough for fitting a rate.
 fn Probe.draw(sample: [Bill], section: Size?, take fields: List<Field>, max_size: Size) -> Probe {
-  var columns = probes.draw(sample, section, fields.map(field => Source.value(field)), max_size)
-  columns.push(List.filled(columns[0].size, 1))
+  columns = probes.draw(sample, section, fields.map(field => Source.value(field)), max_size)
   indexes = Map.of_pairs(List.filled_by(fields.size, i => (fields[i], i)))
   all_rows = List.filled_by(columns[0].size, row => row)
   Probe { fields, indexes, columns, all_rows, line_count: line_count(sample, section) }
@@ -175,12 +170,6 @@ fn Probe.survey(edit self) {
   }
 }
 
-fn Probe.no_quantity(self) -> Size { @fields.size }
-
-fn Probe.without_quantity(self, target: Size) -> Pairing {
-  Pairing { target, quantity: @no_quantity(), rows: @all_rows }
-}
-
 fn Probe.varies(self, column: Size) -> Bool { @spreads[column].value_count() > 1 }
 
 fn Probe.index_of(self, field: Field) -> Int {
@@ -189,31 +178,23 @@ fn Probe.index_of(self, field: Field) -> Int {
 
 fn Probe.column(self, field: Field) -> [Int] { @columns[@index_of(field)] }
 
-// Returns the rows that have some quantity, from least to most.
-fn Probe.rows_by(self, quantity: Size) -> List<Int> {
-  quantities = @columns[quantity]
-  var rows = @all_rows.filter(row => quantities[row] != 0)
-  rows.sort_by_int(row => quantities[row])
-  rows
-}
-
 // Fitting is slow, and most pairs of fields are unrelated.
 fn Probe.likely_keys(self, pairing: Pairing) -> List<KeySet> {
-  promising = @scatter(pairing) * 7 / 8
+  promising = pairing.scatter() * 7 / 8
   @key_sets(pairing)
-    .filter(set => set.roughness < promising and @suits_quantity(pairing, set.grouping))
+    .filter(set => set.roughness < promising and pairing.suits_quantity(set.grouping))
 }
 
 // Starts from each of the best single keys, and adds more for as long as they help.
 fn Probe.key_sets(self, pairing: Pairing) -> List<KeySet> {
-  usable = List
-    .filled_by(@single_keys.size, i => i)
-    .filter(i => { not @single_keys[i].keys.has(pairing.target) })
+  target = @index_of(pairing.target)
+  usable =
+    List.filled_by(@single_keys.size, i => i).filter(i => { not @single_keys[i].keys.has(target) })
 
-  ranked = usable.map(i => (@roughness(pairing, @single_keys[i]), i)).sorted()
+  ranked = usable.map(i => (pairing.roughness(@single_keys[i]), i)).sorted()
   ungrouped = @grouping_by([])
   var tried = List<KeySet>()
-  tried.push(KeySet { fields: [], roughness: @roughness(pairing, ungrouped), grouping: ungrouped })
+  tried.push(KeySet { fields: [], roughness: pairing.roughness(ungrouped), grouping: ungrouped })
   for (first_roughness, first) in ranked.first_items(first_keys_tried) {
     var grouping = @single_keys[first], roughness = first_roughness
     loop {
@@ -225,21 +206,14 @@ fn Probe.key_sets(self, pairing: Pairing) -> List<KeySet> {
       // With any more groups, the tariffs alone would take more bits than there are to save.
       max_count = roughness / bits_per_tariff
       options = usable.filter_map(i => grouping.split_by(@single_keys[i], max_count))
-      finer = options.min_by(option => @roughness(pairing, option)) else break
-      finer_roughness = @roughness(pairing, finer)
+      finer = options.min_by(option => pairing.roughness(option)) else break
+      finer_roughness = pairing.roughness(finer)
       if finer_roughness >= roughness { break }
       (grouping, roughness) = (finer, finer_roughness)
     }
   }
 
   tried
-}
-
-// Estimates the bits that the amounts take with no formula, from neighbors in the probe's random
-// order.
-fn Probe.scatter(self, pairing: Pairing) -> Int {
-  amounts = @columns[pairing.target]
-  pairing.rows.sum(row => rough_bits(amounts[row] -% amounts[(row + 1) % amounts.size]))
 }
 
 fn Probe.grouping_by(self, keys: [Key]) -> Grouping {
@@ -268,38 +242,17 @@ fn Grouping.split_by(self, other: Grouping, max_count: Int) -> Grouping? {
   Grouping { keys: @keys + other.keys, group_of, count }
 }
 
-// Estimates the bits that a rate would leave, with no tariff fitted. Under one tariff, an amount is
-// close to that of the next smaller quantity, either as it stands or scaled up. So each key that
-// matters lowers this, even while others are still missing.
-fn Probe.roughness(self, pairing: Pairing, grouping: Grouping) -> Int {
-  (amounts, quantities) = (@columns[pairing.target][..], @columns[pairing.quantity][..])
-  var latest = List.filled(grouping.count, Point { quantity: 1, amount: 0 })
-  var bits = bits_per_tariff * grouping.count
-  for row in pairing.rows {
-    point = Point { quantity: quantities[row], amount: amounts[row] }
-    below = replace(edit latest[grouping.group_of[row]], point)
-    scaled = scaled_amount(below, point.quantity)
-    bits += min(rough_bits(point.amount -% below.amount), rough_bits(point.amount -% scaled))
-  }
-
-  bits
-}
-
-fn scaled_amount(point: Point, quantity: Int) -> Int {
-  (point.amount *% quantity).checked_div(point.quantity) else point.amount
-}
-
 fn Probe.fit(self, pairing: Pairing, take keys: List<Key>, pricing: Pricing) -> Scored {
   var tariffs = List<(Category, Tariff)>(), bits = 0
   for category, rows in @by_category(pairing.rows, keys) {
-    points = rows.map(row => @point(pairing, row))
+    points = rows.map(row => pairing.point(row))
     tariff = tariff_fitting.fit(points, pricing) else continue
     tariffs.push((category, tariff))
     bits += points.sum(point => bits_saved(tariff, point))
   }
 
   tariffs.sort_by(((category, _)) => category)
-  rate = Rate { quantity: @fields.get(pairing.quantity), keys, tariffs: Map.of_pairs(tariffs) }
+  rate = Rate { quantity: pairing.quantity?.field, keys, tariffs: Map.of_pairs(tariffs) }
   Scored { saving: bits - model_bits(rate), rate }
 }
 
@@ -310,10 +263,6 @@ fn model_bits(rate: Rate) -> Int {
 
 fn bits_saved(tariff: Tariff, point: Point) -> Int {
   rough_bits(point.amount) - rough_bits(point.amount -% tariff.charge(point.quantity))
-}
-
-fn Probe.point(self, pairing: Pairing, row: Int) -> Point {
-  Point { quantity: @columns[pairing.quantity][row], amount: @columns[pairing.target][row] }
 }
 
 // The rows of each category stay in the order that they're given in.
