@@ -2,36 +2,32 @@
 
 part of rate_search
 
-// A key in `by_range` that has no boundaries is one range, so it chooses nothing.
-data Guess { by_value: List<Field>, by_range: List<Key> = [] }
+// Finds new boundaries for the keys whose fields are in `by_range`, starting with the last. A key
+// that turns out to need none is dropped.
+fn Probe.fit_ranges(
+  self,
+  pairing: Pairing,
+  guess: [Key],
+  by_range: [Field],
+  pricing: Pricing,
+) -> Scored {
+  var keys = rate_keys.in_order(guess)
 
-fn Guess.of(rate: Rate) -> Guess {
-  Guess {
-    by_value: rate.keys.filter(key => not key.has_ranges()).map(key => key.field),
-    by_range: rate.keys.filter(key => key.has_ranges()),
-  }
-}
-
-// Keys by value come before those by range, and a line's fields before the summary's.
-fn Guess.keys(self) -> List<Key> {
-  keys = @by_value.map(field => Key { field }) + @by_range.filter(key => key.has_ranges())
-  keys.sorted_by(key => (key.has_ranges(), key.field.section is none, key.field.column))
-}
-
-// Fits each key's boundaries while the other's stand still. Those may be rough at first, so two
-// keys get two turns each.
-fn Probe.fit_ranges(self, pairing: Pairing, take guess: Guess, pricing: Pricing) -> Scored {
-  for turn in 0..[0, 1, 4][guess.by_range.size] {
-    key = guess.by_range.pop() else panic("the guess has a key by range")
-    boundaries = @fit_boundaries(pairing, key.field, guess.keys(), pricing)
-    guess.by_range.insert(0, Key { field: key.field, boundaries })
-    if turn > 0 and boundaries == key.boundaries { break }
+  // Each key is fitted while the other stands still. That one may be rough at first, so two keys
+  // get two turns each.
+  turns = if by_range.size == 2 { by_range + by_range } else { copy by_range }
+  for turn, field in turns.reversed() {
+    var refitted = keys.filter(key => key.field != field)
+    boundaries = @fit_boundaries(pairing, field, refitted, pricing)
+    if not boundaries.is_empty() { refitted.push(Key { field, boundaries }) }
+    earlier = replace(edit keys, rate_keys.in_order(refitted))
+    if turn > 0 and keys == earlier { break }
   }
 
   loop {
-    scored = @fit(pairing, guess.keys(), pricing)
-    guess.by_range = without_idle_boundaries(scored.rate)
-    if guess.keys() == scored.rate.keys { return scored }
+    scored = @fit(pairing, keys, pricing)
+    keys = without_idle_boundaries(scored.rate)
+    if keys == scored.rate.keys { return scored }
   }
 }
 
@@ -56,11 +52,11 @@ fn Probe.fit_boundaries(
   boundary_fitting.fit(groups, pricing)
 }
 
-// Returns the keys that have ranges, less each boundary that has the same tariffs on both sides.
+// Returns a rate's keys, less each boundary that has the same tariffs on both sides, and less any
+// key that loses all of its boundaries.
 fn without_idle_boundaries(rate: Rate) -> List<Key> {
   var keys = List<Key>()
   for index, key in rate.keys {
-    if not key.has_ranges() { continue }
     var boundaries = List<Int>()
     for range, boundary in key.boundaries {
       if price_list(rate, index, range) != price_list(rate, index, range + 1) {
@@ -68,6 +64,7 @@ fn without_idle_boundaries(rate: Rate) -> List<Key> {
       }
     }
 
+    if key.has_ranges() and boundaries.is_empty() { continue }
     keys.push(Key { field: key.field, boundaries })
   }
 
@@ -98,13 +95,11 @@ fn Probe.with_values_joined(self, pairing: Pairing, scored: Scored, pricing: Pri
   var best = scored
   for index in choices.sorted_indexes((a, b) => a.size > b.size) {
     key = rate.keys[index]
-    var guess = Guess.of(best.rate)
-    if guess.by_range.size == max_keys_with_ranges { break }
+    by_range = rate_keys.fields_by_range(best.rate.keys)
+    if by_range.size == max_keys_with_ranges { break }
     if key.has_ranges() or not falls_into_ranges(rate, index, choices[index]) { continue }
 
-    guess.by_value.retain(field => field != key.field)
-    guess.by_range.push(key)
-    joined = @fit_ranges(pairing, guess, pricing)
+    joined = @fit_ranges(pairing, best.rate.keys, by_range + [key.field], pricing)
     if joined.saving > best.saving { best = joined }
   }
 
@@ -144,5 +139,5 @@ fn fitted_to_all(sample: [Bill], target: Field, rate: Rate, pricing: Pricing) ->
   }
 
   needed = if rate.has_price() { pricing } else { :flat_only }
-  whole.fit_ranges(pairing, Guess.of(rate), needed).rate
+  whole.fit_ranges(pairing, rate.keys, rate_keys.fields_by_range(rate.keys), needed).rate
 }

@@ -17,8 +17,9 @@ const quantity_bin_count = 4
 // The search for one pairing's rates with ranges. They may not read the barred fields.
 data RangeSearch { probe: read Probe, pairing: Pairing, barred: [Field], pricing: Pricing }
 
-// A guess, and a field that it's suspected to lack.
-data Lead { guess: Guess, field: Field }
+// Some keys, and a field that they're suspected to lack. Those by range are in the order that they
+// were added.
+data Lead { keys: List<Key>, suspect: Field }
 
 // Returns the fields whose price a code chooses, where that saves far more than the code takes. A
 // call's zone often follows from ranges of its charge, but such a rate would only close a loop.
@@ -51,17 +52,17 @@ fn RangeSearch.run(self, key_sets: [KeySet], plain: [Scored]) -> List<Scored> {
 
   // Under many prices, an amount can look unrelated to its quantity.
   var tried = starts.map(((start, _)) => start.keys)
-  if key_sets.all(set => not set.fields.is_empty()) {
-    found += @follow(@leads(Guess { by_value: [] }, @without_tariffs([])), edit tried)
+  if key_sets.all(set => not set.keys().is_empty()) {
+    found += @follow(@leads([], @without_tariffs([])), edit tried)
   }
 
   for (start, category_count) in starts {
     if found.any(scored => @outdoes(scored, category_count)) { continue }
 
     // With no tariff, only like quantities are compared, which can't show a price for large ones.
-    var leads = @leads(Guess.of(start), start)
+    var leads = @leads(start.keys, start)
     if start.tariffs.is_empty() and @quantity() is some(field) {
-      leads.insert(0, Lead { guess: Guess.of(start), field })
+      leads.insert(0, Lead { keys: start.keys, suspect: field })
     }
 
     found += @follow(leads, edit tried)
@@ -87,7 +88,7 @@ fn is_good_start(key_sets: [KeySet], index: Int) -> Bool {
   set = key_sets[index]
   key_sets[..index].all(earlier => earlier.roughness != set.roughness)
     and not key_sets.any(other => {
-      is_part = other.fields.all(field => set.fields.has(field))
+      is_part = other.keys().all(key => set.keys().has(key))
       is_alike = other.tells_bills_apart() and set.tells_bills_apart()
       other.roughness < set.roughness and (is_part or is_alike)
     })
@@ -95,7 +96,7 @@ fn is_good_start(key_sets: [KeySet], index: Int) -> Bool {
 
 // Summary fields with this many values, such as a date or a total, do little else.
 fn KeySet.tells_bills_apart(self) -> Bool {
-  @grouping.count > 4 * max_range_count and @fields.all(field => field.section is none)
+  @grouping.count > 4 * max_range_count and @keys().all(key => key.field.section is none)
 }
 
 // Adds keys, one at a time, for as long as some field is suspected. It follows each lead to its end
@@ -104,20 +105,21 @@ fn RangeSearch.follow(self, take leads: List<Lead>, edit tried: List<List<Key>>)
   var found = List<Scored>()
   while found.size < max_fits_per_start and leads.pop() is some(lead) {
     guess = @guess_from(lead) else continue
-    keys = guess.keys()
+    keys = rate_keys.in_order(guess)
     if tried.has(keys) { continue }
     tried.push(keys)
 
     // The first of two may only resemble the right field, as a bill's total does its date.
-    if guess.by_range is [_, second] {
-      leads.insert(0, Lead { guess: Guess { by_value: guess.by_value }, field: second.field })
+    by_range = rate_keys.fields_by_range(guess)
+    if by_range is [_, second] {
+      leads.insert(0, Lead { keys: guess.filter(key => not key.has_ranges()), suspect: second })
     }
 
     if not @pairing.suits_quantity(@probe.grouping_by(keys)) { continue }
     if @pricing_worth_fitting(keys) is some(pricing) {
-      scored = @probe.fit_ranges(@pairing, guess, pricing)
+      scored = @probe.fit_ranges(@pairing, guess, by_range, pricing)
       found.push(scored)
-      if scored.rate.keys.any(key => key.field == lead.field) {
+      if scored.rate.keys.any(key => key.field == lead.suspect) {
         leads += @leads(guess, scored.rate)
         continue
       }
@@ -130,33 +132,31 @@ fn RangeSearch.follow(self, take leads: List<Lead>, edit tried: List<List<Key>>)
   found
 }
 
-// Adds the suspect to the guess, if there's room. Until they're fitted, its ranges are even bins.
-fn RangeSearch.guess_from(self, lead: Lead) -> Guess? {
-  if not lead.guess.has_room_for(lead.field) { return none }
-  var guess = copy lead.guess
-  value_count = @spread(lead.field).value_count()
-  if value_count > max_range_count and guess.by_range.size < max_keys_with_ranges {
-    guess.by_range.push(Key { field: lead.field })
+// Adds the suspect to a lead's keys, if there's room. Until they're fitted, ranges are even bins.
+fn RangeSearch.guess_from(self, lead: Lead) -> List<Key>? {
+  if not has_room_for(lead.keys, lead.suspect) { return none }
+  var by_value = lead.keys.filter(key => not key.has_ranges())
+  var by_range = rate_keys.fields_by_range(lead.keys)
+  value_count = @spread(lead.suspect).value_count()
+  if value_count > max_range_count and by_range.size < max_keys_with_ranges {
+    by_range.push(lead.suspect)
   } else if value_count <= max_values_per_key {
-    guess.by_value.push(lead.field)
+    by_value.push(Key { field: lead.suspect })
   } else {
     return none
   }
 
   var room = @pairing.rows.size / spreads.min_rows_per_bin
-  for field in guess.by_value { room /= @spread(field).value_count() }
-  if guess.by_range.size == 2 { room = room.isqrt() }
-  guess.by_range = guess.by_range.map(key => {
-    most = if key.field == @quantity() { quantity_bin_count } else { spreads.max_bin_count }
-    Key { field: key.field, boundaries: @spread(key.field).quantiles(room.clamp(2, most)) }
+  for key in by_value { room /= @spread(key.field).value_count() }
+  if by_range.size == 2 { room = room.isqrt() }
+  by_value + by_range.map(field => {
+    most = if field == @quantity() { quantity_bin_count } else { spreads.max_bin_count }
+    Key { field, boundaries: @spread(field).quantiles(room.clamp(2, most)) }
   })
-
-  guess
 }
 
-fn Guess.has_room_for(self, field: Field) -> Bool {
-  taken = @by_value + @by_range.map(key => key.field)
-  taken.size < max_key_count and not taken.has(field)
+fn has_room_for(keys: [Key], field: Field) -> Bool {
+  keys.size < max_key_count and keys.all(key => key.field != field)
 }
 
 // Fitting boundaries is slow, so this tries a few categories, which are picked by their size. It
@@ -190,8 +190,8 @@ fn RangeSearch.pricing_worth_fitting(self, keys: [Key]) -> Pricing? {
 
 // Suspects the fields that best tell a rate's dear lines from its cheap ones. The likeliest is
 // last.
-fn RangeSearch.leads(self, guess: Guess, rate: Rate) -> List<Lead> {
-  fields = @probe.varying_fields.filter(field => @may_read(field) and guess.has_room_for(field))
+fn RangeSearch.leads(self, keys: [Key], rate: Rate) -> List<Lead> {
+  fields = @probe.varying_fields.filter(field => @may_read(field) and has_room_for(keys, field))
   if fields.is_empty() { return [] }
 
   var groups = @signs(rate).filter_map(signs => spreads.Group.of(signs))
@@ -207,7 +207,7 @@ fn RangeSearch.leads(self, guess: Guess, rate: Rate) -> List<Lead> {
     if not suspects.any(better => @spread(better).is_like(@spread(field))) { suspects.push(field) }
   }
 
-  suspects.reversed().map(field => Lead { guess, field })
+  suspects.reversed().map(suspect => Lead { keys, suspect })
 }
 
 // Whether the amounts look like a mix of a few exact prices, which no rate so far tells apart.
@@ -230,8 +230,8 @@ fn RangeSearch.paired_leads(self) -> List<Lead> {
   fields = @probe.varying_fields.filter(field => @may_read(field) and field != @quantity())
   var leads = List<Lead>()
   for field in fields.first_items(fields_taken_on_trust) {
-    guess = @guess_from(Lead { guess: Guess { by_value: [] }, field }) else continue
-    leads += @leads(guess, @without_tariffs(guess.keys())).last_items(1)
+    guess = @guess_from(Lead { keys: [], suspect: field }) else continue
+    leads += @leads(guess, @without_tariffs(guess)).last_items(1)
   }
 
   leads

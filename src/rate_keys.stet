@@ -13,6 +13,16 @@ pub fn are_rising(boundaries: [Int]) -> Bool {
 
 pub fn Key.has_ranges(self) -> Bool { not @boundaries.is_empty() }
 
+// Puts keys in the order that a learned rate has them: those by value before those by range, and a
+// line's fields before the summary's.
+pub fn in_order(keys: [Key]) -> List<Key> {
+  keys.sorted_by(key => (key.has_ranges(), key.field.section is none, key.field.column))
+}
+
+pub fn fields_by_range(keys: [Key]) -> List<Field> {
+  keys.filter(key => key.has_ranges()).map(key => key.field)
+}
+
 // What a value chooses: itself, or else the number of its range, counting from 0.
 pub inline fn Key.choice(self, value: Int) -> Int {
   if @has_ranges() { @boundaries.partition_point(boundary => boundary <= value) } else { value }

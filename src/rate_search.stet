@@ -36,7 +36,7 @@ pub fn propose(layout: Layout, sample: [Bill], steps: [Positive]) -> List<Propos
   proposals
 }
 
-// Some lines of one section. A grouping's keys are indexes of its columns.
+// Some lines of one section.
 data Probe {
   fields: List<Field>,
   indexes: Map<Field, Int>,
@@ -51,9 +51,11 @@ data Probe {
 }
 
 // Sorts a probe's rows by the values of some keys. The groups are numbered from 0.
-data Grouping { keys: List<Int>, group_of: List<Int>, count: Size }
+data Grouping { keys: List<Key>, group_of: List<Int>, count: Size }
 
-data KeySet { fields: List<Field>, grouping: Grouping, roughness: Int }
+data KeySet { grouping: Grouping, roughness: Int }
+
+fn KeySet.keys(self) -> [Key] { @grouping.keys }
 
 data Scored { rate: Rate, saving: Int }
 
@@ -100,7 +102,7 @@ fn propose_among(
 
 fn Probe.rates_for(self, pairing: Pairing, barred: [Field], pricing: Pricing) -> List<Scored> {
   key_sets = @likely_keys(pairing)
-  plain = key_sets.map(set => @fit(pairing, Guess { by_value: set.fields }.keys(), pricing))
+  plain = key_sets.map(set => @fit(pairing, set.keys(), pricing))
   can_show_price = pairing.quantity is not none and tariff_fitting.differ_widely(pairing.amounts)
   search = RangeSearch {
     probe: self,
@@ -161,12 +163,12 @@ fn Probe.draw(sample: [Bill], section: Size?, take fields: List<Field>, max_size
 
 // Adds what's needed to search for keys.
 fn Probe.survey(edit self) {
-  for key, column in @columns[..@fields.size] {
+  for i, column in @columns {
     @spreads.push(Spread.of(column))
-    if @varies(key) { @varying_fields.push(@fields[key]) }
+    if @varies(i) { @varying_fields.push(@fields[i]) }
     values = probes.categories(column, max_values_per_key) else continue
     group_of = column.map(value => values.partition_point(other => other < value))
-    @single_keys.push(Grouping { keys: [key], group_of, count: values.size })
+    @single_keys.push(Grouping { keys: [Key { field: @fields[i] }], group_of, count: values.size })
   }
 }
 
@@ -187,25 +189,25 @@ fn Probe.likely_keys(self, pairing: Pairing) -> List<KeySet> {
 
 // Starts from each of the best single keys, and adds more for as long as they help.
 fn Probe.key_sets(self, pairing: Pairing) -> List<KeySet> {
-  target = @index_of(pairing.target)
-  usable =
-    List.filled_by(@single_keys.size, i => i).filter(i => { not @single_keys[i].keys.has(target) })
+  var singles = List<read Grouping>()
+  for single in @single_keys {
+    if single.keys[0].field != pairing.target { singles.push(single) }
+  }
 
-  ranked = usable.map(i => (pairing.roughness(@single_keys[i]), i)).sorted()
+  ranked = List.filled_by(singles.size, i => (pairing.roughness(singles[i]), i)).sorted()
   ungrouped = @grouping_by([])
   var tried = List<KeySet>()
-  tried.push(KeySet { fields: [], roughness: pairing.roughness(ungrouped), grouping: ungrouped })
+  tried.push(KeySet { roughness: pairing.roughness(ungrouped), grouping: ungrouped })
   for (first_roughness, first) in ranked.first_items(first_keys_tried) {
-    var grouping = @single_keys[first], roughness = first_roughness
+    var grouping: Grouping = singles[first], roughness = first_roughness
     loop {
-      fields = grouping.keys.sorted().map(key => @fields[key])
-      if tried.any(set => set.fields == fields) { break }
-      tried.push(KeySet { fields, grouping, roughness })
+      if tried.any(set => set.keys() == grouping.keys) { break }
+      tried.push(KeySet { grouping, roughness })
       if grouping.keys.size == max_key_count { break }
 
       // With any more groups, the tariffs alone would take more bits than there are to save.
       max_count = roughness / bits_per_tariff
-      options = usable.filter_map(i => grouping.split_by(@single_keys[i], max_count))
+      options = singles.filter_map(single => grouping.split_by(single, max_count))
       finer = options.min_by(option => pairing.roughness(option)) else break
       finer_roughness = pairing.roughness(finer)
       if finer_roughness >= roughness { break }
@@ -223,7 +225,7 @@ fn Probe.grouping_by(self, keys: [Key]) -> Grouping {
     for row in rows { group_of[row] = group }
   }
 
-  Grouping { keys: keys.map(key => @index_of(key.field)), group_of, count: groups.size }
+  Grouping { keys, group_of, count: groups.size }
 }
 
 // Returns none if that makes too many groups.
@@ -239,7 +241,7 @@ fn Grouping.split_by(self, other: Grouping, max_count: Int) -> Grouping? {
     count += 1
   }
 
-  Grouping { keys: @keys + other.keys, group_of, count }
+  Grouping { keys: rate_keys.in_order(@keys + other.keys), group_of, count }
 }
 
 fn Probe.fit(self, pairing: Pairing, take keys: List<Key>, pricing: Pricing) -> Scored {
