@@ -51,6 +51,6 @@ fn Probe.is_backward(self, scored: Scored, target: Field, found: [List<Scored>])
   found[@index_of(quantity)].any(other => {
     other.rate.quantity == target
       and other.rate.has_price()
-      and 2 * other.saving > 3 * scored.saving
+      and 2 * other.net_saving() > 3 * scored.net_saving()
   })
 }

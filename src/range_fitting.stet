@@ -100,10 +100,10 @@ fn Probe.with_values_joined(self, pairing: Pairing, scored: Scored, pricing: Pri
     if key.has_ranges() or not falls_into_ranges(rate, index, choices[index]) { continue }
 
     joined = @fit_ranges(pairing, best.rate.keys, by_range + [key.field], pricing)
-    if joined.saving > best.saving { best = joined }
+    if joined.net_saving() > best.net_saving() { best = joined }
   }
 
-  if best.saving > scored.saving { best } else { none }
+  if best.net_saving() > scored.net_saving() { best } else { none }
 }
 
 // Whether a key has two values in a row that share some tariff and differ in none, and isn't

@@ -29,7 +29,7 @@ fn Probe.priced_by(self, code: Size, found: [List<Scored>]) -> List<Field> {
   for target, best in found {
     for scored in best {
       is_key = scored.rate.keys.has(Key { field: @fields[code] })
-      if is_key and scored.rate.has_price() and 2 * scored.saving > 3 * code_bits {
+      if is_key and scored.rate.has_price() and 2 * scored.net_saving() > 3 * code_bits {
         priced.push_unique(@fields[target])
       }
     }
@@ -78,7 +78,7 @@ fn RangeSearch.run(self, key_sets: [KeySet], plain: [Scored]) -> List<Scored> {
 // tariffs for this many categories would by themselves.
 fn RangeSearch.outdoes(self, scored: Scored, category_count: Size) -> Bool {
   if not scored.rate.has_ranges() { return false }
-  bits_in_probe = @pairing.amount_bits() - scored.saving - model_bits(scored.rate)
+  bits_in_probe = @pairing.amount_bits() - scored.bits_saved
   bits_in_sample = bits_in_probe * @probe.line_count / @probe.all_rows.size
   bits_in_sample + model_bits(scored.rate) < bits_per_tariff * category_count
 }

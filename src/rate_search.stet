@@ -57,7 +57,11 @@ data KeySet { grouping: Grouping, roughness: Int }
 
 fn KeySet.keys(self) -> [Key] { @grouping.keys }
 
-data Scored { rate: Rate, saving: Int }
+// A rate, and the rough bits that it takes off a probe's amounts.
+data Scored { rate: Rate, bits_saved: Int }
+
+// What's left of that once the rate itself is stored.
+fn Scored.net_saving(self) -> Int { @bits_saved - model_bits(@rate) }
 
 fn propose_among(
   sample: [Bill],
@@ -113,14 +117,15 @@ fn Probe.rates_for(self, pairing: Pairing, barred: [Field], pricing: Pricing) ->
 
   // A rate with no inputs is a constant, which a column's code deals with.
   (plain + search.run(key_sets, plain)).filter(
-    scored => scored.saving > 0 and not scored.rate.inputs().is_empty()
+    scored => scored.net_saving() > 0 and not scored.rate.inputs().is_empty()
   )
 }
 
 // Savings are only estimated here, so a rate with ranges doesn't push out one without. It's slow to
 // finish, so it also has to come near the best.
 fn worth_measuring(found: [Scored], lines_per_row: Int) -> List<Scored> {
-  plain = found.filter(scored => not scored.rate.has_ranges()).sorted_by(scored => -scored.saving)
+  plain =
+    found.filter(scored => not scored.rate.has_ranges()).sorted_by(scored => -scored.net_saving())
   best = shortlist(found.sorted_by(scored => -scored.sample_saving(lines_per_row)))
   shortlist(plain) + best.filter(scored => {
     scored.rate.has_ranges()
@@ -131,7 +136,7 @@ fn worth_measuring(found: [Scored], lines_per_row: Int) -> List<Scored> {
 // A narrow range may only pay over the whole sample. What it saves there is rare exceptions, which
 // take about twice their rough bits.
 fn Scored.sample_saving(self, lines_per_row: Int) -> Int {
-  2 * lines_per_row * (@saving + model_bits(@rate)) - model_bits(@rate)
+  2 * lines_per_row * @bits_saved - model_bits(@rate)
 }
 
 fn line_count(sample: [Bill], section: Size?) -> Int {
@@ -255,7 +260,7 @@ fn Probe.fit(self, pairing: Pairing, take keys: List<Key>, pricing: Pricing) -> 
 
   tariffs.sort_by(((category, _)) => category)
   rate = Rate { quantity: pairing.quantity?.field, keys, tariffs: Map.of_pairs(tariffs) }
-  Scored { saving: bits - model_bits(rate), rate }
+  Scored { rate, bits_saved: bits }
 }
 
 fn model_bits(rate: Rate) -> Int {
