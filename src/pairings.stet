@@ -51,12 +51,12 @@ fn Pairing.scatter(self) -> Int {
 // Estimates the bits that a rate would leave, with no tariff fitted. Under one tariff, an amount is
 // close to that of the next smaller quantity, either as it stands or scaled up. So each key that
 // matters lowers this, even while others are still missing.
-fn Pairing.roughness(self, grouping: Grouping) -> Int {
-  var latest = List.filled(grouping.count, Point { quantity: 1, amount: 0 })
-  var bits = bits_per_tariff * grouping.count
+fn Pairing.roughness(self, partition: Partition) -> Int {
+  var latest = List.filled(partition.category_count, Point { quantity: 1, amount: 0 })
+  var bits = bits_per_tariff * partition.category_count
   for row in @rows {
     point = @point(row)
-    below = replace(edit latest[grouping.group_of[row]], point)
+    below = replace(edit latest[partition.category_of[row]], point)
     scaled = scaled_amount(below, point.quantity)
     bits += min(rough_bits(point.amount -% below.amount), rough_bits(point.amount -% scaled))
   }
@@ -68,13 +68,13 @@ fn scaled_amount(point: Point, quantity: Int) -> Int {
   (point.amount *% quantity).checked_div(point.quantity) else point.amount
 }
 
-// Whether a rate with these groups has any use for its quantity. Keys that give the amounts by
+// Whether a rate with these categories has any use for its quantity. Keys that give the amounts by
 // themselves, as a charge gives its tax, would otherwise be fitted again with every quantity.
-fn Pairing.suits_quantity(self, grouping: Grouping) -> Bool {
+fn Pairing.suits_quantity(self, partition: Partition) -> Bool {
   if @suits_flat_fees() { return true }
-  tariff_bits = bits_per_tariff * grouping.count
-  bits_without = Pairing.without_quantity(@probe, @target).roughness(grouping) - tariff_bits
-  @roughness(grouping) - tariff_bits < bits_without * 15 / 16
+  tariff_bits = bits_per_tariff * partition.category_count
+  bits_without = Pairing.without_quantity(@probe, @target).roughness(partition) - tariff_bits
+  @roughness(partition) - tariff_bits < bits_without * 15 / 16
 }
 
 // Whether there's no quantity, or the rows where it's 0 are charged less than half as often as the

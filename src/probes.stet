@@ -1,7 +1,9 @@
 // The searches try many formulas, so they look at only some of the sample's lines.
 
 import random
-import ./bills { Bill }
+import ./bills { Bill, Field }
+import ./rate_keys { Key }
+import ./rates { Category, max_key_count }
 import ./sums { Source }
 
 // Returns each source's values on the same lines of a section, which are drawn at random and come
@@ -32,6 +34,43 @@ pub fn draw(
   }
 
   columns
+}
+
+// Some fields' values on the same lines of a section. Each line that was drawn is a row.
+pub type Probe {
+  columns: Map<Field, List<Int>>,
+  pub readonly all_rows: List<Int>,
+
+  // How many lines of the sample the rows were drawn from.
+  pub readonly line_count: Int,
+}
+
+pub fn Probe.of(sample: [Bill], section: Size?, fields: [Field], max_size: Size) -> Probe {
+  drawn = draw(sample, section, fields.map(field => Source.value(field)), max_size)
+  all_rows = List.filled_by(drawn[0].size, row => row)
+  var columns = Map<Field, List<Int>>()
+  for i, column in take drawn { columns[fields[i]] = column }
+  Probe { columns, all_rows, line_count: line_count(sample, section) }
+}
+
+pub fn line_count(sample: [Bill], section: Size?) -> Int {
+  sample.sum(bill => bill.line_count(section))
+}
+
+pub fn Probe.column(self, field: Field) -> [Int] { @columns[field] }
+
+// The rows of each category stay in the order that they're given in.
+pub fn Probe.by_category(self, rows: [Int], keys: [Key]) -> Map<Category, List<Int>> {
+  if keys.is_empty() and not rows.is_empty() {
+    return Map.of_pairs([([0; max_key_count], copy rows)])
+  }
+
+  columns = keys.map(key => @column(key.field))
+  rows.group_by(row => {
+    var category: Category = [0; max_key_count]
+    for i, key in keys { category[i] = key.choice(columns[i][row]) }
+    category
+  })
 }
 
 // Estimates the bits that a discrepancy takes. One that isn't 0 also has to say where it is.

@@ -9,16 +9,23 @@ const quantities_tried = 16
 
 // Pairs a target with the quantities that best smooth its amounts, either alone or under the keys
 // that help with no quantity. They stay in the layout's order.
-fn Probe.likely_pairings(self, target: Field, quantities: [Quantity]) -> List<Pairing> {
+fn likely_pairings(
+  survey: Survey,
+  probe: Probe,
+  target: Field,
+  quantities: [Quantity],
+) -> List<Pairing> {
   var pairings = List<Pairing>()
   for quantity in quantities {
-    if quantity.field != target { pairings.push(Pairing.with_quantity(self, target, quantity)) }
+    if quantity.field != target {
+      pairings.push(Pairing.with_quantity(probe, target, quantity))
+    }
   }
 
   if pairings.size <= quantities_tried { return pairings }
-  key_sets = @key_sets(Pairing.without_quantity(self, target))
+  key_sets = climb(survey, Pairing.without_quantity(probe, target))
   gains = pairings.map(pairing => {
-    by_keys = key_sets.map(set => set.roughness - pairing.roughness(set.grouping))
+    by_keys = key_sets.map(set => set.roughness - pairing.roughness(set.partition))
     (by_keys.max() else panic("there's always the empty set")) - bits_left_out(pairing)
   })
 
@@ -46,9 +53,9 @@ fn exception_count(sample: [Bill], target: Field, rate: Rate) -> Int {
 // Whether a rate's quantity is itself priced from the target, and that saves far more. A call's
 // seconds roughly follow from its charge, but such a rate is slow to finish, and would only close a
 // loop.
-fn Probe.is_backward(self, scored: Scored, target: Field, found: [List<Scored>]) -> Bool {
+fn is_backward(scored: Scored, target: Field, found: Map<Field, List<Scored>>) -> Bool {
   quantity = scored.rate.quantity else return false
-  found[@index_of(quantity)].any(other => {
+  found[quantity].any(other => {
     other.rate.quantity == target
       and other.rate.has_price()
       and 2 * other.net_saving() > 3 * scored.net_saving()

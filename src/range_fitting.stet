@@ -4,13 +4,7 @@ part of rate_search
 
 // Finds new boundaries for the keys whose fields are in `by_range`, starting with the last. A key
 // that turns out to need none is dropped.
-fn Probe.fit_ranges(
-  self,
-  pairing: Pairing,
-  guess: [Key],
-  by_range: [Field],
-  pricing: Pricing,
-) -> Scored {
+fn fit_ranges(pairing: Pairing, guess: [Key], by_range: [Field], pricing: Pricing) -> Scored {
   var keys = rate_keys.in_order(guess)
 
   // Each key is fitted while the other stands still. That one may be rough at first, so two keys
@@ -18,34 +12,28 @@ fn Probe.fit_ranges(
   turns = if by_range.size == 2 { by_range + by_range } else { copy by_range }
   for turn, field in turns.reversed() {
     var refitted = keys.filter(key => key.field != field)
-    boundaries = @fit_boundaries(pairing, field, refitted, pricing)
+    boundaries = fit_boundaries(pairing, field, refitted, pricing)
     if not boundaries.is_empty() { refitted.push(Key { field, boundaries }) }
     earlier = replace(edit keys, rate_keys.in_order(refitted))
     if turn > 0 and keys == earlier { break }
   }
 
   loop {
-    scored = @fit(pairing, keys, pricing)
+    scored = fit(pairing, keys, pricing)
     keys = without_idle_boundaries(scored.rate)
     if keys == scored.rate.keys { return scored }
   }
 }
 
-fn Probe.fit_boundaries(
-  self,
-  pairing: Pairing,
-  field: Field,
-  others: [Key],
-  pricing: Pricing,
-) -> List<Int> {
-  values = @column(field)
+fn fit_boundaries(pairing: Pairing, field: Field, others: [Key], pricing: Pricing) -> List<Int> {
+  values = pairing.probe.column(field)
 
   // Rows with equal values go back to the probe's random order, so that any stretch of them has all
   // sizes of quantity.
   var rows = copy pairing.rows
   rows.sort_by_int(row => row)
   rows.sort_by_int(row => values[row])
-  groups = @by_category(rows, others).map((_, members) => {
+  groups = pairing.probe.by_category(rows, others).map((_, members) => {
     members.map(row => Line { value: values[row], point: pairing.point(row) })
   })
 
@@ -86,7 +74,7 @@ fn price_list(rate: Rate, key: Size, choice: Int) -> Map<Category, Tariff> {
 
 // Turns keys by value into keys by range where that saves bits, as it does for the hour of the day.
 // The key with the most values has the most to gain, so it goes first.
-fn Probe.with_values_joined(self, pairing: Pairing, scored: Scored, pricing: Pricing) -> Scored? {
+fn with_values_joined(pairing: Pairing, scored: Scored, pricing: Pricing) -> Scored? {
   rate = scored.rate
   choices = List.filled_by(rate.keys.size, key => {
     Set.of(rate.tariffs.map((category, _) => category[key])).keys().sorted()
@@ -99,7 +87,7 @@ fn Probe.with_values_joined(self, pairing: Pairing, scored: Scored, pricing: Pri
     if by_range.size == max_keys_with_ranges { break }
     if key.has_ranges() or not falls_into_ranges(rate, index, choices[index]) { continue }
 
-    joined = @fit_ranges(pairing, best.rate.keys, by_range + [key.field], pricing)
+    joined = fit_ranges(pairing, best.rate.keys, by_range + [key.field], pricing)
     if joined.net_saving() > best.net_saving() { best = joined }
   }
 
@@ -128,10 +116,10 @@ fn falls_into_ranges(rate: Rate, key: Size, values: [Int]) -> Bool {
 
 // A probe leaves out lines beside each boundary, so the last fit is to every line of the sample.
 fn fitted_to_all(sample: [Bill], target: Field, rate: Rate, pricing: Pricing) -> Rate {
-  size = line_count(sample, target.section)
+  size = probes.line_count(sample, target.section)
   if not rate.has_ranges() or size <= probe_size { return rate }
 
-  whole = Probe.draw(sample, target.section, [target] + rate.inputs(), size)
+  whole = Probe.of(sample, target.section, [target] + rate.inputs(), size)
   quantity = rate.quantity.map(field => Quantity.of(whole, field))
   pairing = match quantity {
     some(present) => Pairing.with_quantity(whole, target, present)
@@ -139,5 +127,5 @@ fn fitted_to_all(sample: [Bill], target: Field, rate: Rate, pricing: Pricing) ->
   }
 
   needed = if rate.has_price() { pricing } else { :flat_only }
-  whole.fit_ranges(pairing, rate.keys, rate_keys.fields_by_range(rate.keys), needed).rate
+  fit_ranges(pairing, rate.keys, rate_keys.fields_by_range(rate.keys), needed).rate
 }

@@ -15,7 +15,7 @@ const rows_per_trial = 16
 const quantity_bin_count = 4
 
 // The search for one pairing's rates with ranges. They may not read the barred fields.
-data RangeSearch { probe: read Probe, pairing: Pairing, barred: [Field], pricing: Pricing }
+data RangeSearch { survey: read Survey, pairing: Pairing, barred: [Field], pricing: Pricing }
 
 // Some keys, and a field that they're suspected to lack. Those by range are in the order that they
 // were added.
@@ -23,14 +23,14 @@ data Lead { keys: List<Key>, suspect: Field }
 
 // Returns the fields whose price a code chooses, where that saves far more than the code takes. A
 // call's zone often follows from ranges of its charge, but such a rate would only close a loop.
-fn Probe.priced_by(self, code: Size, found: [List<Scored>]) -> List<Field> {
-  code_bits = @columns[code].sum(value => rough_bits(value))
+fn priced_by(probe: Probe, code: Field, found: Map<Field, List<Scored>>) -> List<Field> {
+  code_bits = probe.column(code).sum(rough_bits)
   var priced = List<Field>()
   for target, best in found {
     for scored in best {
-      is_key = scored.rate.keys.has(Key { field: @fields[code] })
+      is_key = scored.rate.keys.has(Key { field: code })
       if is_key and scored.rate.has_price() and 2 * scored.net_saving() > 3 * code_bits {
-        priced.push_unique(@fields[target])
+        priced.push_unique(target)
       }
     }
   }
@@ -47,7 +47,9 @@ fn RangeSearch.run(self, key_sets: [KeySet], plain: [Scored]) -> List<Scored> {
   for i, scored in plain {
     if scored.rate.keys.any(key => @barred.has(key.field)) { continue }
     found.push(scored)
-    if is_good_start(key_sets, i) { starts.push((scored.rate, key_sets[i].grouping.count)) }
+    if is_good_start(key_sets, i) {
+      starts.push((scored.rate, key_sets[i].partition.category_count))
+    }
   }
 
   // Under many prices, an amount can look unrelated to its quantity.
@@ -69,7 +71,7 @@ fn RangeSearch.run(self, key_sets: [KeySet], plain: [Scored]) -> List<Scored> {
   }
 
   if @has_hidden_prices(found) { found += @follow(@paired_leads(), edit tried) }
-  found += found.filter_map(scored => @probe.with_values_joined(@pairing, scored, @pricing))
+  found += found.filter_map(scored => with_values_joined(@pairing, scored, @pricing))
   found.retain(scored => scored.rate.has_ranges())
   found
 }
@@ -79,7 +81,7 @@ fn RangeSearch.run(self, key_sets: [KeySet], plain: [Scored]) -> List<Scored> {
 fn RangeSearch.outdoes(self, scored: Scored, category_count: Size) -> Bool {
   if not scored.rate.has_ranges() { return false }
   bits_in_probe = @pairing.amount_bits() - scored.bits_saved
-  bits_in_sample = bits_in_probe * @probe.line_count / @probe.all_rows.size
+  bits_in_sample = bits_in_probe * @pairing.probe.line_count / @pairing.probe.all_rows.size
   bits_in_sample + model_bits(scored.rate) < bits_per_tariff * category_count
 }
 
@@ -96,7 +98,7 @@ fn is_good_start(key_sets: [KeySet], index: Int) -> Bool {
 
 // Summary fields with this many values, such as a date or a total, do little else.
 fn KeySet.tells_bills_apart(self) -> Bool {
-  @grouping.count > 4 * max_range_count and @keys().all(key => key.field.section is none)
+  @partition.category_count > 4 * max_range_count and @keys().all(key => key.field.section is none)
 }
 
 // Adds keys, one at a time, for as long as some field is suspected. It follows each lead to its end
@@ -115,9 +117,9 @@ fn RangeSearch.follow(self, take leads: List<Lead>, edit tried: List<List<Key>>)
       leads.insert(0, Lead { keys: guess.filter(key => not key.has_ranges()), suspect: second })
     }
 
-    if not @pairing.suits_quantity(@probe.grouping_by(keys)) { continue }
+    if not @pairing.suits_quantity(Partition.of(@pairing.probe, keys)) { continue }
     if @pricing_worth_fitting(keys) is some(pricing) {
-      scored = @probe.fit_ranges(@pairing, guess, by_range, pricing)
+      scored = fit_ranges(@pairing, guess, by_range, pricing)
       found.push(scored)
       if scored.rate.keys.any(key => key.field == lead.suspect) {
         leads += @leads(guess, scored.rate)
@@ -137,7 +139,7 @@ fn RangeSearch.guess_from(self, lead: Lead) -> List<Key>? {
   if not has_room_for(lead.keys, lead.suspect) { return none }
   var by_value = lead.keys.filter(key => not key.has_ranges())
   var by_range = rate_keys.fields_by_range(lead.keys)
-  value_count = @spread(lead.suspect).value_count()
+  value_count = @survey.value_count(lead.suspect)
   if value_count > max_range_count and by_range.size < max_keys_with_ranges {
     by_range.push(lead.suspect)
   } else if value_count <= max_values_per_key {
@@ -147,11 +149,11 @@ fn RangeSearch.guess_from(self, lead: Lead) -> List<Key>? {
   }
 
   var room = @pairing.rows.size / spreads.min_rows_per_bin
-  for key in by_value { room /= @spread(key.field).value_count() }
+  for key in by_value { room /= @survey.value_count(key.field) }
   if by_range.size == 2 { room = room.isqrt() }
   by_value + by_range.map(field => {
     most = if field == @quantity() { quantity_bin_count } else { spreads.max_bin_count }
-    Key { field, boundaries: @spread(field).quantiles(room.clamp(2, most)) }
+    Key { field, boundaries: @survey.spreads[field].quantiles(room.clamp(2, most)) }
   })
 }
 
@@ -165,11 +167,11 @@ fn RangeSearch.pricing_worth_fitting(self, keys: [Key]) -> Pricing? {
   // With two fields in bins, more categories lie across a boundary. But if one amount is common,
   // tariffs explain many lines by chance.
   leeway = if keys.count(key => key.has_ranges()) == 2 { 0.8 } else { 0.65 }
-  by_chance = 2.0 * @spread(@pairing.target).largest_share()
+  by_chance = 2.0 * @survey.spreads[@pairing.target].largest_share()
   allowed = F64(trial_count) * max(leeway - by_chance, 0.25)
 
   var rows_passed = 0, trial = 0, missed = 0.0, shows_price = false
-  for _, rows in @probe.by_category(@pairing.rows, keys) {
+  for _, rows in @pairing.probe.by_category(@pairing.rows, keys) {
     rows_passed += rows.size
     while (2 * trial + 1) * @pairing.rows.size < 2 * trial_count * rows_passed {
       points = rows.map(row => @pairing.point(row))
@@ -191,20 +193,23 @@ fn RangeSearch.pricing_worth_fitting(self, keys: [Key]) -> Pricing? {
 // Suspects the fields that best tell a rate's dear lines from its cheap ones. The likeliest is
 // last.
 fn RangeSearch.leads(self, keys: [Key], rate: Rate) -> List<Lead> {
-  fields = @probe.varying_fields.filter(field => @may_read(field) and has_room_for(keys, field))
+  fields = @survey.varying_fields.filter(field => @may_read(field) and has_room_for(keys, field))
   if fields.is_empty() { return [] }
 
   var groups = @signs(rate).filter_map(signs => spreads.Group.of(signs))
   groups.sort_by(group => -group.squares)
-  var ranked =
-    fields.filter_map(field => @spread(field).bunching(groups).map(bunching => (bunching, field)))
+  var ranked = fields.filter_map(
+    field => @survey.spreads[field].bunching(groups).map(bunching => (bunching, field))
+  )
   (best, _) = ranked.max_by(((bunching, _)) => bunching.fine) else return []
   ranked.sort_by(((bunching, _)) => -bunching.broad)
   var suspects = List<Field>()
   for (bunching, field) in ranked {
     if suspects.size == suspects_tried { break }
     if bunching.fine < 0.6 * best.fine { continue }
-    if not suspects.any(better => @spread(better).is_like(@spread(field))) { suspects.push(field) }
+    if not suspects.any(better => @survey.spreads[better].is_like(@survey.spreads[field])) {
+      suspects.push(field)
+    }
   }
 
   suspects.reversed().map(suspect => Lead { keys, suspect })
@@ -215,7 +220,7 @@ fn RangeSearch.has_hidden_prices(self, found: [Scored]) -> Bool {
   @pairing.rows.size >= 4 * spreads.min_rows_per_bin
     and not found.any(scored => scored.rate.has_ranges())
     and tariff_fitting.differ_widely(@pairing.amounts)
-    and @pairing.suits_quantity(@probe.grouping_by([]))
+    and @pairing.suits_quantity(Partition.of(@pairing.probe, []))
     and 0.125 <= @share_as_expected(@without_tariffs([])) < 0.75
     and found.all(scored => @share_as_expected(scored.rate) < 0.75)
 }
@@ -227,7 +232,7 @@ fn RangeSearch.share_as_expected(self, rate: Rate) -> F64 {
 // Where prices trade places, neither field shows anything alone. So this takes each of the first
 // few on trust, and sees what's suspected then.
 fn RangeSearch.paired_leads(self) -> List<Lead> {
-  fields = @probe.varying_fields.filter(field => @may_read(field) and field != @quantity())
+  fields = @survey.varying_fields.filter(field => @may_read(field) and field != @quantity())
   var leads = List<Lead>()
   for field in fields.first_items(fields_taken_on_trust) {
     guess = @guess_from(Lead { keys: [], suspect: field }) else continue
@@ -240,7 +245,7 @@ fn RangeSearch.paired_leads(self) -> List<Lead> {
 // Compares each amount with its tariff's charge. With no tariff, it's compared with the amount for
 // the next smaller quantity, as it stands or scaled up. There's a list for each category.
 fn RangeSearch.signs(self, rate: Rate) -> List<List<Signed>> {
-  @probe.by_category(@pairing.rows, rate.keys).map((category, rows) => {
+  @pairing.probe.by_category(@pairing.rows, rate.keys).map((category, rows) => {
     tariff = rate.tariffs.get(category)
     var below = @pairing.point(rows[0])
     rows.map(row => {
@@ -264,8 +269,6 @@ fn RangeSearch.may_read(self, field: Field) -> Bool {
 }
 
 fn RangeSearch.quantity(self) -> Field? { @pairing.quantity?.field }
-
-fn RangeSearch.spread(self, field: Field) -> read Spread { @probe.spreads[@probe.index_of(field)] }
 
 fn RangeSearch.without_tariffs(self, take keys: List<Key>) -> Rate {
   Rate { quantity: @quantity(), keys, tariffs: Map() }
