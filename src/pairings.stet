@@ -1,9 +1,12 @@
 // A field whose amounts a rate might predict, paired with the quantity that the rate would have.
 
-part of rate_search
+import ./bills { Field }
+import ./partitions { Partition }
+import ./probes { Probe, rough_bits }
+import ./tariff_fitting { Point }
 
 // Flat fees can do without a quantity.
-data Pairing {
+pub data Pairing {
   probe: read Probe,
   target: Field,
   amounts: [Int],
@@ -14,25 +17,25 @@ data Pairing {
 }
 
 // Its rows are those where it isn't 0, from least to most.
-data Quantity { field: Field, values: [Int], rows: List<Int> }
+pub data Quantity { field: Field, values: [Int], rows: List<Int> }
 
-fn Quantity.of(probe: Probe, field: Field) -> Quantity {
+pub fn Quantity.of(probe: Probe, field: Field) -> Quantity {
   values = probe.column(field)
   var rows = probe.all_rows.filter(row => values[row] != 0)
   rows.sort_by_int(row => values[row])
   Quantity { field, values, rows }
 }
 
-fn Pairing.with_quantity(probe: Probe, target: Field, quantity: Quantity) -> Pairing {
+pub fn Pairing.with_quantity(probe: Probe, target: Field, quantity: Quantity) -> Pairing {
   Pairing { probe, target, amounts: probe.column(target), quantity, rows: quantity.rows }
 }
 
-fn Pairing.without_quantity(probe: Probe, target: Field) -> Pairing {
+pub fn Pairing.without_quantity(probe: Probe, target: Field) -> Pairing {
   Pairing { probe, target, amounts: probe.column(target), quantity: none, rows: probe.all_rows }
 }
 
 // With no quantity, each line counts as one, as it does in a Rate.
-inline fn Pairing.point(self, row: Int) -> Point {
+pub inline fn Pairing.point(self, row: Int) -> Point {
   Point {
     quantity: if @quantity is some(quantity) { quantity.values[row] } else { 1 },
     amount: @amounts[row],
@@ -40,20 +43,20 @@ inline fn Pairing.point(self, row: Int) -> Point {
 }
 
 // Estimates the bits that the amounts on its rows take as they stand.
-fn Pairing.amount_bits(self) -> Int { @rows.sum(row => rough_bits(@amounts[row])) }
+pub fn Pairing.amount_bits(self) -> Int { @rows.sum(row => rough_bits(@amounts[row])) }
 
 // Estimates the bits that the amounts take with no formula, from neighbors in the probe's random
 // order.
-fn Pairing.scatter(self) -> Int {
+pub fn Pairing.scatter(self) -> Int {
   @rows.sum(row => rough_bits(@amounts[row] -% @amounts[(row + 1) % @amounts.size]))
 }
 
 // Estimates the bits that a rate would leave, with no tariff fitted. Under one tariff, an amount is
 // close to that of the next smaller quantity, either as it stands or scaled up. So each key that
 // matters lowers this, even while others are still missing.
-fn Pairing.roughness(self, partition: Partition) -> Int {
+pub fn Pairing.roughness(self, partition: Partition) -> Int {
   var latest = List.filled(partition.category_count, Point { quantity: 1, amount: 0 })
-  var bits = bits_per_tariff * partition.category_count
+  var bits = 0
   for row in @rows {
     point = @point(row)
     below = replace(edit latest[partition.category_of[row]], point)
@@ -64,22 +67,25 @@ fn Pairing.roughness(self, partition: Partition) -> Int {
   bits
 }
 
-fn scaled_amount(point: Point, quantity: Int) -> Int {
+pub fn scaled_amount(point: Point, quantity: Int) -> Int {
   (point.amount *% quantity).checked_div(point.quantity) else point.amount
 }
 
 // Whether a rate with these categories has any use for its quantity. Keys that give the amounts by
 // themselves, as a charge gives its tax, would otherwise be fitted again with every quantity.
-fn Pairing.suits_quantity(self, partition: Partition) -> Bool {
-  if @suits_flat_fees() { return true }
-  tariff_bits = bits_per_tariff * partition.category_count
-  bits_without = Pairing.without_quantity(@probe, @target).roughness(partition) - tariff_bits
-  @roughness(partition) - tariff_bits < bits_without * 15 / 16
+pub fn Pairing.suits_quantity(self, partition: Partition) -> Bool {
+  @suits_flat_fees() or @is_smoothed_by_quantity(partition)
+}
+
+// Putting the rows in any other order moves their roughness a little, so the quantity has to save
+// over a sixteenth of it.
+fn Pairing.is_smoothed_by_quantity(self, partition: Partition) -> Bool {
+  @roughness(partition) < Pairing.without_quantity(@probe, @target).roughness(partition) * 15 / 16
 }
 
 // Whether there's no quantity, or the rows where it's 0 are charged less than half as often as the
 // others.
-fn Pairing.suits_flat_fees(self) -> Bool {
+pub fn Pairing.suits_flat_fees(self) -> Bool {
   if @quantity is none { return true }
   charged_with = @rows.count(row => @amounts[row] != 0)
   charged_without = @amounts.count(amount => amount != 0) - charged_with

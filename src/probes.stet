@@ -45,16 +45,18 @@ pub type Probe {
   pub readonly line_count: Int,
 }
 
-pub fn Probe.of(sample: [Bill], section: Size?, fields: [Field], max_size: Size) -> Probe {
+// With no `max_size`, it has every line of the sample.
+pub fn Probe.of(
+  sample: [Bill],
+  section: Size?,
+  fields: [Field],
+  max_size: Size = Size.largest(),
+) -> Probe {
   drawn = draw(sample, section, fields.map(field => Source.value(field)), max_size)
   all_rows = List.filled_by(drawn[0].size, row => row)
   var columns = Map<Field, List<Int>>()
   for i, column in take drawn { columns[fields[i]] = column }
-  Probe { columns, all_rows, line_count: line_count(sample, section) }
-}
-
-pub fn line_count(sample: [Bill], section: Size?) -> Int {
-  sample.sum(bill => bill.line_count(section))
+  Probe { columns, all_rows, line_count: sample.sum(bill => bill.line_count(section)) }
 }
 
 pub fn Probe.column(self, field: Field) -> [Int] { @columns[field] }

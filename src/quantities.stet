@@ -1,7 +1,14 @@
 // Decides which quantity a rate should have. Flat fees only have use for one if they're waived
 // where it's 0, as they are for unanswered calls.
 
-part of rate_search
+import ./bills { Bill, Field }
+import ./formulas { Formula }
+import ./key_search
+import ./pairings { Pairing, Quantity }
+import ./probes { Probe, rough_bits }
+import ./rate_fitting { Scored }
+import ./rates { Rate }
+import ./surveys { Survey }
 
 // Each quantity is searched with every key, so with no limit, the work would go as a layout's width
 // cubed.
@@ -9,27 +16,25 @@ const quantities_tried = 16
 
 // Pairs a target with the quantities that best smooth its amounts, either alone or under the keys
 // that help with no quantity. They stay in the layout's order.
-fn likely_pairings(
+pub fn likely_pairings(
   survey: Survey,
   probe: Probe,
   target: Field,
   quantities: [Quantity],
 ) -> List<Pairing> {
-  var pairings = List<Pairing>()
+  var options = List<Pairing>()
   for quantity in quantities {
-    if quantity.field != target {
-      pairings.push(Pairing.with_quantity(probe, target, quantity))
-    }
+    if quantity.field != target { options.push(Pairing.with_quantity(probe, target, quantity)) }
   }
 
-  if pairings.size <= quantities_tried { return pairings }
-  key_sets = climb(survey, Pairing.without_quantity(probe, target))
-  gains = pairings.map(pairing => {
-    by_keys = key_sets.map(set => set.roughness - pairing.roughness(set.partition))
+  if options.size <= quantities_tried { return options }
+  key_sets = key_search.climb(survey, Pairing.without_quantity(probe, target))
+  gains = options.map(pairing => {
+    by_keys = key_sets.map(set => set.bits - key_search.bits_with(pairing, set.partition))
     (by_keys.max() else panic("there's always the empty set")) - bits_left_out(pairing)
   })
 
-  gains.sorted_indexes((a, b) => a > b).first_items(quantities_tried).sorted().map(i => pairings[i])
+  gains.sorted_indexes((a, b) => a > b).first_items(quantities_tried).sorted().map(i => options[i])
 }
 
 // Estimates the bits that the amounts take where the quantity is 0, and so a rate predicts 0.
@@ -38,7 +43,7 @@ fn bits_left_out(pairing: Pairing) -> Int {
 }
 
 // Takes the quantity from flat fees, unless they get more of the sample's amounts right with it.
-fn without_false_waiver(sample: [Bill], target: Field, take rate: Rate) -> Rate {
+pub fn without_false_waiver(sample: [Bill], target: Field, take rate: Rate) -> Rate {
   if rate.quantity is none or rate.has_price() { return rate }
   never_waived = Rate { ..rate, quantity: none }
   is_waived = exception_count(sample, target, rate) < exception_count(sample, target, never_waived)
@@ -53,7 +58,7 @@ fn exception_count(sample: [Bill], target: Field, rate: Rate) -> Int {
 // Whether a rate's quantity is itself priced from the target, and that saves far more. A call's
 // seconds roughly follow from its charge, but such a rate is slow to finish, and would only close a
 // loop.
-fn is_backward(scored: Scored, target: Field, found: Map<Field, List<Scored>>) -> Bool {
+pub fn is_backward(scored: Scored, target: Field, found: Map<Field, List<Scored>>) -> Bool {
   quantity = scored.rate.quantity else return false
   found[quantity].any(other => {
     other.rate.quantity == target

@@ -1,10 +1,17 @@
 // Fits a rate with ranges, once there's a guess at which fields choose its tariff.
 
-part of rate_search
+import ./bills { Bill, Field }
+import ./boundary_fitting { Line, max_range_count }
+import ./pairings { Pairing, Quantity }
+import ./probes { Probe }
+import ./rate_fitting { Scored }
+import ./rate_keys { Key }
+import ./rates { Category, Rate, Tariff, max_keys_with_ranges }
+import ./tariff_fitting { Pricing }
 
 // Finds new boundaries for the keys whose fields are in `by_range`, starting with the last. A key
 // that turns out to need none is dropped.
-fn fit_ranges(pairing: Pairing, guess: [Key], by_range: [Field], pricing: Pricing) -> Scored {
+pub fn fit_ranges(pairing: Pairing, guess: [Key], by_range: [Field], pricing: Pricing) -> Scored {
   var keys = rate_keys.in_order(guess)
 
   // Each key is fitted while the other stands still. That one may be rough at first, so two keys
@@ -19,7 +26,7 @@ fn fit_ranges(pairing: Pairing, guess: [Key], by_range: [Field], pricing: Pricin
   }
 
   loop {
-    scored = fit(pairing, keys, pricing)
+    scored = rate_fitting.fit(pairing, keys, pricing)
     keys = without_idle_boundaries(scored.rate)
     if keys == scored.rate.keys { return scored }
   }
@@ -74,7 +81,7 @@ fn price_list(rate: Rate, key: Size, choice: Int) -> Map<Category, Tariff> {
 
 // Turns keys by value into keys by range where that saves bits, as it does for the hour of the day.
 // The key with the most values has the most to gain, so it goes first.
-fn with_values_joined(pairing: Pairing, scored: Scored, pricing: Pricing) -> Scored? {
+pub fn with_values_joined(pairing: Pairing, scored: Scored, pricing: Pricing) -> Scored? {
   rate = scored.rate
   choices = List.filled_by(rate.keys.size, key => {
     Set.of(rate.tariffs.map((category, _) => category[key])).keys().sorted()
@@ -115,11 +122,8 @@ fn falls_into_ranges(rate: Rate, key: Size, values: [Int]) -> Bool {
 }
 
 // A probe leaves out lines beside each boundary, so the last fit is to every line of the sample.
-fn fitted_to_all(sample: [Bill], target: Field, rate: Rate, pricing: Pricing) -> Rate {
-  size = probes.line_count(sample, target.section)
-  if not rate.has_ranges() or size <= probe_size { return rate }
-
-  whole = Probe.of(sample, target.section, [target] + rate.inputs(), size)
+pub fn fitted_to_all(sample: [Bill], target: Field, rate: Rate, pricing: Pricing) -> Rate {
+  whole = Probe.of(sample, target.section, [target] + rate.inputs())
   quantity = rate.quantity.map(field => Quantity.of(whole, field))
   pairing = match quantity {
     some(present) => Pairing.with_quantity(whole, target, present)

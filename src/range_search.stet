@@ -88,17 +88,17 @@ fn RangeSearch.outdoes(self, scored: Scored, category_count: Size) -> Bool {
 // Whether each key of a set helps, and it doesn't just group the rows much as a better set does.
 fn is_good_start(key_sets: [KeySet], index: Int) -> Bool {
   set = key_sets[index]
-  key_sets[..index].all(earlier => earlier.roughness != set.roughness)
-    and not key_sets.any(other => {
-      is_part = other.keys().all(key => set.keys().has(key))
-      is_alike = other.tells_bills_apart() and set.tells_bills_apart()
-      other.roughness < set.roughness and (is_part or is_alike)
-    })
+  key_sets[..index].all(earlier => earlier.bits != set.bits) and not key_sets.any(other => {
+    is_part = other.keys().all(key => set.keys().has(key))
+    is_alike = tells_bills_apart(other) and tells_bills_apart(set)
+    other.bits < set.bits and (is_part or is_alike)
+  })
 }
 
 // Summary fields with this many values, such as a date or a total, do little else.
-fn KeySet.tells_bills_apart(self) -> Bool {
-  @partition.category_count > 4 * max_range_count and @keys().all(key => key.field.section is none)
+fn tells_bills_apart(set: KeySet) -> Bool {
+  set.partition.category_count > 4 * max_range_count
+    and set.keys().all(key => key.field.section is none)
 }
 
 // Adds keys, one at a time, for as long as some field is suspected. It follows each lead to its end
