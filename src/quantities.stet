@@ -6,7 +6,6 @@ import ./formulas { Formula }
 import ./key_search
 import ./pairings { Pairing, Quantity }
 import ./probes { Probe, rough_bits }
-import ./rate_fitting { Scored }
 import ./rates { Rate }
 import ./surveys { Survey }
 
@@ -53,16 +52,4 @@ pub fn without_false_waiver(sample: [Bill], target: Field, take rate: Rate) -> R
 fn exception_count(sample: [Bill], target: Field, rate: Rate) -> Int {
   formula = Formula.rate(rate)
   sample.sum(bill => formula.discrepancies(bill, target).count(discrepancy => discrepancy != 0))
-}
-
-// Whether a rate's quantity is itself priced from the target, and that saves far more. A call's
-// seconds roughly follow from its charge, but such a rate is slow to finish, and would only close a
-// loop.
-pub fn is_backward(scored: Scored, target: Field, found: Map<Field, List<Scored>>) -> Bool {
-  quantity = scored.rate.quantity else return false
-  found[quantity].any(other => {
-    other.rate.quantity == target
-      and other.rate.has_price()
-      and 2 * other.net_saving() > 3 * scored.net_saving()
-  })
 }

@@ -21,23 +21,6 @@ data RangeSearch { survey: read Survey, pairing: Pairing, barred: [Field], prici
 // were added.
 data Lead { keys: List<Key>, suspect: Field }
 
-// Returns the fields whose price a code chooses, where that saves far more than the code takes. A
-// call's zone often follows from ranges of its charge, but such a rate would only close a loop.
-fn priced_by(probe: Probe, code: Field, found: Map<Field, List<Scored>>) -> List<Field> {
-  code_bits = probe.column(code).sum(rough_bits)
-  var priced = List<Field>()
-  for target, best in found {
-    for scored in best {
-      is_key = scored.rate.keys.has(Key { field: code })
-      if is_key and scored.rate.has_price() and 2 * scored.net_saving() > 3 * code_bits {
-        priced.push_unique(target)
-      }
-    }
-  }
-
-  priced
-}
-
 // `plain` has the rate that was fitted for each set of keys by value.
 fn RangeSearch.run(self, key_sets: [KeySet], plain: [Scored]) -> List<Scored> {
   if @barred.any(field => field == @quantity()) { return [] }

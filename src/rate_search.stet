@@ -3,6 +3,7 @@
 
 part range_search
 
+import ./backward_rates { Shortlists }
 import ./bills { Bill, Field, Layout }
 import ./boundary_fitting { max_range_count }
 import ./formulas { Formula }
@@ -11,7 +12,7 @@ import ./pairings { Pairing, Quantity, scaled_amount }
 import ./partitions { Partition, max_values_per_key }
 import ./planning { Proposal }
 import ./probes { Probe, rough_bits }
-import ./quantities { is_backward, likely_pairings, without_false_waiver }
+import ./quantities { likely_pairings, without_false_waiver }
 import ./range_fitting { fit_ranges, fitted_to_all, with_values_joined }
 import ./rate_fitting { Scored, bits_per_tariff, model_bits }
 import ./rate_keys { Key }
@@ -48,11 +49,11 @@ fn propose_among(
   lines_per_row = probe.line_count.ceil_div(probe_size)
   targets = own.filter(field => survey.value_count(field) > 1)
   all_quantities = targets.map(field => Quantity.of(probe, field))
-  var found = Map<Field, List<Scored>>()
+  var shortlists: Shortlists = Map()
 
   // Amounts go before codes, so that it's known by then which prices a code chooses.
   for target in targets.sorted_by(field => -survey.value_count(field)) {
-    barred = priced_by(probe, target, found)
+    barred = backward_rates.priced_by(probe, target, shortlists)
 
     // Of two rates that save as much, the first is kept, so those with no quantity come first.
     var rates_found = rates_for(survey, Pairing.without_quantity(probe, target), barred, pricing)
@@ -60,13 +61,13 @@ fn propose_among(
       rates_found += rates_for(survey, pairing, barred, pricing)
     }
 
-    found[target] = worth_measuring(rates_found, lines_per_row)
+    shortlists[target] = worth_measuring(rates_found, lines_per_row)
   }
 
   var proposals = List<Proposal>()
   for field in targets {
-    for scored in found[field] {
-      if scored.rate.has_ranges() and is_backward(scored, field, found) { continue }
+    for scored in shortlists[field] {
+      if backward_rates.is_backward(scored, field, shortlists) { continue }
       is_rough = scored.rate.has_ranges() and probe.line_count > probe_size
       rate = if is_rough { fitted_to_all(sample, field, scored.rate, pricing) } else { scored.rate }
       proposals.push(Proposal { field, formula: :rate(without_false_waiver(sample, field, rate)) })
