@@ -1,9 +1,20 @@
-// Looks for the fields whose ranges choose a tariff. A rate that lacks such a field charges too
-// little among some of its values and too much among others, while wrong amounts fall anywhere.
+// Looks for the fields whose ranges choose a tariff. It picks rates by value to start from, adds
+// the keys that they're suspected to lack, and then joins neighboring values into ranges.
 
-part of rate_search
+import ./bills { Field }
+import ./boundary_fitting { max_range_count }
+import ./key_search { KeySet }
+import ./pairings { Pairing }
+import ./partitions { Partition, max_values_per_key }
+import ./range_fitting { fit_ranges, with_values_joined }
+import ./rate_fitting { Scored, bits_per_tariff, model_bits }
+import ./rate_keys { Key }
+import ./rates { Rate, max_key_count, max_keys_with_ranges }
+import ./spreads
+import ./surveys { Survey }
+import ./suspects { share_as_expected }
+import ./tariff_fitting { Pricing }
 
-const suspects_tried = 4
 const fields_taken_on_trust = 8
 const max_fits_per_start = 8
 
@@ -14,58 +25,50 @@ const rows_per_trial = 16
 // A price only shows over a wide stretch of quantities.
 const quantity_bin_count = 4
 
+// Two fields need at least two bins each.
+const min_rows_for_pairs = 4 * spreads.min_rows_per_bin
+
+// In a mix of up to eight prices, at least this share of the rows have the same one as their
+// neighbor. Amounts with no exact price agree less often.
+const min_share_in_a_mix = 0.125
+
+// Once this share of the rows are as expected, the rest are taken for wrong amounts.
+const explained_share = 0.75
+
 // The search for one pairing's rates with ranges. They may not read the barred fields.
-data RangeSearch { survey: read Survey, pairing: Pairing, barred: [Field], pricing: Pricing }
+pub data RangeSearch { survey: read Survey, pairing: Pairing, barred: [Field], pricing: Pricing }
+
+// A rate by value that's worth adding keys to. Some of its categories may have no tariff.
+data Start { rate: Rate, category_count: Size }
+
+// The sets of keys that have been tried, and the rates that were fitted to some of them.
+data Trail { tried: List<List<Key>>, fitted: List<Scored> = [] }
 
 // Some keys, and a field that they're suspected to lack. Those by range are in the order that they
 // were added.
 data Lead { keys: List<Key>, suspect: Field }
 
-// `plain` has the rate that was fitted for each set of keys by value.
-fn RangeSearch.run(self, key_sets: [KeySet], plain: [Scored]) -> List<Scored> {
+// Returns rates with ranges. `by_value` has the rate that was fitted for each of the key sets.
+pub fn RangeSearch.run(self, key_sets: [KeySet], by_value: [Scored]) -> List<Scored> {
   if @barred.any(field => field == @quantity()) { return [] }
   if @pricing is :flat_only and not @pairing.suits_flat_fees() { return [] }
 
-  var found = List<Scored>(), starts = List<(Rate, Size)>()
-  for i, scored in plain {
-    if scored.rate.keys.any(key => @barred.has(key.field)) { continue }
-    found.push(scored)
-    if is_good_start(key_sets, i) {
-      starts.push((scored.rate, key_sets[i].partition.category_count))
-    }
-  }
+  usable = by_value.filter(scored => @may_use(scored.rate))
+  extended = @add_keys(@starts(key_sets, by_value), usable)
+  joined = @join_values(usable) + @join_values(extended)
 
-  // Under many prices, an amount can look unrelated to its quantity.
-  var tried = starts.map(((start, _)) => start.keys)
-  if key_sets.all(set => not set.keys().is_empty()) {
-    found += @follow(@leads([], @without_tariffs([])), edit tried)
-  }
-
-  for (start, category_count) in starts {
-    if found.any(scored => @outdoes(scored, category_count)) { continue }
-
-    // With no tariff, only like quantities are compared, which can't show a price for large ones.
-    var leads = @leads(start.keys, start)
-    if start.tariffs.is_empty() and @quantity() is some(field) {
-      leads.insert(0, Lead { keys: start.keys, suspect: field })
-    }
-
-    found += @follow(leads, edit tried)
-  }
-
-  if @has_hidden_prices(found) { found += @follow(@paired_leads(), edit tried) }
-  found += found.filter_map(scored => with_values_joined(@pairing, scored, @pricing))
-  found.retain(scored => scored.rate.has_ranges())
-  found
+  // A key may have been added by value, or have lost its boundaries as they were fitted.
+  (extended + joined).filter(scored => scored.rate.has_ranges())
 }
 
-// Whether a rate with ranges takes fewer bits, even with all of the sample's exceptions, than the
-// tariffs for this many categories would by themselves.
-fn RangeSearch.outdoes(self, scored: Scored, category_count: Size) -> Bool {
-  if not scored.rate.has_ranges() { return false }
-  bits_in_probe = @pairing.amount_bits() - scored.bits_saved
-  bits_in_sample = bits_in_probe * @pairing.probe.line_count / @pairing.probe.all_rows.size
-  bits_in_sample + model_bits(scored.rate) < bits_per_tariff * category_count
+fn RangeSearch.starts(self, key_sets: [KeySet], by_value: [Scored]) -> List<Start> {
+  var starts = List<Start>()
+  for i, scored in by_value {
+    if not @may_use(scored.rate) or not is_good_start(key_sets, i) { continue }
+    starts.push(Start { rate: scored.rate, category_count: key_sets[i].partition.category_count })
+  }
+
+  starts
 }
 
 // Whether each key of a set helps, and it doesn't just group the rows much as a better set does.
@@ -84,15 +87,53 @@ fn tells_bills_apart(set: KeySet) -> Bool {
     and set.keys().all(key => key.field.section is none)
 }
 
+// Follows three kinds of lead in turn, and returns each rate that was fitted on the way.
+fn RangeSearch.add_keys(self, starts: [Start], by_value: [Scored]) -> List<Scored> {
+  var trail = Trail { tried: starts.map(start => start.rate.keys) }
+
+  // Under many prices, an amount can look unrelated to its quantity, and get no rate without keys.
+  if by_value.all(scored => not scored.rate.keys.is_empty()) {
+    @follow(@leads([], @without_tariffs([])), edit trail)
+  }
+
+  for start in starts {
+    if trail.fitted.any(scored => @outdoes(scored, start)) { continue }
+    @follow(@leads_from(start.rate), edit trail)
+  }
+
+  if @has_hidden_prices(by_value + trail.fitted) { @follow(@paired_leads(), edit trail) }
+  trail.fitted
+}
+
+// Whether a rate with ranges takes fewer bits, even with all of the sample's exceptions, than a
+// tariff for each of the start's categories would by themselves.
+fn RangeSearch.outdoes(self, scored: Scored, start: Start) -> Bool {
+  if not scored.rate.has_ranges() { return false }
+  bits_in_probe = @pairing.amount_bits() - scored.bits_saved
+  bits_in_sample = bits_in_probe * @pairing.probe.line_count / @pairing.probe.all_rows.size
+  bits_in_sample + model_bits(scored.rate) < bits_per_tariff * start.category_count
+}
+
+fn RangeSearch.leads_from(self, start: Rate) -> List<Lead> {
+  var leads = @leads(start.keys, start)
+
+  // With no tariff, only like quantities are compared, which can't show a price for large ones.
+  if start.tariffs.is_empty() and @quantity() is some(suspect) {
+    leads.insert(0, Lead { keys: start.keys, suspect })
+  }
+
+  leads
+}
+
 // Adds keys, one at a time, for as long as some field is suspected. It follows each lead to its end
 // before it takes the next.
-fn RangeSearch.follow(self, take leads: List<Lead>, edit tried: List<List<Key>>) -> List<Scored> {
-  var found = List<Scored>()
-  while found.size < max_fits_per_start and leads.pop() is some(lead) {
+fn RangeSearch.follow(self, take leads: List<Lead>, edit trail: Trail) {
+  limit = trail.fitted.size + max_fits_per_start
+  while trail.fitted.size < limit and leads.pop() is some(lead) {
     guess = @guess_from(lead) else continue
     keys = rate_keys.in_order(guess)
-    if tried.has(keys) { continue }
-    tried.push(keys)
+    if trail.tried.has(keys) { continue }
+    trail.tried.push(keys)
 
     // The first of two may only resemble the right field, as a bill's total does its date.
     by_range = rate_keys.fields_by_range(guess)
@@ -103,7 +144,7 @@ fn RangeSearch.follow(self, take leads: List<Lead>, edit tried: List<List<Key>>)
     if not @pairing.suits_quantity(Partition.of(@pairing.probe, keys)) { continue }
     if @pricing_worth_fitting(keys) is some(pricing) {
       scored = fit_ranges(@pairing, guess, by_range, pricing)
-      found.push(scored)
+      trail.fitted.push(scored)
       if scored.rate.keys.any(key => key.field == lead.suspect) {
         leads += @leads(guess, scored.rate)
         continue
@@ -113,8 +154,6 @@ fn RangeSearch.follow(self, take leads: List<Lead>, edit tried: List<List<Key>>)
     // The suspect may only show its worth along with another key.
     leads += @leads(guess, @without_tariffs(keys)).last_items(1)
   }
-
-  found
 }
 
 // Adds the suspect to a lead's keys, if there's room. Until they're fitted, ranges are even bins.
@@ -173,43 +212,20 @@ fn RangeSearch.pricing_worth_fitting(self, keys: [Key]) -> Pricing? {
   if @pairing.suits_flat_fees() { :flat_only } else { none }
 }
 
-// Suspects the fields that best tell a rate's dear lines from its cheap ones. The likeliest is
-// last.
+// The rate has these keys, or what was left of them after fitting. The likeliest lead is last.
 fn RangeSearch.leads(self, keys: [Key], rate: Rate) -> List<Lead> {
   fields = @survey.varying_fields.filter(field => @may_read(field) and has_room_for(keys, field))
-  if fields.is_empty() { return [] }
-
-  var groups = @signs(rate).filter_map(signs => spreads.Group.of(signs))
-  groups.sort_by(group => -group.squares)
-  var ranked = fields.filter_map(
-    field => @survey.spreads[field].bunching(groups).map(bunching => (bunching, field))
-  )
-  (best, _) = ranked.max_by(((bunching, _)) => bunching.fine) else return []
-  ranked.sort_by(((bunching, _)) => -bunching.broad)
-  var suspects = List<Field>()
-  for (bunching, field) in ranked {
-    if suspects.size == suspects_tried { break }
-    if bunching.fine < 0.6 * best.fine { continue }
-    if not suspects.any(better => @survey.spreads[better].is_like(@survey.spreads[field])) {
-      suspects.push(field)
-    }
-  }
-
-  suspects.reversed().map(suspect => Lead { keys, suspect })
+  suspects.among(fields, @survey, @pairing, rate).reversed().map(suspect => Lead { keys, suspect })
 }
 
 // Whether the amounts look like a mix of a few exact prices, which no rate so far tells apart.
-fn RangeSearch.has_hidden_prices(self, found: [Scored]) -> Bool {
-  @pairing.rows.size >= 4 * spreads.min_rows_per_bin
-    and not found.any(scored => scored.rate.has_ranges())
+fn RangeSearch.has_hidden_prices(self, so_far: [Scored]) -> Bool {
+  @pairing.rows.size >= min_rows_for_pairs
+    and not so_far.any(scored => scored.rate.has_ranges())
     and tariff_fitting.differ_widely(@pairing.amounts)
     and @pairing.suits_quantity(Partition.of(@pairing.probe, []))
-    and 0.125 <= @share_as_expected(@without_tariffs([])) < 0.75
-    and found.all(scored => @share_as_expected(scored.rate) < 0.75)
-}
-
-fn RangeSearch.share_as_expected(self, rate: Rate) -> F64 {
-  F64(@signs(rate).sum(signs => signs.count(signed => signed.sign == 0))) / F64(@pairing.rows.size)
+    and min_share_in_a_mix <= share_as_expected(@pairing, @without_tariffs([])) < explained_share
+    and so_far.all(scored => share_as_expected(@pairing, scored.rate) < explained_share)
 }
 
 // Where prices trade places, neither field shows anything alone. So this takes each of the first
@@ -225,31 +241,15 @@ fn RangeSearch.paired_leads(self) -> List<Lead> {
   leads
 }
 
-// Compares each amount with its tariff's charge. With no tariff, it's compared with the amount for
-// the next smaller quantity, as it stands or scaled up. There's a list for each category.
-fn RangeSearch.signs(self, rate: Rate) -> List<List<Signed>> {
-  @pairing.probe.by_category(@pairing.rows, rate.keys).map((category, rows) => {
-    tariff = rate.tariffs.get(category)
-    var below = @pairing.point(rows[0])
-    rows.map(row => {
-      point = @pairing.point(row)
-      expected = if tariff is some(known) {
-        known.charge(point.quantity)
-      } else if point.amount == below.amount {
-        below.amount
-      } else {
-        scaled_amount(below, point.quantity)
-      }
-
-      below = point
-      Signed { row, sign: Int(point.amount > expected) - Int(point.amount < expected) }
-    })
-  })
+fn RangeSearch.join_values(self, fitted: [Scored]) -> List<Scored> {
+  fitted.filter_map(scored => with_values_joined(@pairing, scored, @pricing))
 }
 
 fn RangeSearch.may_read(self, field: Field) -> Bool {
   field != @pairing.target and not @barred.has(field)
 }
+
+fn RangeSearch.may_use(self, rate: Rate) -> Bool { rate.keys.all(key => @may_read(key.field)) }
 
 fn RangeSearch.quantity(self) -> Field? { @pairing.quantity?.field }
 

@@ -1,25 +1,33 @@
-// Proposes rates: for each field and each likely quantity, it looks for the keys that choose a
-// tariff, and then fits a tariff to each category.
-
-part range_search
+// Proposes rates. The summary, and then each section, goes through these stages:
+//
+// 1. Draw some of the sample's lines, and survey their fields (probes, surveys).
+// 2. Take each field that varies as the target. Pair it with no quantity, and with each likely one
+//    (pairings, quantities).
+// 3. For each pairing, find the keys that may choose a tariff by value (key_search), and fit their
+//    tariffs (rate_fitting).
+// 4. From those rates, look for keys that choose by range (range_search, suspects), though not
+//    among the fields whose price the target chooses (backward_rates).
+// 5. Keep a shortlist of the target's best rates.
+// 6. Once each target has its shortlist, drop the rates that only undo better ones
+//    (backward_rates).
+// 7. Finish the rest on the whole sample, which settles their boundaries (range_fitting) and
+//    whether their flat fees are waived (quantities).
+//
+// Every saving here is an estimate. Planning measures the proposals, and decides which are adopted.
 
 import ./backward_rates { Shortlists }
 import ./bills { Bill, Field, Layout }
-import ./boundary_fitting { max_range_count }
-import ./formulas { Formula }
-import ./key_search { KeySet }
-import ./pairings { Pairing, Quantity, scaled_amount }
-import ./partitions { Partition, max_values_per_key }
+import ./key_search
+import ./pairings { Pairing, Quantity }
 import ./planning { Proposal }
-import ./probes { Probe, rough_bits }
-import ./quantities { likely_pairings, without_false_waiver }
-import ./range_fitting { fit_ranges, fitted_to_all, with_values_joined }
-import ./rate_fitting { Scored, bits_per_tariff, model_bits }
-import ./rate_keys { Key }
-import ./rates { Category, Positive, Rate, Tariff, max_key_count, max_keys_with_ranges }
-import ./spreads { Signed, Spread }
+import ./probes { Probe }
+import ./quantities
+import ./range_fitting
+import ./range_search { RangeSearch }
+import ./rate_fitting { Scored }
+import ./rates { Positive, Rate }
 import ./surveys { Survey }
-import ./tariff_fitting { Point, Pricing }
+import ./tariff_fitting { Pricing }
 
 // It's large so that a rare destination still has enough calls to show its tariff.
 const probe_size = 16_384
@@ -46,8 +54,23 @@ fn propose_among(
   [first_field, ..] = own else return []
   probe = Probe.of(sample, first_field.section, own + further_keys, probe_size)
   survey = Survey.of(probe, own + further_keys)
-  lines_per_row = probe.line_count.ceil_div(probe_size)
   targets = own.filter(field => survey.value_count(field) > 1)
+  shortlists = search(probe, survey, targets, pricing)
+
+  var proposals = List<Proposal>()
+  for field in targets {
+    for scored in shortlists[field] {
+      if backward_rates.is_backward(scored, field, shortlists) { continue }
+      rate = finished(sample, probe, field, scored.rate, pricing)
+      proposals.push(Proposal { field, formula: :rate(rate) })
+    }
+  }
+
+  proposals
+}
+
+fn search(probe: Probe, survey: Survey, targets: [Field], pricing: Pricing) -> Shortlists {
+  lines_per_row = probe.line_count.ceil_div(probe_size)
   all_quantities = targets.map(field => Quantity.of(probe, field))
   var shortlists: Shortlists = Map()
 
@@ -56,32 +79,22 @@ fn propose_among(
     barred = backward_rates.priced_by(probe, target, shortlists)
 
     // Of two rates that save as much, the first is kept, so those with no quantity come first.
-    var rates_found = rates_for(survey, Pairing.without_quantity(probe, target), barred, pricing)
-    for pairing in likely_pairings(survey, probe, target, all_quantities) {
-      rates_found += rates_for(survey, pairing, barred, pricing)
+    var found = rates_for(survey, Pairing.without_quantity(probe, target), barred, pricing)
+    for pairing in quantities.likely_pairings(survey, probe, target, all_quantities) {
+      found += rates_for(survey, pairing, barred, pricing)
     }
 
-    shortlists[target] = worth_measuring(rates_found, lines_per_row)
+    shortlists[target] = worth_measuring(found, lines_per_row)
   }
 
-  var proposals = List<Proposal>()
-  for field in targets {
-    for scored in shortlists[field] {
-      if backward_rates.is_backward(scored, field, shortlists) { continue }
-      is_rough = scored.rate.has_ranges() and probe.line_count > probe_size
-      rate = if is_rough { fitted_to_all(sample, field, scored.rate, pricing) } else { scored.rate }
-      proposals.push(Proposal { field, formula: :rate(without_false_waiver(sample, field, rate)) })
-    }
-  }
-
-  proposals
+  shortlists
 }
 
 fn rates_for(survey: Survey, pairing: Pairing, barred: [Field], pricing: Pricing) -> List<Scored> {
   key_sets = key_search.likely_keys(survey, pairing)
-  plain = key_sets.map(set => rate_fitting.fit(pairing, set.keys(), pricing))
+  by_value = key_sets.map(set => rate_fitting.fit(pairing, set.keys(), pricing))
   can_show_price = pairing.quantity is not none and tariff_fitting.differ_widely(pairing.amounts)
-  search = RangeSearch {
+  ranges = RangeSearch {
     survey,
     pairing,
     barred,
@@ -89,7 +102,7 @@ fn rates_for(survey: Survey, pairing: Pairing, barred: [Field], pricing: Pricing
   }
 
   // A rate with no inputs is a constant, which a column's code deals with.
-  (plain + search.run(key_sets, plain)).filter(
+  (by_value + ranges.run(key_sets, by_value)).filter(
     scored => scored.net_saving() > 0 and not scored.rate.inputs().is_empty()
   )
 }
@@ -97,10 +110,10 @@ fn rates_for(survey: Survey, pairing: Pairing, barred: [Field], pricing: Pricing
 // Savings are only estimated here, so a rate with ranges doesn't push out one without. It's slow to
 // finish, so it also has to come near the best.
 fn worth_measuring(found: [Scored], lines_per_row: Int) -> List<Scored> {
-  plain =
+  by_value =
     found.filter(scored => not scored.rate.has_ranges()).sorted_by(scored => -scored.net_saving())
   best = shortlist(found.sorted_by(scored => -scored.sample_saving(lines_per_row)))
-  shortlist(plain) + best.filter(scored => {
+  shortlist(by_value) + best.filter(scored => {
     scored.rate.has_ranges()
       and 4 * scored.sample_saving(lines_per_row) > 3 * best[0].sample_saving(lines_per_row)
   })
@@ -119,4 +132,18 @@ fn shortlist(best_first: [Scored]) -> List<Scored> {
   }
 
   kept
+}
+
+fn finished(
+  sample: [Bill],
+  probe: Probe,
+  target: Field,
+  take rate: Rate,
+  pricing: Pricing,
+) -> Rate {
+  if rate.has_ranges() and probe.line_count > probe_size {
+    rate = range_fitting.fitted_to_all(sample, target, rate, pricing)
+  }
+
+  quantities.without_false_waiver(sample, target, rate)
 }
