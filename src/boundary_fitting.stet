@@ -1,7 +1,7 @@
 // Finds the values of a field at which tariffs change, though some of the charges are wrong.
 //
-// The lines come in groups, one for each choice of a rate's other keys. Each group is searched
-// alone for its tariffs, and for the gaps in which one gives way to another. The groups have to
+// The lines come in cohorts, one for each choice of a rate's other keys. Each cohort is searched
+// alone for its tariffs, and for the gaps in which one gives way to another. The cohorts have to
 // share their boundaries, so it takes the fewest that fall in all the gaps, and keeps those that
 // pay.
 
@@ -14,23 +14,23 @@ pub const max_range_count = 16
 const lines_per_tariff = 4
 
 // These two bound the work on amounts that no ranges explain.
-const max_tariffs_per_group = 64
+const max_tariffs_per_cohort = 64
 const max_candidate_count = 128
 
 // What a line was charged, and its value of the field.
-pub data Line { value: Int, point: Point }
+pub data ChargedLine { value: Int, point: Point }
 
-data Group { lines: [Line], tariffs: List<Tariff> }
+data Cohort { lines: [ChargedLine], tariffs: List<Tariff> }
 
-// Returns boundaries that strictly rise. Each group's lines have to be in order of value.
-pub fn fit(lines_by_group: [List<Line>], pricing: Pricing) -> List<Int> {
-  var groups = List<Group>()
-  for lines in lines_by_group {
-    groups.push(Group { lines, tariffs: tariffs_among(lines, pricing) })
+// Returns boundaries that strictly rise. Each cohort's lines have to be in order of value.
+pub fn fit(lines_by_cohort: [List<ChargedLine>], pricing: Pricing) -> List<Int> {
+  var cohorts = List<Cohort>()
+  for lines in lines_by_cohort {
+    cohorts.push(Cohort { lines, tariffs: tariffs_among(lines, pricing) })
   }
 
-  var boundaries = those_that_pay(groups, candidates(groups))
-  for i in 0..boundaries.size { boundaries[i] = best_place(groups, boundaries, i) }
+  var boundaries = those_that_pay(cohorts, candidates(cohorts))
+  for i in 0..boundaries.size { boundaries[i] = best_place(cohorts, boundaries, i) }
   boundaries
 }
 
@@ -45,10 +45,10 @@ fn Stretch.may_have_own_tariff(self, misses: Int) -> Bool {
 }
 
 // Fits a tariff to all the lines, and then to each half of any stretch that's still unexplained.
-fn tariffs_among(lines: [Line], pricing: Pricing) -> List<Tariff> {
+fn tariffs_among(lines: [ChargedLine], pricing: Pricing) -> List<Tariff> {
   var tariffs = List<Tariff>(), stretches = Deque<Stretch>()
   stretches.push_back(Stretch { start: 0, end: lines.size, usual_share: 0.0 })
-  while tariffs.size < max_tariffs_per_group and stretches.pop_front() is some(stretch) {
+  while tariffs.size < max_tariffs_per_cohort and stretches.pop_front() is some(stretch) {
     Stretch { start, end, .. } = stretch
     var points = lines[start..end].map(line => line.point), misses: Int = points.size
     for tariff in tariffs { misses = miss_count(tariff, points, misses) }
@@ -74,7 +74,7 @@ fn tariffs_among(lines: [Line], pricing: Pricing) -> List<Tariff> {
   tariffs
 }
 
-fn hit_count(tariff: Tariff, lines: [Line]) -> Int {
+fn hit_count(tariff: Tariff, lines: [ChargedLine]) -> Int {
   lines.count(line => line.point.is_charged_by(tariff))
 }
 
@@ -83,11 +83,13 @@ data Gap { last_old: Int, first_new: Int }
 
 // Returns the fewest boundaries that leave one in each gap. If that's too many, it asks for more
 // evidence of each change.
-fn candidates(groups: [Group]) -> List<Int> {
+fn candidates(cohorts: [Cohort]) -> List<Int> {
   var change_cost = lines_per_tariff
   loop {
     var boundaries = List<Int>()
-    for gap in groups.flat_map(group => group.gaps(change_cost)).sorted_by(gap => gap.first_new) {
+    for gap in cohorts
+        .flat_map(cohort => cohort.gaps(change_cost))
+        .sorted_by(gap => gap.first_new) {
       if boundaries.last() is some(last) and last > gap.last_old { continue }
       boundaries.push(gap.first_new)
     }
@@ -98,22 +100,28 @@ fn candidates(groups: [Group]) -> List<Int> {
 }
 
 // The cheapest way to explain the lines so far that ends in some tariff, from the run at `start`.
-data Ending { tariff: Tariff, start: Int = 0, cost: Int = 0 }
+data Explanation { tariff: Tariff, start: Int = 0, cost: Int = 0 }
 
 // Gives a tariff to each run of equal values, so that the misses and the changes together cost the
 // least. This is Viterbi's algorithm.
-fn Group.gaps(self, change_cost: Int) -> List<Gap> {
+fn Cohort.gaps(self, change_cost: Int) -> List<Gap> {
   if @tariffs.size < 2 { return [] }
   runs = @lines.chunks_by(line => line.value)
-  var endings = @tariffs.map(tariff => Ending { tariff }), best_after = List<Ending>()
+  var explanations = @tariffs.map(tariff => Explanation { tariff })
+  var best_after = List<Explanation>()
   for at, run in runs {
     cost_if_changed = (best_after.last()?.cost else 0) + change_cost
-    for edit ending in endings {
-      if cost_if_changed <= ending.cost { (ending.start, ending.cost) = (at, cost_if_changed) }
-      ending.cost += run.size - hit_count(ending.tariff, run)
+    for edit explanation in explanations {
+      if cost_if_changed <= explanation.cost {
+        (explanation.start, explanation.cost) = (at, cost_if_changed)
+      }
+
+      explanation.cost += run.size - hit_count(explanation.tariff, run)
     }
 
-    best_after.push(endings.min_by(ending => ending.cost) else panic("there are tariffs"))
+    best_after.push(
+      explanations.min_by(explanation => explanation.cost) else panic("there are tariffs")
+    )
   }
 
   var gaps = List<Gap>(), later = best_after[runs.size - 1]
@@ -129,13 +137,13 @@ fn Group.gaps(self, change_cost: Int) -> List<Gap> {
   gaps
 }
 
-// How many of a range's lines each tariff of each group explains.
+// How many of a range's lines each tariff of each cohort explains.
 data Tally { hits: List<List<Int>> }
 
-fn Tally.of(groups: [Group], boundaries: [Int], range: Int) -> Tally {
-  hits = groups.map(group => {
-    lines = group.lines_in(boundaries, range)
-    group.tariffs.map(tariff => hit_count(tariff, lines))
+fn Tally.of(cohorts: [Cohort], boundaries: [Int], range: Int) -> Tally {
+  hits = cohorts.map(cohort => {
+    lines = cohort.lines_in(boundaries, range)
+    cohort.tariffs.map(tariff => hit_count(tariff, lines))
   })
 
   Tally { hits }
@@ -147,8 +155,8 @@ fn Tally.tariff_count(self) -> Int { @hits.count(hits => hits.any(count => count
 
 fn Tally.joined(self, other: Tally) -> Tally {
   var sum = copy self
-  for group, hits in other.hits {
-    for tariff, count in hits { sum.hits[group][tariff] += count }
+  for cohort, hits in other.hits {
+    for tariff, count in hits { sum.hits[cohort][tariff] += count }
   }
 
   sum
@@ -163,10 +171,10 @@ fn worth(below: Tally, above: Tally, by_chance: Int) -> Int {
 }
 
 // Drops the least useful boundary until each is worth having, and there aren't too many.
-fn those_that_pay(groups: [Group], take boundaries: List<Int>) -> List<Int> {
+fn those_that_pay(cohorts: [Cohort], take boundaries: List<Int>) -> List<Int> {
   if boundaries.is_empty() { return [] }
-  var tallies = List.filled_by(boundaries.size + 1, range => Tally.of(groups, boundaries, range))
-  line_count = groups.sum(group => group.lines.size)
+  var tallies = List.filled_by(boundaries.size + 1, range => Tally.of(cohorts, boundaries, range))
+  line_count = cohorts.sum(cohort => cohort.lines.size)
   by_chance = longest_chance_run(line_count - tallies.sum(tally => tally.explained()), line_count)
 
   var worths = List.filled_by(boundaries.size, i => worth(tallies[i], tallies[i + 1], by_chance))
@@ -193,14 +201,14 @@ fn longest_chance_run(wrong_count: Int, line_count: Int) -> Int {
 
 // Moves a boundary to where the tariffs on its two sides explain the most lines. Of equal places it
 // takes the highest, which is the first value that's charged by the new tariff and not by the old.
-fn best_place(groups: [Group], boundaries: [Int], index: Int) -> Int {
+fn best_place(cohorts: [Cohort], boundaries: [Int], index: Int) -> Int {
   // A line votes 1 if only the old tariff explains it, and -1 if only the new one does.
   var votes = Map<Int, Int>()
-  for group in groups {
-    (below, above) = (group.lines_in(boundaries, index), group.lines_in(boundaries, index + 1))
-    (earlier, later) = (group.best_tariff(below), group.best_tariff(above))
+  for cohort in cohorts {
+    (below, above) = (cohort.lines_in(boundaries, index), cohort.lines_in(boundaries, index + 1))
+    (earlier, later) = (cohort.best_tariff(below), cohort.best_tariff(above))
     for line in below + above {
-      vote = Int(line.point.is_explained_by(earlier)) - Int(line.point.is_explained_by(later))
+      vote = Int(line.point.is_charged_by(earlier)) - Int(line.point.is_charged_by(later))
       votes.get_or_insert(line.value, 0) += vote
     }
   }
@@ -215,14 +223,16 @@ fn best_place(groups: [Group], boundaries: [Int], index: Int) -> Int {
   place
 }
 
-fn Group.best_tariff(self, lines: [Line]) -> Tariff? {
+fn Cohort.best_tariff(self, lines: [ChargedLine]) -> Tariff? {
   if lines.is_empty() { none } else { @tariffs.min_by(tariff => -hit_count(tariff, lines)) }
 }
 
-fn Group.lines_in(self, boundaries: [Int], range: Int) -> [Line] {
+fn Cohort.lines_in(self, boundaries: [Int], range: Int) -> [ChargedLine] {
   start = boundaries.get(range - 1).map(boundary => @count_below(boundary)) else 0
   end = boundaries.get(range).map(boundary => @count_below(boundary)) else @lines.size
   @lines[start..end]
 }
 
-fn Group.count_below(self, value: Int) -> Int { @lines.partition_point(line => line.value < value) }
+fn Cohort.count_below(self, value: Int) -> Int {
+  @lines.partition_point(line => line.value < value)
+}

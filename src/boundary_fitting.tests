@@ -3,21 +3,21 @@ import random
 const pricing = Pricing.by_steps([1, 6, 60])
 
 // Returns a call for each value, with the charge that's worked out from its value and its seconds.
-fn calls_at(values: [Int], charge: fn(Int, Int) -> Int) -> List<Line> {
+fn calls_at(values: [Int], charge: fn(Int, Int) -> Int) -> List<ChargedLine> {
   var rng = random.new(1)
   values.map(value => {
     quantity = rng.between(1, 1_800)
-    Line { value, point: Point { quantity, amount: charge(value, quantity) } }
+    ChargedLine { value, point: Point { quantity, amount: charge(value, quantity) } }
   })
 }
 
-fn priced(values: [Int], price_at: fn(Int) -> Int) -> List<Line> {
+fn priced(values: [Int], price_at: fn(Int) -> Int) -> List<ChargedLine> {
   calls_at(values, (value, seconds) => seconds.ceil_div(60) * price_at(value))
 }
 
 fn multiples(count: Size, spacing: Int = 1) -> List<Int> { List.filled_by(count, i => i * spacing) }
 
-test "a boundary in a gap is the lowest value that any group charges anew" {
+test "a boundary in a gap is the lowest value that any cohort charges anew" {
   sparse = priced(multiples(30, 100), value => if value < 1_001 { 5 } else { 6 })
   dense = priced(multiples(100, 30), value => if value < 1_001 { 14 } else { 16 })
   unchanged = priced(multiples(3_000), _ => 60)
@@ -57,9 +57,10 @@ test "scattered wrong amounts make no range, even if they're all wrong alike" {
 
 type Price = Int where 0 <= it < 3
 
-test "boundaries rise, whatever the values and prices" (groups: [List<(Int, Price)>; 3]) {
-  lines = groups.map(
-    group => group.sorted().flat_map(((value, price)) => priced(List.filled(10, value), _ => price))
+test "boundaries rise, whatever the values and prices" (cohorts: [List<(Int, Price)>; 3]) {
+  lines = cohorts.map(
+    cohort => cohort.sorted()
+      .flat_map(((value, price)) => priced(List.filled(10, value), _ => price))
   )
   found = fit(lines, pricing)
   expect found == Set.of(found).keys().sorted() and found.size < max_range_count

@@ -6,6 +6,7 @@ import cursor { Cursor }
 import ./bit_stream { Reader, Writer, begins_with }
 import ./code_fitting
 import ./number_code { NumberCode }
+import ./voting { majority }
 import ./wire
 
 // A column is written as numbers, and as marks that say where those go. A saved model holds a
@@ -49,18 +50,6 @@ fn fit_in_style(style: Style, columns: [List<Int>]) -> ColumnCode {
 
   mark_code = if style is :plain { NumberCode.only_escape() } else { code_fitting.fit(marks) }
   ColumnCode { style, usual, marks: mark_code, numbers: code_fitting.fit(numbers) }
-}
-
-// Returns the number that more than half of these are. If there's none, it may return any number.
-// This is Boyer and Moore's vote.
-pub fn majority(numbers: [Int]) -> Int {
-  var leader = 0, lead = 0
-  for number in numbers {
-    if lead == 0 { leader = number }
-    lead += if number == leader { 1 } else { -1 }
-  }
-
-  leader
 }
 
 type Role = mark | number

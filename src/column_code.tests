@@ -46,5 +46,3 @@ test "a mark that points outside the column is refused" {
   code.marks.write(edit writer, each(-1, 4, Int.min_value(), Int.max_value()))
   expect read_back(code, writer.finish(), 3) fails wire.Malformed {}
 }
-
-expect majority([1, 4, 4, 2, 4]) == 4

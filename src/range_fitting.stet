@@ -1,7 +1,7 @@
 // Fits a rate with ranges, once there's a guess at which fields choose its tariff.
 
 import ./bills { Bill, Field }
-import ./boundary_fitting { Line, max_range_count }
+import ./boundary_fitting { ChargedLine, max_range_count }
 import ./pairings { Pairing, Quantity }
 import ./probes { Probe }
 import ./rate_fitting { Scored }
@@ -40,11 +40,11 @@ fn fit_boundaries(pairing: Pairing, field: Field, others: [Key], pricing: Pricin
   var rows = copy pairing.rows
   rows.sort_by_int(row => row)
   rows.sort_by_int(row => values[row])
-  groups = pairing.probe.by_category(rows, others).map((_, members) => {
-    members.map(row => Line { value: values[row], point: pairing.point(row) })
+  cohorts = pairing.probe.by_category(rows, others).map((_, members) => {
+    members.map(row => ChargedLine { value: values[row], point: pairing.point(row) })
   })
 
-  boundary_fitting.fit(groups, pricing)
+  boundary_fitting.fit(cohorts, pricing)
 }
 
 // Returns a rate's keys, less each boundary that has the same tariffs on both sides, and less any

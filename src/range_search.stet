@@ -198,7 +198,7 @@ fn RangeSearch.pricing_worth_fitting(self, keys: [Key]) -> Pricing? {
     while (2 * trial + 1) * @pairing.rows.size < 2 * trial_count * rows_passed {
       points = rows.map(row => @pairing.point(row))
       tariff = tariff_fitting.fit(tariff_fitting.thinned(points, rows_per_trial), @pricing)
-      hits = points.filter(point => point.is_explained_by(tariff))
+      hits = points.filter(point => point.is_charged_by(tariff))
       missed += 1.0 - F64(hits.size) / F64(points.size)
       if missed > allowed { return none }
       shows_price = shows_price

@@ -6,7 +6,7 @@ import ./boundary_fitting { max_range_count }
 pub const max_bin_count = 2 * max_range_count
 pub const min_rows_per_bin = 10
 
-const groups_weighed_apart = 16
+const categories_weighed_apart = 16
 
 data Run { value: Int, count: Size }
 
@@ -59,32 +59,34 @@ pub fn Spread.is_like(self, other: Spread) -> Bool {
 pub data Signed { row: Int, sign: Int }
 
 // The signs of some rows that should share a tariff, each less their mean. So a column only stands
-// out by what it shows within groups, and not by telling one group from another.
-pub type Group { deviations: List<Deviation>, pub readonly squares: F64 }
+// out by what it shows within categories, and not by telling one category from another.
+pub type CenteredSigns { deviations: List<Deviation>, pub readonly squares: F64 }
 
 data Deviation { row: Int, size: F64 }
 
 // Returns none if the signs are all alike.
-pub fn Group.of(signs: [Signed]) -> Group? {
+pub fn CenteredSigns.of(signs: [Signed]) -> CenteredSigns? {
   if signs.all(signed => signed.sign == signs[0].sign) { return none }
   mean = F64(signs.sum(signed => signed.sign)) / F64(signs.size)
   deviations = signs.map(signed => Deviation { row: signed.row, size: F64(signed.sign) - mean })
-  Group { squares: deviations.sum(deviation => deviation.size.powi(2)), deviations }
+  CenteredSigns { squares: deviations.sum(deviation => deviation.size.powi(2)), deviations }
 }
 
 // How much the signs differ between bins. `broad` also counts bins that are joined into wider ones,
 // so it's highest where the signs change with the order of the values.
 pub data Bunching { fine: F64, broad: F64 }
 
-// Returns none if the differences could well be chance. A small change shows best with the groups
-// together. But one group's signs may rise where another's fall, so the first few are also weighed
-// apart.
-pub fn Spread.bunching(self, groups: [Group]) -> Bunching? {
+// Returns none if the differences could well be chance. A small change shows best with the
+// categories together. But one category's signs may rise where another's fall, so the first few are
+// also weighed apart.
+pub fn Spread.bunching(self, categories: [CenteredSigns]) -> Bunching? {
   if @bin_count < 2 { return none }
   var together = Evidence {}, apart = Evidence {}
-  together.add(self, groups)
-  if groups.size > 1 {
-    for alone in groups.first_items(groups_weighed_apart).chunks(1) { apart.add(self, alone) }
+  together.add(self, categories)
+  if categories.size > 1 {
+    for alone in categories.first_items(categories_weighed_apart).chunks(1) {
+      apart.add(self, alone)
+    }
   }
 
   [together, apart].filter_map(evidence => evidence.bunching()).max_by(bunching => bunching.broad)
@@ -99,12 +101,12 @@ fn Excess.beats_chance(self) -> Bool { @size > 4.0 * (2.0 * @degrees).sqrt() + 4
 // An excess for the bins as they are, and then as they're joined into ever wider ones.
 data Evidence { excesses: [Excess; 4] = [Excess {}; 4] }
 
-data Bin { sum: F64 = 0.0, count: Int = 0 }
+data BinTotal { sum: F64 = 0.0, count: Int = 0 }
 
-fn Evidence.add(edit self, spread: Spread, groups: [Group]) {
-  var bins = List.filled(spread.bin_count, Bin {})
-  for group in groups {
-    for deviation in group.deviations {
+fn Evidence.add(edit self, spread: Spread, categories: [CenteredSigns]) {
+  var bins = List.filled(spread.bin_count, BinTotal {})
+  for category in categories {
+    for deviation in category.deviations {
       edit bin = bins[spread.bin_of[deviation.row]]
       bin.sum += deviation.size
       bin.count += 1
@@ -113,8 +115,8 @@ fn Evidence.add(edit self, spread: Spread, groups: [Group]) {
 
   bins.retain(bin => bin.count > 0)
   if bins.size < 2 { return }
-  variance =
-    groups.sum(group => group.squares) / F64(groups.sum(group => group.deviations.size - 1))
+  variance = categories.sum(category => category.squares)
+    / F64(categories.sum(category => category.deviations.size - 1))
   for i, part_count in [Int(bins.size), 16, 8, 4] {
     width = bins.size.ceil_div(part_count)
     var explained = 0.0
@@ -132,6 +134,6 @@ fn Evidence.bunching(self) -> Bunching? {
 }
 
 // The part of the squared deviations in these bins that their mean accounts for.
-fn weight(bins: [Bin]) -> F64 {
+fn weight(bins: [BinTotal]) -> F64 {
   bins.sum(bin => bin.sum).powi(2) / F64(bins.sum(bin => bin.count))
 }

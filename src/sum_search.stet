@@ -1,13 +1,13 @@
 // Proposes sums, copied fields and running balances.
 
 import ./bills { Bill, Field, Layout }
-import ./column_code { majority }
 import ./formulas { Formula, Running }
 import ./planning { Proposal }
 import ./probes { rough_bits }
 import ./relations
 import ./sums { Filter, Source, Sum, Term }
 import ./term_search
+import ./voting { majority }
 
 const probe_size = 1_024
 const max_subtotals_per_key = 32

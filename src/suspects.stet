@@ -4,7 +4,7 @@
 import ./bills { Field }
 import ./pairings { Pairing, scaled_amount }
 import ./rates { Rate }
-import ./spreads { Signed }
+import ./spreads { CenteredSigns, Signed }
 import ./surveys { Survey }
 
 const max_suspect_count = 4
@@ -18,10 +18,10 @@ const min_share_of_best = 0.6
 pub fn among(fields: [Field], survey: Survey, pairing: Pairing, rate: Rate) -> List<Field> {
   if fields.is_empty() { return [] }
 
-  var groups = signs(pairing, rate).filter_map(category => spreads.Group.of(category))
-  groups.sort_by(group => -group.squares)
+  var categories = signs(pairing, rate).filter_map(category => CenteredSigns.of(category))
+  categories.sort_by(category => -category.squares)
   var ranked = fields.filter_map(field => {
-    survey.spreads[field].bunching(groups).map(bunching => (bunching, field))
+    survey.spreads[field].bunching(categories).map(bunching => (bunching, field))
   })
 
   (best, _) = ranked.max_by(((bunching, _)) => bunching.fine) else return []

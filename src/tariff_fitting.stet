@@ -1,19 +1,15 @@
 // Recovers a tariff from what it charged, though some of the charges are wrong.
 //
-// For each billing step, it fits a line that ignores outliers. Then it tries the round prices near
-// that line's slope, and keeps the tariff that gets the most charges exactly right.
+// For each billing step, it fits a straight trend that ignores outliers. Then it tries the round
+// prices near that trend's slope, and keeps the tariff that gets the most charges exactly right.
 
-import ./column_code { majority }
 import ./rates { Positive, Rounding, Tariff }
+import ./voting { majority }
 
 pub data Point { quantity: Int, amount: Int }
 
-pub inline fn Point.is_charged_by(self, tariff: Tariff) -> Bool {
-  tariff.charge(@quantity) == @amount
-}
-
-pub fn Point.is_explained_by(self, tariff: Tariff?) -> Bool {
-  tariff is some(present) and @is_charged_by(present)
+pub inline fn Point.is_charged_by(self, tariff: Tariff?) -> Bool {
+  tariff is some(present) and present.charge(@quantity) == @amount
 }
 
 // Which tariffs to try: flat fees alone, which is far quicker, or also a price for each of some
@@ -34,13 +30,13 @@ const denominators = [
 const max_point_count = 512
 const fee_voter_count = 31
 
-// Rounding keeps an amount within a cent of the true line. The rest allows for an imperfect fit.
+// Rounding keeps an amount within a cent of the true trend. The rest allows for an imperfect fit.
 const tolerance = 1.5
 
-// A line can't tell prices apart if they differ by less than this much of a cent from end to end.
+// A trend can't tell prices apart if they differ by less than this much of a cent from end to end.
 const resolution = 0.02
 
-// Amounts that are all within a few cents lie near a line, whether or not they have a price.
+// Amounts that are all within a few cents lie near a trend, whether or not they have a price.
 pub fn differ_widely(amounts: [Int]) -> Bool {
   amounts.min() is some(least)
     and amounts.any(amount => F64(i128(amount) - least) > 2.0 * tolerance)
@@ -114,7 +110,7 @@ pub fn miss_count(tariff: Tariff, points: [Point], limit: Int) -> Int {
 }
 
 fn tariffs_near(points: [Point], step: Positive, minimum: Int?) -> List<Tariff> {
-  // A line takes three levels, and most steps are too large to give that many.
+  // A trend takes three levels, and most steps are too large to give that many.
   [first, .., last] = points else return []
   if i128(last.quantity.ceil_div(step)) - first.quantity.ceil_div(step) < 2 { return [] }
 
@@ -124,14 +120,14 @@ fn tariffs_near(points: [Point], step: Positive, minimum: Int?) -> List<Tariff> 
     Level { steps: F64(run[0].quantity.ceil_div(step)), amount: F64(amount) }
   })
 
-  line = fit_line(levels) else return []
+  trend = fit_trend(levels) else return []
 
   // The voters' quantities are turned into steps just once, for all the prices.
   voters = thinned(points, fee_voter_count)
     .map(point => { Point { ..point, quantity: point.quantity.ceil_div(step) } })
 
   var polled = List<(Tariff, Int)>(), most_votes = 0
-  for (price, per) in prices_near(line) {
+  for (price, per) in prices_near(trend) {
     for rounding in Rounding.all {
       if per == 1 and rounding != :down { continue }
       bare = Tariff { price, per, rounding }
@@ -148,20 +144,20 @@ fn tariffs_near(points: [Point], step: Positive, minimum: Int?) -> List<Tariff> 
   polled.filter_map(((tariff, votes)) => if votes >= votes_needed { tariff } else { none })
 }
 
-// Returns fractions, in their lowest terms, that stay close to the line from end to end.
-fn prices_near(line: Line) -> List<(Int, Int)> {
+// Returns fractions, in their lowest terms, that stay close to the trend from end to end.
+fn prices_near(trend: Trend) -> List<(Int, Int)> {
   var fractions = List<(Int, Int)>()
   for per in denominators {
     for nudge in [0.0, -1.0, 1.0] {
-      nearby = (line.slope * F64(per)).round() + nudge
-      drift = (nearby / F64(per) - line.slope).abs() * line.span
+      nearby = (trend.slope * F64(per)).round() + nudge
+      drift = (nearby / F64(per) - trend.slope).abs() * trend.span
       if drift > 2.0 * tolerance { continue }
       price = nearby.to_int(-Int.max_value(), Int.max_value()) else continue
       common = price.gcd(per)
       fractions.push_unique((price / common, per / common))
     }
 
-    if line.span / F64(per) < resolution { break }
+    if trend.span / F64(per) < resolution { break }
   }
 
   fractions
@@ -170,12 +166,13 @@ fn prices_near(line: Line) -> List<(Int, Int)> {
 // The amount that's charged for some count of steps.
 data Level { steps: F64, amount: F64 }
 
-// The span is how many steps lie between the first and last levels on the line.
-data Line { slope: F64, span: F64 }
+// A straight line through levels. The span is how many steps lie between the first and last levels
+// on it.
+data Trend { slope: F64, span: F64 }
 
-// Medians give a rough line that outliers can't pull, and least squares then refines it on the
-// levels nearby. Returns none unless most levels are on the line.
-fn fit_line(levels: [Level]) -> Line? {
+// Medians give a rough trend that outliers can't pull, and least squares then refines it on the
+// levels nearby. Returns none unless most levels are on the trend.
+fn fit_trend(levels: [Level]) -> Trend? {
   half = levels.size / 2
   rough_slope = try median(List.filled_by(half, i => {
     (levels[i + half].amount - levels[i].amount) / (levels[i + half].steps - levels[i].steps)
@@ -185,13 +182,13 @@ fn fit_line(levels: [Level]) -> Line? {
   near =
     levels.filter(level => (level.amount - rough_slope * level.steps - height).abs() <= tolerance)
 
-  // Any two levels lie on some line, so they're no evidence of a price.
+  // Any two levels lie on some trend, so they're no evidence of a price.
   if near.size <= max(half, 2) { return none }
 
   middle = near.sum(level => level.steps) / F64(near.size)
   covariance = near.sum(level => (level.steps - middle) * (level.amount - near[0].amount))
   variance = near.sum(level => (level.steps - middle).powi(2))
-  Line { slope: covariance / variance, span: near[near.size - 1].steps - near[0].steps }
+  Trend { slope: covariance / variance, span: near[near.size - 1].steps - near[0].steps }
 }
 
 fn median(take values: List<F64>) -> F64? {
