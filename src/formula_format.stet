@@ -2,6 +2,24 @@
 
 part of model_format
 
+// A rate's tag says which of its optional parts are saved.
+table RateForm  | tag: u8 | has_quantity: Bool | has_ranges: Bool {
+  by_value      | 4       | true               | false
+  by_range      | 5       | true               | true
+  flat_by_value | 6       | false              | false
+  flat_by_range | 7       | false              | true
+}
+
+fn RateForm.of(rate: Rate) -> RateForm {
+  claim result.has_quantity == (rate.quantity is not none)
+    and result.has_ranges == rate.has_ranges()
+
+  match rate.quantity {
+    some(_) => if rate.has_ranges() { :by_range } else { :by_value }
+    none => if rate.has_ranges() { :flat_by_range } else { :flat_by_value }
+  }
+}
+
 fn put_field(edit out: List<u8>, field: Field) {
   claim out == old out + field_bytes(field)
 
@@ -34,15 +52,10 @@ fn put_formula(edit out: List<u8>, formula: Formula) {
       put_sum(edit out, running.change)
     }
     :rate(rate) => {
-      out.push(rate_tag(rate))
+      out.push(RateForm.of(rate).tag)
       put_rate(edit out, rate)
     }
   }
-}
-
-fn rate_tag(rate: Rate) -> u8 {
-  without_ranges: u8 = if rate.quantity is none { 6 } else { 4 }
-  if rate.has_ranges() { without_ranges + 1 } else { without_ranges }
 }
 
 fn read_formula(edit input: Cursor) -> Formula {
@@ -59,11 +72,10 @@ fn read_formula(edit input: Cursor) -> Formula {
     1 => :sum(read_sum(edit input))
     2 => :running(Running { opening: none, change: read_sum(edit input) })
     3 => :running(Running { opening: read_field(edit input), change: read_sum(edit input) })
-    4 => :rate(read_rate(edit input, true, false))
-    5 => :rate(read_rate(edit input, true, true))
-    6 => :rate(read_rate(edit input, false, false))
-    7 => :rate(read_rate(edit input, false, true))
-    else => fail Malformed {}
+    tag => {
+      form = RateForm.all.first_where(each => each.tag == tag) else fail Malformed {}
+      :rate(read_rate(edit input, form))
+    }
   }
 }
 
@@ -230,21 +242,21 @@ fn put_category(edit out: List<u8>, category: Category, key_count: KeyCount) {
   for i in 0..key_count { wire.put_int(edit out, category[i]) }
 }
 
-fn read_rate(edit input: Cursor, with_quantity: Bool, with_ranges: Bool) -> Rate {
+fn read_rate(edit input: Cursor, form: RateForm) -> Rate {
   claim every rate: Rate {
-    if (rate.quantity is not none) == with_quantity
-        and rate.has_ranges() == with_ranges
+    if (rate.quantity is not none) == form.has_quantity
+        and rate.has_ranges() == form.has_ranges
         and (old input.rest).starts_with(rate_bytes(rate)) {
       succeeds and is_same_rate(result, rate) and old input.rest == rate_bytes(rate) + input.rest
     }
   }
 
-  quantity: Field? = if with_quantity { read_field(edit input) } else { none }
-  keys = read_keys(edit input, with_ranges)
+  quantity: Field? = if form.has_quantity { read_field(edit input) } else { none }
+  keys = read_keys(edit input, form.has_ranges)
   tariffs = read_tariffs(edit input, keys.size)
-  if keys.any(key => key.has_ranges()) != with_ranges { fail Malformed {} }
+  if keys.any(key => key.has_ranges()) != form.has_ranges { fail Malformed {} }
   if not rates.has_sound_ranges(keys, tariffs) { fail Malformed {} }
-  if not with_quantity and not rates.are_flat(tariffs) { fail Malformed {} }
+  if not form.has_quantity and not rates.are_flat(tariffs) { fail Malformed {} }
 
   // allow(slow-guard): checking the categories costs less than reading the tariffs did.
   Rate { quantity, keys, tariffs }

@@ -1,4 +1,4 @@
-// Saves and loads a plan and its fingerprint. It's made of the pieces in wire.stet:
+// Saves and loads a model's plan and fingerprint. The bytes are made of the pieces in wire.stet:
 //
 //   "BPM" and the version, which is 1
 //   the layout: the summary's names, and then each section's name and its columns' names
@@ -10,9 +10,18 @@
 // A fingerprint ties records to the model that wrote them. A plan's own covers its names, so a
 // model that has been renamed has to save the one that it was learned with.
 //
-// A rate with ranges has a tag of its own, and a list of boundaries after each key's field. So a
-// plan without ranges has the same bytes and fingerprint as it had before there were any. Flat fees
-// with no quantity have two more tags, for the same reason.
+// A formula starts with a byte that says what it is, and so what follows:
+//
+//   0  no formula
+//   1  a sum: its terms and its constant
+//   2  a running balance from 0: the sum that it changes by
+//   3  a running balance from a field: that field, and then the sum
+//   4  a rate: its quantity, its keys' fields and its tariffs
+//   5  a rate with ranges: as 4, with a list of boundaries after each key's field
+//   6  flat fees: as 4, with no quantity
+//   7  flat fees with ranges: as 5, with no quantity
+//
+// In 5 and 7, a key that chooses by value has an empty list, and at least one list isn't empty.
 
 part formula_format, model_bytes
 
@@ -90,7 +99,7 @@ pub fn saved_size(step: Step) -> Size {
   out.size
 }
 
-// Returns a plan and its fingerprint.
+// Returns a model's plan and fingerprint.
 pub fn load(saved: [u8]) -> (Plan, u32) fails BadModel {
   claim every plan: Plan, fingerprint: u32 {
     if is_saved_form_of(saved, plan, fingerprint) {

@@ -3,10 +3,10 @@
 //   each section's count of lines
 //   each field's discrepancies, in the order of the plan's steps
 //   zeros, up to a whole byte
-//   4 bytes: the CRC-32C of all that, continued from the plan's fingerprint, lowest byte first
+//   4 bytes: the CRC-32C of all that, continued from the model's fingerprint, lowest byte first
 //
 // Nearly any bits would decode to a plausible bill. The checksum is what stops a damaged record, or
-// one from another plan, from showing a customer amounts that were never issued.
+// one from another model, from showing a customer amounts that were never issued.
 
 part record_bits
 
