@@ -3,7 +3,9 @@
 import billpack { Bill, Layout, Model }
 import codec
 import random
-import ./helpers { bill_of, calls_on, layout_of, model_of, prefers, record_of_100, sample_of }
+import ./helpers {
+  bill_of, calls_on, layout_of, model_of, prefers, record_of_100, reloaded, sample_of,
+}
 import ./samples
 
 test "the night's fee applies at midnight" {
@@ -14,7 +16,7 @@ test "the night's fee applies at midnight" {
   })
 
   learned = billpack.learn(layout_of([], ["hour", "charge"]), sample)
-  for model in [learned, Model.from_bytes(learned.to_bytes())] {
+  for model in [learned, reloaded(learned)] {
     expect prefers(model, [0, 5], [0, 0])
     expect model.formulas().join("\n") == """
       calls.charge = by calls.hour

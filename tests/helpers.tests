@@ -1,32 +1,22 @@
+// Builds bills and models for any of the package's tests.
+
 import billpack { Bill, Layout, Lines, Model, Positive, Section }
 import random { Rng }
 
-// Returns the formulas that are learned from some made-up bills, in alphabetical order.
-pub fn learned(layout: Layout, count: Size, make_bill: fn(edit Rng) -> Bill) -> List<Text> {
-  var rng = random.new(1)
-  sample = List.filled_by(count, _ => make_bill(edit rng))
-  model = billpack.learn(layout, sample)
-  for bill in sample {
-    if model.decode(model.encode(bill)) != bill { panic("a bill came back changed") }
-  }
-
-  model.formulas().sorted()
-}
-
-// Learns a model, and checks that each bill comes back from a saved copy of it.
+// Learns a model, and returns a saved copy of it. It checks that the two have the same formulas,
+// and that each gives every bill back.
 pub fn model_of(layout: Layout, sample: [Bill], steps: [Positive] = billpack.usual_steps) -> Model {
   model = billpack.learn(layout, sample, steps)
-  loaded = Model.from_bytes(model.to_bytes())
+  loaded = reloaded(model)
+  if loaded.formulas() != model.formulas() { panic("a saved model's formulas changed") }
   for bill in sample {
-    if loaded.decode(model.encode(bill)) != bill { panic("a bill came back changed") }
+    if loaded.decode(record_of(model, bill)) != bill { panic("a bill came back changed") }
   }
 
   loaded
 }
 
-pub fn slip(edit rng: Rng, chance: F64) -> Int {
-  if rng.chance(chance) { 1 + rng.below(9) } else { 0 }
-}
+pub fn reloaded(model: Model) -> Model { Model.from_bytes(model.to_bytes()) }
 
 pub fn layout_of(take summary: List<Text>, take columns: List<Text>) -> Layout {
   Layout { summary, sections: [Section { name: "calls", columns }] }
@@ -47,6 +37,12 @@ pub fn calls_on(bill: Int, call: fn(Int) -> List<Int>) -> List<List<Int>> {
 // Returns bills that have such calls, and no summary.
 pub fn sample_of(bill_count: Size, call: fn(Int) -> List<Int>) -> List<Bill> {
   List.filled_by(bill_count, bill => bill_of([], calls_on(bill, call)))
+}
+
+// Returns bills that are drawn at random, and are the same on every run.
+pub fn drawn(bill_count: Size, bill: fn(edit Rng) -> Bill) -> List<Bill> {
+  var rng = random.new(1)
+  List.filled_by(bill_count, _ => bill(edit rng))
 }
 
 // Returns a bill's record, once it's seen to give the bill back.

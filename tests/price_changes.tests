@@ -2,7 +2,8 @@
 
 import billpack { Bill, Lines, Model }
 import random { Rng }
-import ./helpers { layout_of, model_of, slip }
+import ../demo/slips { slip }
+import ./helpers { layout_of, model_of }
 
 // Each call has the given columns, and then its seconds and its charge.
 fn calls_at(

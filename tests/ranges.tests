@@ -1,9 +1,11 @@
 import billpack { Bill, Layout, Lines, Model }
 import random
-import ./helpers { layout_of, learned, slip }
+import ../demo/slips { slip }
+import ./helpers { drawn, layout_of, model_of }
 
 test "hours that share a price become one range, and zones that don't stay apart" {
-  formulas = learned(layout_of([], ["hour", "zone", "seconds", "charge"]), 100, (edit rng) => {
+  layout = layout_of([], ["hour", "zone", "seconds", "charge"])
+  sample = drawn(100, (edit rng) => {
     var calls = Lines(4)
     for _ in 0..40 {
       (hour, zone, seconds) = (rng.below(24), rng.below(3), rng.below(600))
@@ -14,7 +16,7 @@ test "hours that share a price become one range, and zones that don't stay apart
     Bill { summary: [], sections: [calls] }
   })
 
-  expect formulas.join("\n") == """
+  expect model_of(layout, sample).formulas().join("\n") == """
     calls.charge = by calls.zone, calls.hour
       0, before 7: ceil(calls.seconds / 60) * 2
       0, 7 to 18: ceil(calls.seconds / 60) * 6
@@ -128,12 +130,14 @@ test "a quantity can choose its own price" {
 }
 
 test "a flat fee can rise, though the total that includes it is derived too" {
-  formulas = learned(Layout { summary: ["total", "usage", "fee", "date"] }, 2_000, (edit rng) => {
+  layout = Layout { summary: ["total", "usage", "fee", "date"] }
+  sample = drawn(2_000, (edit rng) => {
     (usage, date) = (rng.below(30_000), 100 + rng.below(90))
     fee = [1_499, 1_650, 2_999][(date - 100) / 30]
     Bill { summary: [usage + fee, usage, fee, date] }
   })
 
+  formulas = model_of(layout, sample).formulas()
   expect formulas.has("fee = by date\n  before 130: 1499\n  130 to 159: 1650\n  from 160: 2999")
   expect formulas.size == 2
 }

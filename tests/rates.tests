@@ -1,17 +1,18 @@
 import billpack { Bill, Layout, Lines, Section }
-import ./helpers {
-  bill_of, calls_on, layout_of, learned, model_of, prefers, record_of, sample_of, slip,
-}
+import ../demo/slips { slip }
+import ./helpers { bill_of, calls_on, drawn, layout_of, model_of, prefers, record_of, sample_of }
 import ./samples { seconds_on }
 
 test "a tax and the total that includes it are both derived" {
-  formulas = learned(Layout { summary: ["total", "tax", "net"] }, 200, (edit rng) => {
+  layout = Layout { summary: ["total", "tax", "net"] }
+  sample = drawn(200, (edit rng) => {
     net = rng.below(30_000)
     tax = (net * 19 + 50) / 100 + slip(edit rng, 0.05)
     Bill { summary: [net + tax + slip(edit rng, 0.05), tax, net] }
   })
 
-  expect formulas == ["tax = round_nearest(net * 19 / 100)", "total = tax + net"]
+  expect model_of(layout, sample).formulas().sorted()
+    == ["tax = round_nearest(net * 19 / 100)", "total = tax + net"]
 }
 
 test "VAT on a credit rounds a tie away from 0" {
@@ -32,7 +33,7 @@ test "a tariff can depend on the plan, the zone and the time of day" {
   }
 
   prices = [3, 8, 21, 13, 5, 34, 2, 55]
-  formulas = learned(layout, 30, (edit rng) => {
+  sample = drawn(30, (edit rng) => {
     plan = rng.below(2)
     var calls = Lines(4)
     for _ in 0..30 {
@@ -44,7 +45,7 @@ test "a tariff can depend on the plan, the zone and the time of day" {
     Bill { summary: [plan], sections: [calls] }
   })
 
-  expect formulas.join("\n") == """
+  expect model_of(layout, sample).formulas().join("\n") == """
     calls.charge = by calls.zone, calls.peak, plan
       0, 0, 0: ceil(calls.seconds / 60) * 3
       0, 0, 1: ceil(calls.seconds / 60) * 8
@@ -110,7 +111,7 @@ test "a charge is priced from its call, though it could be worked back from the 
     sections: [Section { name: "calls", columns: ["zone", "day", "seconds", "net", "gross"] }],
   }
 
-  formulas = learned(layout, 30, (edit rng) => {
+  sample = drawn(30, (edit rng) => {
     var calls = Lines(5)
     for _ in 0..30 {
       (zone, seconds) = (rng.below(4), rng.below(1_024))
@@ -121,18 +122,20 @@ test "a charge is priced from its call, though it could be worked back from the 
     Bill { summary: [], sections: [calls] }
   })
 
+  formulas = model_of(layout, sample).formulas().sorted()
   expect formulas.map(formula => formula.lines()[0])
     == ["calls.gross = round_nearest(calls.net * 6 / 5)", "calls.net = by calls.zone"]
 }
 
 test "a price that only one plan pays is found among many other fields" {
   layout = Layout { summary: List.filled(40, "other") + ["plan", "seconds", "charge"] }
-  formulas = learned(layout, 400, (edit rng) => {
+  sample = drawn(400, (edit rng) => {
     (plan, seconds) = (rng.below(10), rng.between(1, 3_000))
     charge = if plan == 0 { seconds.ceil_div(60) * 1_200 } else { 0 }
     Bill { summary: List.filled_by(40, _ => rng.below(4_096)) + [plan, seconds, charge] }
   })
 
+  formulas = model_of(layout, sample).formulas()
   expect formulas.any(formula => {
     formula.starts_with("charge = by plan") and formula.contains(": ceil(seconds / 60) * 1200")
   })

@@ -2,7 +2,7 @@
 
 import billpack { Bill, Layout, Lines, Model, Section, WrongShape }
 import random
-import ./helpers { layout_of, model_of, record_of_100 }
+import ./helpers { layout_of, model_of, record_of_100, reloaded }
 import ./samples
 
 const learned_names = layout_of(["total"], ["seconds", "charge"])
@@ -39,8 +39,6 @@ fn example_model(layout: Layout = learned_names) -> Model {
   sample = List.filled_by(100, i => bill_for([i * 37 % 900, i * i % 700, i * 91 % 500]))
   billpack.learn(layout, sample)
 }
-
-fn reloaded(model: Model) -> Model { Model.from_bytes(model.to_bytes()) }
 
 test "every name can change at once" {
   renamed = example_model().renamed(new_names)

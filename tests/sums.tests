@@ -1,42 +1,45 @@
 import billpack { Bill, Layout, Lines, Section }
-import ./helpers { learned, slip }
+import ../demo/slips { slip }
+import ./helpers { drawn, model_of }
 
 test "unrelated numbers get no formula" {
   layout = Layout { summary: ["a", "b", "c"] }
-  expect learned(layout, 200, (edit rng) => Bill {
-    summary: List.filled_by(3, _ => rng.below(9_999)),
-  }) == []
+  sample = drawn(200, (edit rng) => Bill { summary: List.filled_by(3, _ => rng.below(9_999)) })
+  expect model_of(layout, sample).formulas() == []
 }
 
 test "of three copies of a date, one stays free" {
-  formulas = learned(Layout { summary: ["issued", "due", "printed"] }, 100, (edit rng) => {
+  layout = Layout { summary: ["issued", "due", "printed"] }
+  sample = drawn(100, (edit rng) => {
     day = rng.below(9_999)
     Bill { summary: [day, day + 21, day] }
   })
 
   // Any of the three would do as the free one.
-  expect formulas.size == 2
+  expect model_of(layout, sample).formulas().size == 2
 }
 
 test "a total of many charges is found, with a credit and a rare late fee" {
   layout = Layout { summary: ["a", "b", "c", "d", "e", "f", "g", "credit", "late", "total"] }
-  formulas = learned(layout, 400, (edit rng) => {
+  sample = drawn(400, (edit rng) => {
     charges = List.filled_by(7, _ => rng.below(5_000))
     credit = rng.below(5_000)
     late = if rng.chance(0.04) { 500 + rng.below(500) } else { 0 }
     Bill { summary: charges + [credit, late, charges.sum() - credit + late + slip(edit rng, 0.03)] }
   })
 
-  expect formulas == ["total = a + b + c + d + e + f + g + late - credit"]
+  expect model_of(layout, sample).formulas()
+    == ["total = a + b + c + d + e + f + g + late - credit"]
 }
 
 test "a sum is found though a third of the bills get it wrong" {
-  formulas = learned(Layout { summary: ["net", "fees", "total"] }, 200, (edit rng) => {
+  layout = Layout { summary: ["net", "fees", "total"] }
+  sample = drawn(200, (edit rng) => {
     (net, fees) = (rng.below(8_192), rng.below(8_192))
     Bill { summary: [net, fees, net + fees + slip(edit rng, 0.33)] }
   })
 
-  expect formulas == ["total = net + fees"]
+  expect model_of(layout, sample).formulas() == ["total = net + fees"]
 }
 
 test "a summary's count, total and subtotal are found" {
@@ -45,7 +48,7 @@ test "a summary's count, total and subtotal are found" {
     sections: [Section { name: "calls", columns: ["kind", "charge"] }],
   }
 
-  formulas = learned(layout, 100, (edit rng) => {
+  sample = drawn(100, (edit rng) => {
     var calls = Lines(2), total = 1_999, abroad = 0
     for _ in 0..rng.below(12) {
       (kind, charge) = (rng.below(4), rng.below(512))
@@ -57,7 +60,7 @@ test "a summary's count, total and subtotal are found" {
     Bill { summary: [calls.size, total, abroad], sections: [calls] }
   })
 
-  expect formulas == [
+  expect model_of(layout, sample).formulas().sorted() == [
     "abroad = sum(calls.charge where calls.kind is 2)",
     "count = count(calls)",
     "total = sum(calls.charge) + 1999",
@@ -70,7 +73,7 @@ test "a prepaid balance is found, with its opening and closing fields" {
     sections: [Section { name: "log", columns: ["top_up", "charge", "balance"] }],
   }
 
-  formulas = learned(layout, 100, (edit rng) => {
+  sample = drawn(100, (edit rng) => {
     opening = rng.below(65_536)
     var log = Lines(3), balance = opening
     for _ in 0..=rng.below(6) {
@@ -82,7 +85,7 @@ test "a prepaid balance is found, with its opening and closing fields" {
     Bill { summary: [balance, opening], sections: [log] }
   })
 
-  expect formulas == [
+  expect model_of(layout, sample).formulas().sorted() == [
     "closing = last(log.balance)",
     "log.balance = previous(log.balance) + log.top_up - log.charge, starting from opening",
   ]

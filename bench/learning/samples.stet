@@ -2,6 +2,7 @@
 
 import billpack { Bill, Layout, Lines, Section }
 import random { Rng }
+import ../../demo/slips { slip }
 
 pub data Sample { layout: Layout, bills: List<Bill> }
 
@@ -20,10 +21,6 @@ pub fn unrelated(edit rng: Rng, field_count: Size, used_count: Size, bill_count:
 }
 
 fn tax_on(amount: Int, percent: Int) -> Int { (amount * percent + 50) / 100 }
-
-fn slip(edit rng: Rng, chance: F64) -> Int {
-  if rng.chance(chance) { rng.between(1, 9) } else { 0 }
-}
 
 pub data Services {
   count: Size,
