@@ -1,4 +1,5 @@
 import ./demo/carrier
+import ./tests/helpers { bill_of }
 
 const small_layout = Layout {
   summary: ["a", "b", "c"],
@@ -8,9 +9,7 @@ const small_layout = Layout {
 data Numbers { summary: [Int; 3], lines: List<[Int; 3]> }
 
 fn Numbers.bill(self) -> Bill {
-  var lines = Lines(3)
-  for line in @lines { lines.add(line) }
-  Bill { summary: @summary.list(), sections: [lines] }
+  bill_of(@summary.list(), @lines.map(line => line.list()), width: 3)
 }
 
 test "whatever a model learned from, any bill comes back" (sample: [Numbers; 4], other: Numbers) {
@@ -30,9 +29,7 @@ test "an empty sample, an empty layout and lines with no columns all work" {
   empty = learn(Layout { summary: [] }, [blank])
   expect empty.decode(empty.encode(blank)) == blank
 
-  var ticks = Lines(0)
-  ticks.add([])
-  ticked = Bill { summary: [], sections: [ticks] }
+  ticked = bill_of([], [[]])
   narrow = learn(Layout { summary: [], sections: [Section { name: "", columns: [] }] }, [ticked])
   expect narrow.decode(narrow.encode(ticked)) == ticked
 }

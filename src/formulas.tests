@@ -1,4 +1,6 @@
-import ./bills { Lines, Section }
+import ../tests/helpers { bill_of }
+import ./bills { Section }
+import ./formula_helpers { copy_of }
 import ./sums { Filter, Source }
 
 const layout = Layout {
@@ -12,14 +14,6 @@ const kind = Field { section: 0, column: 0 }
 const charge = Field { section: 0, column: 1 }
 const balance = Field { section: 0, column: 2 }
 
-fn bill_of(take summary: List<Int>, calls: [[Int; 3]]) -> Bill {
-  var lines = Lines(3)
-  for call in calls { lines.add(call) }
-  Bill { summary, sections: [lines] }
-}
-
-fn copy_of(source: Source) -> Formula { :sum(Sum { terms: [Term { source }] }) }
-
 fn prepaid_balance() -> Formula {
   change = Sum { terms: [Term { source: :value(charge), is_subtracted: true }] }
   :running(Running { opening, change })
@@ -27,7 +21,10 @@ fn prepaid_balance() -> Formula {
 
 // Returns what the source predicts on a bill with three calls, and on one with none.
 fn predictions(source: Source) -> List<Int> {
-  bills = [bill_of([100, 0], [[1, 10, 90], [2, 25, 65], [1, 5, 60]]), bill_of([100, 0], [])]
+  bills = [
+    bill_of([100, 0], [[1, 10, 90], [2, 25, 65], [1, 5, 60]]),
+    bill_of([100, 0], [], width: 3),
+  ]
   bills.map(bill => -copy_of(source).discrepancies(bill, total)[0])
 }
 
@@ -52,7 +49,7 @@ test "amounts are restored from their discrepancies and the inputs alone" (
 ) {
   terms: List<Term> = [Term { source: :previous(charge) }, Term { source: :total(kind) }]
   formula = each(Formula.free, prepaid_balance(), :sum(Sum { terms, constant }))
-  bill = bill_of([start, 7], calls)
+  bill = bill_of([start, 7], calls.map(call => call.list()), width: 3)
 
   var known = layout.blank_bill([calls.size])
   for input in formula.inputs() {

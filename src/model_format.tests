@@ -1,4 +1,5 @@
 import ./code_fitting
+import ./formula_helpers { copy_of }
 
 test "any formula reads back" (formula: Formula) {
   var saved = List<u8>()
@@ -30,7 +31,7 @@ fn small_plan() -> Plan {
   steps: List<Step> = [
     Step { field: seconds, formula: :free, code },
     Step { field: charge, formula: :rate(Rate { quantity: seconds, keys: [], tariffs }), code },
-    Step { field: total, formula: :sum(Sum { terms: [Term { source: :total(charge) }] }), code },
+    Step { field: total, formula: copy_of(:total(charge)), code },
   ]
 
   Plan.of(layout, [code_fitting.fit([5])], steps) else panic("the steps are in order")

@@ -1,10 +1,11 @@
 import random
 import ../demo/carrier
-import ./bills { Lines, Section }
+import ../tests/helpers { bill_of }
+import ./bills { Section }
+import ./formula_helpers { copy_of }
 import ./rate_search
 import ./records
 import ./sum_search
-import ./sums { Sum, Term }
 
 // Writes the model and the records out, so that it owes nothing to the planner's own counting.
 fn real_size(plan: Plan, sample: [Bill]) -> Int {
@@ -38,10 +39,7 @@ fn copies(seed: Int, count: Size, exception_count: Size) -> List<Bill> {
 fn plan_for_copies(sample: [Bill]) -> Plan {
   fields = two_fields.fields()
   plan_from(two_fields, sample, List.filled_by(2, i => {
-    Proposal {
-      field: fields[i],
-      formula: :sum(Sum { terms: [Term { source: :value(fields[1 - i]) }] }),
-    }
+    Proposal { field: fields[i], formula: copy_of(:value(fields[1 - i])) }
   }))
 }
 
@@ -86,14 +84,12 @@ test "loops and nonsense among the proposals still give a plan that works" (
   layout = Layout { summary: ["a", "b"], sections: [Section { name: "s", columns: ["c", "d"] }] }
   sample = List.filled_by(12, i => {
     amount = i * i * 1_000_003
-    var lines = Lines(2)
-    for _ in 0..i % 3 { lines.add([amount, amount]) }
-    Bill { summary: [amount, amount], sections: [lines] }
+    bill_of([amount, amount], List.filled(i % 3, [amount, amount].list()), width: 2)
   })
 
   plan = plan_from(layout, sample, offers.map(((target, input)) => Proposal {
     field: field_at(target),
-    formula: :sum(Sum { terms: [Term { source: :value(field_at(input)) }] }),
+    formula: copy_of(:value(field_at(input))),
   }))
 
   expect Plan.of(layout, plan.line_count_codes, plan.steps) is not none

@@ -1,9 +1,10 @@
 import ./bills { Section }
 import ./code_fitting
+import ./formula_helpers { copy_of }
 import ./formulas { Running }
 import ./rate_keys { Key }
 import ./rates { Rate }
-import ./sums { Filter, Source, Sum, Term }
+import ./sums { Filter, Sum }
 
 const total = Field { section: none, column: 0 }
 const call = Field { section: 0, column: 0 }
@@ -15,8 +16,6 @@ fn is_accepted(formulas: [(Field, Formula)]) -> Bool {
   codes = List.filled(2, code_fitting.fit([]))
   Plan.of(Layout { summary: ["total"], sections }, codes, steps) is not none
 }
-
-fn copy_of(source: Source) -> Formula { :sum(Sum { terms: [Term { source }] }) }
 
 test "a step has to come after its inputs" {
   sum = copy_of(:total(call))

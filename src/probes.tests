@@ -1,10 +1,8 @@
-import ./bills { Field, Lines }
+import ../tests/helpers { bill_of }
 
 test "each source is read on the same lines, with none drawn twice" {
   sample = List.filled_by(3, index => {
-    var lines = Lines(1)
-    for line in 0..4 { lines.add([10 * index + line]) }
-    Bill { summary: [index], sections: [lines] }
+    bill_of([index], List.filled_by(4, line => [10 * index + line].list()))
   })
 
   sources: List<Source> = [

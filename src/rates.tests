@@ -1,4 +1,5 @@
-import ./bills { Lines, Section }
+import ../tests/helpers { bill_of }
+import ./bills { Section }
 
 fn charges(tariff: Tariff, quantities: [Int]) -> List<Int> {
   quantities.map(quantity => tariff.charge(quantity))
@@ -26,9 +27,8 @@ test "each line gets its category's tariff, or 0 if there's none" {
   tariffs[[8, 3, 0]] = Tariff { price: 0, fee: 99 }
   rate = Rate { quantity: seconds, keys: [Key { field: plan }, Key { field: kind }], tariffs }
 
-  var calls = Lines(2), amounts = [0; 3]
-  for kind_of_call in 1..=3 { calls.add([kind_of_call, 61]) }
-  rate.add_to(Bill { summary: [7], sections: [calls] }, 1, edit amounts)
+  var amounts = [0; 3]
+  rate.add_to(bill_of([7], [[1, 61], [2, 61], [3, 61]]), 1, edit amounts)
   expect amounts == [25, 26, 0]
   expect rate.describe(layout) == """
     by plan, calls.kind
@@ -56,11 +56,10 @@ test "each line gets the tariff that's described for its ranges, which come in r
   ]
   rate = Rate { quantity: units, keys, tariffs }
 
-  var calls = Lines(2), amounts = [0; 5]
-  for start in [419, 420, 1_139, 1_140] { calls.add([start, 10]) }
-  calls.add([420, 0])
   (day, expected) = each((99, [20, 81, 81, 30, 0]), (100, [0, 90, 90, 0, 0]))
-  rate.add_to(Bill { summary: [day], sections: [calls] }, 1, edit amounts)
+  bill = bill_of([day], [[419, 10], [420, 10], [1_139, 10], [1_140, 10], [420, 0]])
+  var amounts = [0; 5]
+  rate.add_to(bill, 1, edit amounts)
   expect amounts == expected
   expect rate.describe(layout) == """
     by calls.minute, date

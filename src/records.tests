@@ -1,7 +1,9 @@
 import crc
-import ./bills { Lines, Section }
+import ../tests/helpers { bill_of }
+import ./bills { Section }
 import ./code_fitting
 import ./column_code { ColumnCode }
+import ./formula_helpers { copy_of }
 import ./formulas { Running }
 import ./rates { Category, Rate, Tariff }
 import ./sums { Sum, Term }
@@ -25,16 +27,10 @@ fn prepaid_plan(tariff: Tariff) -> Plan {
     Step { field: charge, formula: :rate(Rate { quantity: seconds, keys: [], tariffs }), code },
     Step { field: opening, formula: :free, code },
     Step { field: balance, formula: :running(Running { opening, change }), code },
-    Step { field: total, formula: :sum(Sum { terms: [Term { source: :total(charge) }] }), code },
+    Step { field: total, formula: copy_of(:total(charge)), code },
   ]
 
   Plan.of(layout, [code_fitting.fit([5])], steps) else panic("the steps are in order")
-}
-
-fn bill_of(opening: Int, total: Int, calls: [[Int; 3]]) -> Bill {
-  var lines = Lines(3)
-  for call in calls { lines.add(call) }
-  Bill { summary: [opening, total], sections: [lines] }
 }
 
 fn with_checksum(take body: List<u8>) -> List<u8> {
@@ -49,7 +45,7 @@ test "a bill comes back as issued, however wrong its arithmetic" (
   calls: List<[Int; 3]>,
 ) {
   plan = prepaid_plan(tariff)
-  bill = bill_of(opening, total, calls)
+  bill = bill_of([opening, total], calls.map(call => call.list()), width: 3)
   record = encode(plan, fingerprint, bill)
   count = 2 + 3 * calls.size
   expect decode(plan, fingerprint, record, count) == bill
@@ -58,7 +54,7 @@ test "a bill comes back as issued, however wrong its arithmetic" (
 
 test "a flipped bit, a cut and another plan's fingerprint are each refused" {
   plan = prepaid_plan(by_the_minute)
-  record = encode(plan, fingerprint, bill_of(100, 30, [[61, 20, 80], [5, 10, 70]]))
+  record = encode(plan, fingerprint, bill_of([100, 30], [[61, 20, 80], [5, 10, 70]]))
   expect decode(plan, fingerprint + 1, record, 99) fails :damaged
   for size in 0..record.size {
     expect decode(plan, fingerprint, record[..size], 99) fails :damaged
@@ -73,7 +69,7 @@ test "a flipped bit, a cut and another plan's fingerprint are each refused" {
 
 test "too few or too many bits are refused, even under a matching checksum" {
   plan = prepaid_plan(by_the_minute)
-  record = encode(plan, fingerprint, bill_of(100, 30, [[61, 20, 80], [5, 10, 70]]))
+  record = encode(plan, fingerprint, bill_of([100, 30], [[61, 20, 80], [5, 10, 70]]))
   body = record[..record.size - 4]
   expect decode(plan, fingerprint, with_checksum(body + [0]), 99) fails :damaged
   expect decode(plan, fingerprint, with_checksum(body[..body.size - 1]), 99) fails :damaged

@@ -6,7 +6,7 @@ import random
 import ./helpers {
   bill_of, calls_on, layout_of, model_of, prefers, record_of_100, reloaded, sample_of,
 }
-import ./samples
+import ./samples { price_and_fee, zoned }
 
 test "the night's fee applies at midnight" {
   var rng = random.new(each(1..4))
@@ -118,7 +118,7 @@ test "learned fees are waived just as the sample's are" (
 }
 
 test "a fee among prices is waived where their quantity is 0" {
-  model = model_of(samples.zoned, samples.price_and_fee())
+  model = model_of(zoned, price_and_fee())
   expect prefers(model, [2, 0, 0], [2, 0, 25])
   expect model.formulas().join("\n") == """
     calls.charge = by calls.zone

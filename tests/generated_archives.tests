@@ -1,8 +1,9 @@
 // Makes up models that no search would find, and has the plain writer of version 1 archive bills
 // with them.
 
-import billpack { Bill, Lines, Model, Positive }
+import billpack { Bill, Model, Positive }
 import random { Rng }
+import ./helpers { lines_of }
 import ./version_1_writer {
   Code, Formula, OldModel, Place, Rounding, Source, Step, Style, Sum, Tables, Tariff,
 }
@@ -130,12 +131,8 @@ fn Maker.bill(edit self, model: OldModel, slip_chance: F64) -> Tables {
 }
 
 fn as_issued(widths: [Size], tables: Tables) -> Bill {
-  sections = List.filled_by(section_count, section => {
-    var lines = Lines(widths[section + 1])
-    for line in tables[section + 1] { lines.add(line) }
-    lines
-  })
-
+  sections =
+    List.filled_by(section_count, section => lines_of(widths[section + 1], tables[section + 1]))
   Bill { summary: tables[0][0], sections }
 }
 

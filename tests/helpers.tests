@@ -22,10 +22,15 @@ pub fn layout_of(take summary: List<Text>, take columns: List<Text>) -> Layout {
   Layout { summary, sections: [Section { name: "calls", columns }] }
 }
 
-pub fn bill_of(take summary: List<Int>, calls: [List<Int>]) -> Bill {
-  var lines = Lines(calls[0].size)
-  for call in calls { lines.add(call) }
-  Bill { summary, sections: [lines] }
+pub fn lines_of(width: Size, rows: [List<Int>]) -> Lines {
+  var lines = Lines(width)
+  for row in rows { lines.add(row) }
+  lines
+}
+
+// Returns a bill with one section. The width is only needed if there may be no calls.
+pub fn bill_of(take summary: List<Int>, calls: [List<Int>], width: Size? = none) -> Bill {
+  Bill { summary, sections: [lines_of(width else calls[0].size, calls)] }
 }
 
 // Returns the 40 calls on one of a sample's bills. `call` is given each one's position in the whole

@@ -1,22 +1,24 @@
 // The models and the records here were written by the first version of the format. If this fails, a
 // change would lock customers out of their old bills, so don't write them again to make it pass.
 
-import billpack { Bill, Layout, Lines, Model }
+import billpack { Bill, Layout, Model }
 import codec
 import crc
+import ./helpers { lines_of }
 
 const saved_model: [u8] = embed "version_1.model"
 const saved_record = "BgSiW2DqHMZqJgQBdoa2jXbbBvejUQyk1YsiwfqHfl4H2QT36cRkLKYrQdkD5o4FTnYG/W+Vcw=="
 
 fn issued_bill() -> Bill {
-  var calls = Lines(6), sessions = Lines(3), payments = Lines(1)
-  calls.add([1725075759, 8828127093, 0, 1609, 81, 81])
-  calls.add([1725104298, 8864514452, 0, 335, 18, 99])
-  calls.add([1725126711, 8828127093, 0, 14, 3, 102])
-  calls.add([1725156349, 3025493501, 2, 1694, 2006, 2108])
-  sessions.add([1016, 2, 7998984])
-  sessions.add([1307, 4, 7997191])
-  payments.add([664])
+  calls = lines_of(6, [
+    [1725075759, 8828127093, 0, 1609, 81, 81],
+    [1725104298, 8864514452, 0, 335, 18, 99],
+    [1725126711, 8828127093, 0, 14, 3, 102],
+    [1725156349, 3025493501, 2, 1694, 2006, 2108],
+  ])
+
+  sessions = lines_of(3, [[1016, 2, 7998984], [1307, 4, 7997191]])
+  payments = lines_of(1, [[664]])
   summary: List<Int> = [
     40440878, 1, 1725062400, 19996, 20017, 14820, 664, 2999, 4,
     2108, 2006, 8000000, 6, 5113, 423, 5536, 19692, 19692,

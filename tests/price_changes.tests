@@ -1,42 +1,26 @@
 // Carriers whose prices change with the date or the time of day, with no code for it on the bill.
 
-import billpack { Bill, Lines, Model }
+import billpack { Bill, Model }
 import random { Rng }
-import ../demo/slips { slip }
-import ./helpers { layout_of, model_of }
-
-// Each call has the given columns, and then its seconds and its charge.
-fn calls_at(
-  edit rng: Rng,
-  calls: [(List<Int>, Int)],
-  slip_chance: F64 = 0.0,
-  longest: Int = 1_800,
-) -> Lines {
-  var lines = Lines(calls[0].0.size + 2)
-  for (columns, price) in calls {
-    seconds = rng.between(1, longest)
-    lines.add(columns + [seconds, (seconds + 59) / 60 * price + slip(edit rng, slip_chance)])
-  }
-
-  lines
-}
+import ./helpers { bill_of, layout_of, model_of }
+import ./samples { calls_at, day_and_night, is_daytime, timed }
 
 fn all_at(price: Int, count: Size = 40) -> List<(List<Int>, Int)> {
   List.filled(count, (List<Int>(), price))
 }
 
-fn total_charge(calls: Lines) -> Int {
-  List.filled_by(calls.size, i => calls.line(i)[calls.width - 1]).sum()
-}
+fn total_charge(calls: [List<Int>]) -> Int { calls.sum(call => call[call.size - 1]) }
 
 // Whether the records average at most 3 bytes more than they do with no charge, usage or tax.
 fn is_close_to_free(model: Model, sample: [Bill]) -> Bool {
   columns = model.layout().sections[0].columns
   width = columns.size - 1
   bare_sample = sample.map(bill => {
-    var calls = Lines(width)
-    for i in 0..bill.sections[0].size { calls.add(bill.sections[0].line(i)[..width]) }
-    Bill { summary: bill.summary.first_items(1), sections: [calls] }
+    calls = bill.sections[0]
+    bill_of(
+      bill.summary.first_items(1),
+      List.filled_by(calls.size, i => copy calls.line(i)[..width]),
+    )
   })
 
   bare =
@@ -51,7 +35,7 @@ fn every_other_day(later_price: Int, slip_chance: F64) -> List<Bill> {
   List.filled_by(1_000, i => {
     date = 19_000 + 2 * i
     price = if date < 20_001 { 12 } else { later_price }
-    Bill { summary: [date], sections: [calls_at(edit rng, all_at(price), slip_chance)] }
+    bill_of([date], calls_at(edit rng, all_at(price), slip_chance))
   })
 }
 
@@ -70,7 +54,7 @@ test "one rise is found, and its first and last ranges have no end" {
     var sizes = List<Int>()
     for price in [12, 15] {
       var rng = random.new(2)
-      bill = Bill { summary: [date], sections: [calls_at(edit rng, all_at(price))] }
+      bill = bill_of([date], calls_at(edit rng, all_at(price)))
       expect model.decode(model.encode(bill)) == bill
       sizes.push(model.encode(bill).size)
     }
@@ -85,21 +69,10 @@ test "wrong charges at one price make no range" {
     == ["calls.charge = ceil(calls.seconds / 60) * 12"]
 }
 
-fn is_daytime(minute: Int) -> Bool { 420 <= minute <= 1_139 }
-
 test "the night price returns after the day's" {
   set_time_limit(120s)
-  var rng = random.new(1)
-  sample = List.filled_by(1_000, _ => {
-    calls = List.filled_by(40, _ => {
-      minute = rng.below(1_440)
-      ([minute].list(), if is_daytime(minute) { 8 } else { 2 })
-    })
-
-    Bill { summary: [], sections: [calls_at(edit rng, calls)] }
-  })
-
-  model = model_of(layout_of([], ["minute", "seconds", "charge"]), sample)
+  sample = day_and_night(1_000)
+  model = model_of(timed, sample)
   expect is_close_to_free(model, sample)
   expect model.formulas().join("\n") == """
     calls.charge = by calls.minute
@@ -121,7 +94,7 @@ test "six years of rises by zone are found, and a change of tax" {
     lines = calls_at(edit rng, calls, 1.0 / 300.0)
     usage = total_charge(lines)
     tax = (usage * (if day < 1_000 { 175 } else { 200 }) + 500) / 1_000
-    Bill { summary: [18_000 + day, usage, tax], sections: [lines] }
+    bill_of([18_000 + day, usage, tax], lines)
   })
 
   var charge = "calls.charge = by calls.zone, date"
@@ -173,7 +146,7 @@ test "a rise in the middle of a bill is found along with zones and times of day"
       ([date, minute, zone].list(), price_in(zone, is_daytime(minute), date >= 20_240_401))
     })
 
-    Bill { summary: [], sections: [calls_at(edit rng, calls, 1.0 / 300.0)] }
+    bill_of([], calls_at(edit rng, calls, 1.0 / 300.0))
   })
 
   var charge = "calls.charge = by calls.zone, calls.date, calls.minute"
@@ -197,7 +170,7 @@ test "a total can't both follow from the charges and choose their price" {
   sample = List.filled_by(1_000, i => {
     calls = if i % 10 == 0 { all_at(10, 300) } else { all_at(12, 20) }
     lines = calls_at(edit rng, calls, longest: 600)
-    Bill { summary: [total_charge(lines)], sections: [lines] }
+    bill_of([total_charge(lines)], lines)
   })
 
   formulas = model_of(layout_of(["usage"], ["seconds", "charge"]), sample).formulas()
@@ -238,7 +211,7 @@ fn learned_from_lists(chooser: Chooser, lists: [(List<Int>, Size)], seed: Int) -
         ([value].list(), prices[index])
       })
 
-      sample.push(Bill { summary: [19_000 + sample.size], sections: [calls_at(edit rng, calls)] })
+      sample.push(bill_of([19_000 + sample.size], calls_at(edit rng, calls)))
     }
   }
 

@@ -1,19 +1,18 @@
-import billpack { Bill, Layout, Lines, Model }
+import billpack { Bill, Layout, Model }
 import random
 import ../demo/slips { slip }
-import ./helpers { drawn, layout_of, model_of }
+import ./helpers { bill_of, drawn, layout_of, model_of }
 
 test "hours that share a price become one range, and zones that don't stay apart" {
   layout = layout_of([], ["hour", "zone", "seconds", "charge"])
   sample = drawn(100, (edit rng) => {
-    var calls = Lines(4)
-    for _ in 0..40 {
+    calls = List.filled_by(40, _ => {
       (hour, zone, seconds) = (rng.below(24), rng.below(3), rng.below(600))
       price = [2, 9, 40][zone] * if 7 <= hour < 19 { 3 } else { 1 }
-      calls.add([hour, zone, seconds, seconds.ceil_div(60) * price + slip(edit rng, 0.01)])
-    }
+      [hour, zone, seconds, seconds.ceil_div(60) * price + slip(edit rng, 0.01)].list()
+    })
 
-    Bill { summary: [], sections: [calls] }
+    bill_of([], calls)
   })
 
   expect model_of(layout, sample).formulas().join("\n") == """
@@ -35,13 +34,12 @@ test "hours that share a price become one range, and zones that don't stay apart
 fn learned_by_date(dates: [Int], charge: fn(Int, Int) -> Int) -> Text {
   var rng = random.new(1)
   sample = List.filled_by(dates.size, i => {
-    var calls = Lines(2)
-    for _ in 0..40 {
+    calls = List.filled_by(40, _ => {
       seconds = rng.between(1, 600)
-      calls.add([seconds, charge(i, seconds) + slip(edit rng, 0.005)])
-    }
+      [seconds, charge(i, seconds) + slip(edit rng, 0.005)].list()
+    })
 
-    Bill { summary: [dates[i]], sections: [calls] }
+    bill_of([dates[i]], calls)
   })
 
   billpack.learn(layout_of(["date"], ["seconds", "charge"]), sample).formulas().join("\n")
@@ -149,17 +147,16 @@ test "a boundary is the first time in the whole sample that only the new price e
   var rng = random.new(each(0..6)), first_new = Int.max_value()
   rise = 1_700_000_000 + rng.between(1_000_000, 29_000_000)
   sample = List.filled_by(40, _ => {
-    var calls = Lines(4)
-    for _ in 0..800 {
+    calls = List.filled_by(800, _ => {
       (start, zone) = (1_700_000_000 + rng.below(30_000_000), rng.below(3))
       seconds = if rng.chance(0.2) { 0 } else { rng.between(1, 1_800) }
       old_charge = seconds.ceil_div(60) * [5, 14, 60][zone]
       charge = old_charge + if start < rise { 0 } else { seconds.ceil_div(60) * zone }
       if charge != old_charge { first_new = min(first_new, start) }
-      calls.add([start, zone, seconds, charge])
-    }
+      [start, zone, seconds, charge].list()
+    })
 
-    Bill { summary: [], sections: [calls] }
+    bill_of([], calls)
   })
 
   model = billpack.learn(layout_of([], ["start", "zone", "seconds", "charge"]), sample)

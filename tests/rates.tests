@@ -1,4 +1,4 @@
-import billpack { Bill, Layout, Lines, Section }
+import billpack { Bill, Layout, Section }
 import ../demo/slips { slip }
 import ./helpers { bill_of, calls_on, drawn, layout_of, model_of, prefers, record_of, sample_of }
 import ./samples { seconds_on }
@@ -35,14 +35,13 @@ test "a tariff can depend on the plan, the zone and the time of day" {
   prices = [3, 8, 21, 13, 5, 34, 2, 55]
   sample = drawn(30, (edit rng) => {
     plan = rng.below(2)
-    var calls = Lines(4)
-    for _ in 0..30 {
+    calls = List.filled_by(30, _ => {
       (zone, peak, seconds) = (rng.below(2), rng.below(2), rng.below(900))
       charge = (seconds + 59) / 60 * prices[4 * zone + 2 * peak + plan]
-      calls.add([zone, peak, seconds, charge + slip(edit rng, 0.02)])
-    }
+      [zone, peak, seconds, charge + slip(edit rng, 0.02)].list()
+    })
 
-    Bill { summary: [plan], sections: [calls] }
+    bill_of([plan], calls)
   })
 
   expect model_of(layout, sample).formulas().join("\n") == """
@@ -112,14 +111,13 @@ test "a charge is priced from its call, though it could be worked back from the 
   }
 
   sample = drawn(30, (edit rng) => {
-    var calls = Lines(5)
-    for _ in 0..30 {
+    calls = List.filled_by(30, _ => {
       (zone, seconds) = (rng.below(4), rng.below(1_024))
       net = (seconds + 29) / 30 * [7, 11, 30, 49][zone] + slip(edit rng, 0.02)
-      calls.add([zone, rng.below(8), seconds, net, (net * 12 + 5) / 10])
-    }
+      [zone, rng.below(8), seconds, net, (net * 12 + 5) / 10].list()
+    })
 
-    Bill { summary: [], sections: [calls] }
+    bill_of([], calls)
   })
 
   formulas = model_of(layout, sample).formulas().sorted()

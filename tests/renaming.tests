@@ -1,9 +1,8 @@
 // Giving a model other names, without its sample.
 
-import billpack { Bill, Layout, Lines, Model, Section, WrongShape }
-import random
-import ./helpers { layout_of, model_of, record_of_100, reloaded }
-import ./samples
+import billpack { Bill, Layout, Model, Section, WrongShape }
+import ./helpers { bill_of, layout_of, model_of, record_of_100, reloaded }
+import ./samples { day_and_night, price_and_fee, timed, zoned }
 
 const learned_names = layout_of(["total"], ["seconds", "charge"])
 const swapped_names = layout_of(["total"], ["charge", "seconds"])
@@ -24,14 +23,8 @@ const new_formulas: List<Text> = [
 ]
 
 fn bill_for(durations: [Int], overcharge: Int = 0) -> Bill {
-  var calls = Lines(2), total = 999 + overcharge
-  for seconds in durations {
-    charge = seconds.ceil_div(60) * 12
-    calls.add([seconds, charge])
-    total += charge
-  }
-
-  Bill { summary: [total], sections: [calls] }
+  calls = durations.map(seconds => [seconds, seconds.ceil_div(60) * 12].list())
+  bill_of([999 + overcharge + calls.sum(call => call[1])], calls)
 }
 
 // This is the model that the README's example learns.
@@ -61,19 +54,7 @@ test "swapping two names moves no number" {
 
 test "a field that chooses by range can be renamed" {
   set_time_limit(120s)
-  var rng = random.new(1)
-  sample = List.filled_by(300, _ => {
-    var calls = Lines(3)
-    for _ in 0..40 {
-      (minute, seconds) = (rng.below(1_440), rng.between(1, 1_800))
-      price = if 420 <= minute <= 1_139 { 8 } else { 2 }
-      calls.add([minute, seconds, seconds.ceil_div(60) * price])
-    }
-
-    Bill { summary: [], sections: [calls] }
-  })
-
-  original = billpack.learn(layout_of([], ["minute", "seconds", "charge"]), sample)
+  original = billpack.learn(timed, day_and_night(300))
   renamed = original.renamed(layout_of([], ["start", "seconds", "charge"]))
   for model in [renamed, reloaded(renamed)] {
     expect model.formulas().join("\n") == """
@@ -86,7 +67,7 @@ test "a field that chooses by range can be renamed" {
 }
 
 test "the field that waives a fee can be renamed" {
-  original = model_of(samples.zoned, samples.price_and_fee())
+  original = model_of(zoned, price_and_fee())
   voice = Section { name: "voice", columns: ["area", "duration", "cost"] }
   model = reloaded(original.renamed(Layout { summary: [], sections: [voice] }))
   expect model.formulas().join("\n") == """

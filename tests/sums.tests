@@ -1,6 +1,6 @@
-import billpack { Bill, Layout, Lines, Section }
+import billpack { Bill, Layout, Section }
 import ../demo/slips { slip }
-import ./helpers { drawn, model_of }
+import ./helpers { bill_of, drawn, model_of }
 
 test "unrelated numbers get no formula" {
   layout = Layout { summary: ["a", "b", "c"] }
@@ -49,15 +49,10 @@ test "a summary's count, total and subtotal are found" {
   }
 
   sample = drawn(100, (edit rng) => {
-    var calls = Lines(2), total = 1_999, abroad = 0
-    for _ in 0..rng.below(12) {
-      (kind, charge) = (rng.below(4), rng.below(512))
-      calls.add([kind, charge])
-      total += charge
-      if kind == 2 { abroad += charge }
-    }
-
-    Bill { summary: [calls.size, total, abroad], sections: [calls] }
+    calls = List.filled_by(rng.below(12), _ => [rng.below(4), rng.below(512)].list())
+    total = 1_999 + calls.sum(call => call[1])
+    abroad = calls.filter(call => call[0] == 2).sum(call => call[1])
+    bill_of([calls.size, total, abroad], calls, width: 2)
   })
 
   expect model_of(layout, sample).formulas().sorted() == [
@@ -75,14 +70,14 @@ test "a prepaid balance is found, with its opening and closing fields" {
 
   sample = drawn(100, (edit rng) => {
     opening = rng.below(65_536)
-    var log = Lines(3), balance = opening
-    for _ in 0..=rng.below(6) {
+    var balance = opening
+    log = List.filled_by(1 + rng.below(6), _ => {
       (top_up, charge) = (1_000 * Int(rng.chance(0.1)), rng.below(512))
       balance += top_up - charge + slip(edit rng, 0.02)
-      log.add([top_up, charge, balance])
-    }
+      [top_up, charge, balance].list()
+    })
 
-    Bill { summary: [balance, opening], sections: [log] }
+    bill_of([balance, opening], log)
   })
 
   expect model_of(layout, sample).formulas().sorted() == [

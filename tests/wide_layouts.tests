@@ -1,9 +1,10 @@
 // A summary might give any column's subtotal for any value of a code, so a section with a few dozen
 // columns has thousands of possible terms.
 
-import billpack { Bill, Layout, Lines, Section }
+import billpack { Layout, Section }
 import random
 import tasks
+import ./helpers { bill_of }
 
 // A code has few values, like an hour of the day. A rare column is nearly always 0, and a repeat
 // is the same as the column before it.
@@ -15,8 +16,7 @@ fn formulas_within_16_mb(kinds: [Kind], bill_count: Size, seed: Int) -> List<Tex
   layout = Layout { summary: ["total"], sections: [Section { name: "calls", columns }] }
   var rng = random.new(seed)
   sample = List.filled_by(bill_count, _ => {
-    var calls = Lines(columns.size), total = 0
-    for _ in 0..10 {
+    calls = List.filled_by(10, _ => {
       var line = List<Int>()
       for kind in kinds {
         line.push(match kind {
@@ -30,12 +30,10 @@ fn formulas_within_16_mb(kinds: [Kind], bill_count: Size, seed: Int) -> List<Tex
         })
       }
 
-      charge = rng.below(1 << 20)
-      calls.add(line + [charge])
-      total += charge
-    }
+      line + [rng.below(1 << 20)]
+    })
 
-    Bill { summary: [total], sections: [calls] }
+    bill_of([calls.sum(call => call[kinds.size])], calls)
   })
 
   tasks.isolated(limits: tasks.Limits { memory: 16 << 20 }, () => {
