@@ -1,11 +1,8 @@
 // Charges that don't grow with any quantity.
 
-import billpack { Bill, Layout, Model }
-import codec
+import billpack { Bill, Layout }
 import random
-import ./helpers {
-  bill_of, calls_on, layout_of, model_of, prefers, record_of_100, reloaded, sample_of,
-}
+import ./helpers { bill_of, calls_on, drawn, layout_of, model_of, prefers, reloaded, sample_of }
 import ./samples { price_and_fee, zoned }
 
 test "the night's fee applies at midnight" {
@@ -25,26 +22,6 @@ test "the night's fee applies at midnight" {
         from 19: 5
       """
   }
-}
-
-// A model of that carrier and two of its records, in base64, from when every rate had a quantity.
-const midnight_archive: [u8] = embed "midnight.archive"
-
-test "an old model still waives its fee at midnight, and says so" {
-  parts = (try midnight_archive.utf8()).lines().filter_map(line => codec.from_base64(line))
-  model = Model.from_bytes(parts[0])
-  expect model.to_bytes() == parts[0]
-  for i, charge in [5, 0] {
-    expect record_of_100(model, [0, charge]) == parts[i + 1]
-    expect model.decode(parts[i + 1]) == bill_of([], List.filled(100, [0, charge].list()))
-  }
-
-  expect model.formulas().join("\n") == """
-    calls.charge = by calls.hour
-      before 7: 5, or 0 if calls.hour is 0
-      7 to 18: 15
-      from 19: 5
-    """
 }
 
 test "a field that has no part in a fee can't waive it" {
@@ -150,4 +127,17 @@ test "a plan's fee gets no formula if that would only save padding" {
   model = model_of(Layout { summary: ["plan", "fee"] }, sample)
   expect model.formulas() == []
   expect sample.all(bill => model.encode(bill).size == 5)
+}
+
+test "a flat fee can rise, though the total that includes it is derived too" {
+  layout = Layout { summary: ["total", "usage", "fee", "date"] }
+  sample = drawn(2_000, (edit rng) => {
+    (usage, date) = (rng.below(30_000), 100 + rng.below(90))
+    fee = [1_499, 1_650, 2_999][(date - 100) / 30]
+    Bill { summary: [usage + fee, usage, fee, date] }
+  })
+
+  formulas = model_of(layout, sample).formulas()
+  expect formulas.has("fee = by date\n  before 130: 1499\n  130 to 159: 1650\n  from 160: 2999")
+  expect formulas.size == 2
 }

@@ -65,3 +65,20 @@ pub fn record_of_100(model: Model, take call: List<Int>) -> List<u8> {
 pub fn prefers(model: Model, take call: List<Int>, take other: List<Int>) -> Bool {
   record_of_100(model, call).size < record_of_100(model, other).size
 }
+
+// Whether the records average at most 3 bytes more than they do with no charge, usage or tax.
+pub fn is_close_to_free(model: Model, sample: [Bill]) -> Bool {
+  columns = model.layout().sections[0].columns
+  width = columns.size - 1
+  bare_sample = sample.map(bill => {
+    calls = bill.sections[0]
+    bill_of(
+      bill.summary.first_items(1),
+      List.filled_by(calls.size, i => copy calls.line(i)[..width]),
+    )
+  })
+
+  bare =
+    billpack.learn(layout_of(model.layout().summary.first_items(1), columns[..width]), bare_sample)
+  sample.sum(bill => model.encode(bill).size) <= bare_sample.sum(bill => bare.encode(bill).size + 3)
+}

@@ -4,7 +4,7 @@
 import billpack { Bill, Layout, Model }
 import codec
 import crc
-import ./helpers { lines_of }
+import ./helpers { bill_of, lines_of, record_of_100 }
 
 const saved_model: [u8] = embed "version_1.model"
 const saved_record = "BgSiW2DqHMZqJgQBdoa2jXbbBvejUQyk1YsiwfqHfl4H2QT36cRkLKYrQdkD5o4FTnYG/W+Vcw=="
@@ -97,6 +97,27 @@ test "the archived model has the formulas that it was meant to" {
     rebate = round_down(ceil(net / 10) * -3 / 20)
     payments.so_far = previous(payments.so_far) + previous(payments.amount)
     payments.left = net - previous(payments.so_far) - last(calls.charge)
+    """
+}
+
+// A model of fees by the hour and two of its records, in base64, from when every rate had a
+// quantity.
+const midnight_archive: [u8] = embed "midnight.archive"
+
+test "an old model still waives its fee at midnight, and says so" {
+  parts = (try midnight_archive.utf8()).lines().filter_map(line => codec.from_base64(line))
+  model = Model.from_bytes(parts[0])
+  expect model.to_bytes() == parts[0]
+  for i, charge in [5, 0] {
+    expect record_of_100(model, [0, charge]) == parts[i + 1]
+    expect model.decode(parts[i + 1]) == bill_of([], List.filled(100, [0, charge].list()))
+  }
+
+  expect model.formulas().join("\n") == """
+    calls.charge = by calls.hour
+      before 7: 5, or 0 if calls.hour is 0
+      7 to 18: 15
+      from 19: 5
     """
 }
 

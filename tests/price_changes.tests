@@ -1,73 +1,12 @@
-// Carriers whose prices change with the date or the time of day, with no code for it on the bill.
+// Which changes of price `learn` finds when the bill has no code for them: what may choose a price,
+// and what about it may change. The rules for the ranges themselves are tested in ranges.tests.
 
-import billpack { Bill, Model }
+import billpack { Bill, Layout }
 import random { Rng }
-import ./helpers { bill_of, layout_of, model_of }
-import ./samples { calls_at, day_and_night, is_daytime, timed }
-
-fn all_at(price: Int, count: Size = 40) -> List<(List<Int>, Int)> {
-  List.filled(count, (List<Int>(), price))
-}
+import ./helpers { bill_of, is_close_to_free, layout_of, model_of }
+import ./samples { all_at, calls_at, dated, day_and_night, days, is_daytime, on_dates, timed }
 
 fn total_charge(calls: [List<Int>]) -> Int { calls.sum(call => call[call.size - 1]) }
-
-// Whether the records average at most 3 bytes more than they do with no charge, usage or tax.
-fn is_close_to_free(model: Model, sample: [Bill]) -> Bool {
-  columns = model.layout().sections[0].columns
-  width = columns.size - 1
-  bare_sample = sample.map(bill => {
-    calls = bill.sections[0]
-    bill_of(
-      bill.summary.first_items(1),
-      List.filled_by(calls.size, i => copy calls.line(i)[..width]),
-    )
-  })
-
-  bare =
-    billpack.learn(layout_of(model.layout().summary.first_items(1), columns[..width]), bare_sample)
-  sample.sum(bill => model.encode(bill).size) <= bare_sample.sum(bill => bare.encode(bill).size + 3)
-}
-
-const dated = layout_of(["date"], ["seconds", "charge"])
-
-fn every_other_day(later_price: Int, slip_chance: F64) -> List<Bill> {
-  var rng = random.new(1)
-  List.filled_by(1_000, i => {
-    date = 19_000 + 2 * i
-    price = if date < 20_001 { 12 } else { later_price }
-    bill_of([date], calls_at(edit rng, all_at(price), slip_chance))
-  })
-}
-
-test "one rise is found, and its first and last ranges have no end" {
-  set_time_limit(120s)
-  sample = every_other_day(15, 0.0)
-  model = model_of(dated, sample)
-  expect is_close_to_free(model, sample)
-  expect model.formulas().join("\n") == """
-    calls.charge = by date
-      before 20002: ceil(calls.seconds / 60) * 12
-      from 20002: ceil(calls.seconds / 60) * 15
-    """
-
-  for date in [20_001, 0, Int.min_value(), 20_002, 25_000, Int.max_value()] {
-    var sizes = List<Int>()
-    for price in [12, 15] {
-      var rng = random.new(2)
-      bill = bill_of([date], calls_at(edit rng, all_at(price)))
-      expect model.decode(model.encode(bill)) == bill
-      sizes.push(model.encode(bill).size)
-    }
-
-    expect if date < 20_002 { sizes[0] < sizes[1] } else { sizes[1] < sizes[0] }
-  }
-}
-
-test "wrong charges at one price make no range" {
-  set_time_limit(120s)
-  expect model_of(dated, every_other_day(12, 0.01)).formulas()
-    == ["calls.charge = ceil(calls.seconds / 60) * 12"]
-}
 
 test "the night price returns after the day's" {
   set_time_limit(120s)
@@ -162,6 +101,59 @@ test "a rise in the middle of a bill is found along with zones and times of day"
   model = model_of(layout_of([], ["date", "minute", "zone", "seconds", "charge"]), sample)
   expect is_close_to_free(model, sample)
   expect model.formulas().has(charge)
+}
+
+table Change | described: Str {
+  step       | "ceil(calls.seconds / 30) * 6"
+  fee        | "ceil(calls.seconds / 60) * 12 + 1"
+  minimum    | "max(30, ceil(calls.seconds / 60) * 12)"
+  fraction   | "round_up(calls.seconds * 7 / 30)"
+  free       | "0"
+}
+
+fn Change.charge(self, seconds: Int) -> Int {
+  match self {
+    :step => (seconds + 29) / 30 * 6
+    :fee => (seconds + 59) / 60 * 12 + 1
+    :minimum => max((seconds + 59) / 60 * 12, 30)
+    :fraction => (seconds * 7 + 29) / 30
+    :free => 0
+  }
+}
+
+test "any part of a tariff can change" {
+  (change, first_day) = (each(Change.all), each(20, 50, 97))
+  sample = on_dates(days(100), (day, seconds) => {
+    if day < first_day { seconds.ceil_div(60) * 12 } else { change.charge(seconds) }
+  })
+
+  expect model_of(dated, sample).formulas().join("\n") == """
+    calls.charge = by date
+      before {first_day}: ceil(calls.seconds / 60) * 12
+      from {first_day}: {change.described}
+    """
+}
+
+test "only the rounding can change" {
+  sample = on_dates(days(100), (day, seconds) => (seconds * 7 + day / 50 * 29) / 30)
+  expect model_of(dated, sample).formulas().join("\n") == """
+    calls.charge = by date
+      before 50: round_down(calls.seconds * 7 / 30)
+      from 50: round_up(calls.seconds * 7 / 30)
+    """
+}
+
+test "a quantity can choose its own price" {
+  sample = List.filled_by(600, i => Bill {
+    summary: [3 * i, (3 * i).ceil_div(60) * if i < 300 { 12 } else { 10 }],
+  })
+
+  expect billpack.learn(Layout { summary: ["seconds", "charge"] }, sample).formulas().join("\n")
+    == """
+      charge = by seconds
+        before 900: ceil(seconds / 60) * 12
+        from 900: ceil(seconds / 60) * 10
+      """
 }
 
 test "a total can't both follow from the charges and choose their price" {

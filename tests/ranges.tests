@@ -1,7 +1,51 @@
+// The rules for ranges, whatever the prices are: where their boundaries fall, how many and how
+// narrow they can be, and what makes no range. Each kind of change is tested in
+// price_changes.tests.
+
 import billpack { Bill, Layout, Model }
 import random
 import ../demo/slips { slip }
-import ./helpers { bill_of, drawn, layout_of, model_of }
+import ./helpers { bill_of, drawn, is_close_to_free, layout_of, model_of }
+import ./samples { all_at, calls_at, dated, days, on_dates }
+
+fn every_other_day(later_price: Int, slip_chance: F64) -> List<Bill> {
+  var rng = random.new(1)
+  List.filled_by(1_000, i => {
+    date = 19_000 + 2 * i
+    price = if date < 20_001 { 12 } else { later_price }
+    bill_of([date], calls_at(edit rng, all_at(price), slip_chance))
+  })
+}
+
+test "one rise is found, and its first and last ranges have no end" {
+  set_time_limit(120s)
+  sample = every_other_day(15, 0.0)
+  model = model_of(dated, sample)
+  expect is_close_to_free(model, sample)
+  expect model.formulas().join("\n") == """
+    calls.charge = by date
+      before 20002: ceil(calls.seconds / 60) * 12
+      from 20002: ceil(calls.seconds / 60) * 15
+    """
+
+  for date in [20_001, 0, Int.min_value(), 20_002, 25_000, Int.max_value()] {
+    var sizes = List<Int>()
+    for price in [12, 15] {
+      var rng = random.new(2)
+      bill = bill_of([date], calls_at(edit rng, all_at(price)))
+      expect model.decode(model.encode(bill)) == bill
+      sizes.push(model.encode(bill).size)
+    }
+
+    expect if date < 20_002 { sizes[0] < sizes[1] } else { sizes[1] < sizes[0] }
+  }
+}
+
+test "wrong charges at one price make no range" {
+  set_time_limit(120s)
+  expect model_of(dated, every_other_day(12, 0.01)).formulas()
+    == ["calls.charge = ceil(calls.seconds / 60) * 12"]
+}
 
 test "hours that share a price become one range, and zones that don't stay apart" {
   layout = layout_of([], ["hour", "zone", "seconds", "charge"])
@@ -29,72 +73,13 @@ test "hours that share a price become one range, and zones that don't stay apart
     """
 }
 
-// Learns from a bill of 40 calls for each date. A charge is worked out from the bill's position and
-// the call's seconds.
-fn learned_by_date(dates: [Int], charge: fn(Int, Int) -> Int) -> Text {
-  var rng = random.new(1)
-  sample = List.filled_by(dates.size, i => {
-    calls = List.filled_by(40, _ => {
-      seconds = rng.between(1, 600)
-      [seconds, charge(i, seconds) + slip(edit rng, 0.005)].list()
-    })
-
-    bill_of([dates[i]], calls)
-  })
-
-  billpack.learn(layout_of(["date"], ["seconds", "charge"]), sample).formulas().join("\n")
-}
-
-fn days(count: Size) -> List<Int> { List.filled_by(count, day => day) }
-
-table Change | described: Str {
-  step       | "ceil(calls.seconds / 30) * 6"
-  fee        | "ceil(calls.seconds / 60) * 12 + 1"
-  minimum    | "max(30, ceil(calls.seconds / 60) * 12)"
-  fraction   | "round_up(calls.seconds * 7 / 30)"
-  free       | "0"
-}
-
-fn Change.charge(self, seconds: Int) -> Int {
-  match self {
-    :step => (seconds + 29) / 30 * 6
-    :fee => (seconds + 59) / 60 * 12 + 1
-    :minimum => max((seconds + 59) / 60 * 12, 30)
-    :fraction => (seconds * 7 + 29) / 30
-    :free => 0
-  }
-}
-
-test "any part of a tariff can change" {
-  (change, first_day) = (each(Change.all), each(20, 50, 97))
-  formulas = learned_by_date(days(100), (day, seconds) => {
-    if day < first_day { seconds.ceil_div(60) * 12 } else { change.charge(seconds) }
-  })
-
-  expect formulas == """
-    calls.charge = by date
-      before {first_day}: ceil(calls.seconds / 60) * 12
-      from {first_day}: {change.described}
-    """
-}
-
-test "only the rounding can change" {
-  expect learned_by_date(days(100), (day, seconds) => (seconds * 7 + day / 50 * 29) / 30) == """
-    calls.charge = by date
-      before 50: round_down(calls.seconds * 7 / 30)
-      from 50: round_up(calls.seconds * 7 / 30)
-    """
-}
-
 test "sixteen ranges are found among dates that reach both ends of the integers" {
   set_time_limit(120s)
   var dates = days(160).map(day => (day - 80).pow(9))
   (dates[0], dates[159]) = (Int.min_value(), Int.max_value())
   price_count = each(2, 16)
-  lines = learned_by_date(
-    dates,
-    (day, seconds) => seconds.ceil_div(60) * (5 + day / 10 % price_count),
-  ).lines()
+  sample = on_dates(dates, (day, seconds) => seconds.ceil_div(60) * (5 + day / 10 % price_count))
+  lines = model_of(dated, sample).formulas().join("\n").lines()
   expect lines.size == 17
   for range in 1..15 {
     expect lines[range + 1]
@@ -105,39 +90,13 @@ test "sixteen ranges are found among dates that reach both ends of the integers"
 test "a range with one line in 500 is found, wherever it is" {
   set_time_limit(120s)
   first_day = each(0, 333, 998)
-  formulas = learned_by_date(days(1_000), (day, seconds) => {
+  sample = on_dates(days(1_000), (day, seconds) => {
     seconds.ceil_div(60) * if first_day <= day < first_day + 2 { 11 } else { 12 }
   })
 
   range = ["before 2", "333 to 334", "from 998"][first_day / 333]
-  expect formulas.lines().filter(line => line.ends_with("11"))
-    == ["  {range}: ceil(calls.seconds / 60) * 11"]
-}
-
-test "a quantity can choose its own price" {
-  sample = List.filled_by(600, i => Bill {
-    summary: [3 * i, (3 * i).ceil_div(60) * if i < 300 { 12 } else { 10 }],
-  })
-
-  expect billpack.learn(Layout { summary: ["seconds", "charge"] }, sample).formulas().join("\n")
-    == """
-      charge = by seconds
-        before 900: ceil(seconds / 60) * 12
-        from 900: ceil(seconds / 60) * 10
-      """
-}
-
-test "a flat fee can rise, though the total that includes it is derived too" {
-  layout = Layout { summary: ["total", "usage", "fee", "date"] }
-  sample = drawn(2_000, (edit rng) => {
-    (usage, date) = (rng.below(30_000), 100 + rng.below(90))
-    fee = [1_499, 1_650, 2_999][(date - 100) / 30]
-    Bill { summary: [usage + fee, usage, fee, date] }
-  })
-
-  formulas = model_of(layout, sample).formulas()
-  expect formulas.has("fee = by date\n  before 130: 1499\n  130 to 159: 1650\n  from 160: 2999")
-  expect formulas.size == 2
+  lines = model_of(dated, sample).formulas().join("\n").lines()
+  expect lines.filter(line => line.ends_with("11")) == ["  {range}: ceil(calls.seconds / 60) * 11"]
 }
 
 // The sample has more lines than a search looks at, and nearly every one has its own time. Calls

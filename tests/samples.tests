@@ -46,3 +46,25 @@ pub fn day_and_night(bill_count: Size) -> List<Bill> {
     bill_of([], calls_at(edit rng, calls))
   })
 }
+
+pub fn all_at(price: Int, count: Size = 40) -> List<(List<Int>, Int)> {
+  List.filled(count, (List<Int>(), price))
+}
+
+pub const dated = layout_of(["date"], ["seconds", "charge"])
+
+// Returns a bill of 40 calls for each date, with one charge in 200 wrong. A charge is worked out
+// from the bill's position and the call's seconds.
+pub fn on_dates(dates: [Int], charge: fn(Int, Int) -> Int) -> List<Bill> {
+  var rng = random.new(1)
+  List.filled_by(dates.size, i => {
+    calls = List.filled_by(40, _ => {
+      seconds = rng.between(1, 600)
+      [seconds, charge(i, seconds) + slip(edit rng, 0.005)].list()
+    })
+
+    bill_of([dates[i]], calls)
+  })
+}
+
+pub fn days(count: Size) -> List<Int> { List.filled_by(count, day => day) }
