@@ -1,5 +1,5 @@
 import ./demo/carrier
-import ./tests/helpers { bill_of }
+import ./tests/helpers { bill_of, reloaded }
 
 const small_layout = Layout {
   summary: ["a", "b", "c"],
@@ -15,7 +15,7 @@ fn Numbers.bill(self) -> Bill {
 test "whatever a model learned from, any bill comes back" (sample: [Numbers; 4], other: Numbers) {
   sample_bills = sample.map(numbers => numbers.bill())
   model = learn(small_layout, sample_bills)
-  loaded = Model.from_bytes(model.to_bytes())
+  loaded = reloaded(model)
   for bill in sample_bills + [other.bill()] { expect loaded.decode(model.encode(bill)) == bill }
 }
 
@@ -44,7 +44,7 @@ test "a record opens alone, with a saved copy of its own model and no other" {
   model = learn(carrier.layout, carrier.bills(1, 3))
   later = carrier.bills(2, 5)
   written = later.map(bill => model.encode(bill))
-  loaded = Model.from_bytes(model.to_bytes())
+  loaded = reloaded(model)
   expect loaded.layout() == carrier.layout
   for i in [3, 0, 3, 4] { expect loaded.decode(written[i]) == later[i] }
   expect loaded.decode(written[0], max_numbers: 10) fails :too_large(10)

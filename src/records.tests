@@ -52,7 +52,7 @@ test "a bill comes back as issued, however wrong its arithmetic" (
   expect decode(plan, fingerprint, record, count - 1) fails :too_large(_)
 }
 
-test "a flipped bit, a cut and another plan's fingerprint are each refused" {
+test "a flipped bit, a cut and another model's fingerprint are each refused" {
   plan = prepaid_plan(by_the_minute)
   record = encode(plan, fingerprint, bill_of([100, 30], [[61, 20, 80], [5, 10, 70]]))
   expect decode(plan, fingerprint + 1, record, 99) fails :damaged

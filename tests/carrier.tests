@@ -1,5 +1,6 @@
-import billpack { Model }
+import billpack
 import ../demo/carrier
+import ./helpers { reloaded }
 
 test "a whole carrier's arithmetic is found, and later bills come back small and exact" {
   set_time_limit(120s)
@@ -25,7 +26,7 @@ test "a whole carrier's arithmetic is found, and later bills come back small and
   first_lines = formulas.map(formula => formula.lines()[0])
   for formula in expected { expect first_lines.has(formula) }
 
-  loaded = Model.from_bytes(model.to_bytes())
+  loaded = reloaded(model)
   for slip_chance in [0.0, 0.03, 1.0] {
     for bill in carrier.bills(2, 50, slip_chance) {
       expect loaded.decode(model.encode(bill)) == bill

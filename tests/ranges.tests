@@ -2,10 +2,10 @@
 // narrow they can be, and what makes no range. Each kind of change is tested in
 // price_changes.tests.
 
-import billpack { Bill, Layout, Model }
+import billpack { Bill, Layout }
 import random
 import ../demo/slips { slip }
-import ./helpers { bill_of, drawn, is_close_to_free, layout_of, model_of }
+import ./helpers { bill_of, drawn, is_close_to_free, layout_of, model_of, reloaded }
 import ./samples { all_at, calls_at, dated, days, on_dates }
 
 fn every_other_day(later_price: Int, slip_chance: F64) -> List<Bill> {
@@ -143,7 +143,7 @@ test "whatever the dates and prices, a model loads and each bill comes back" (
   }
 
   model = billpack.learn(Layout { summary: ["date", "units", "charge"] }, sample, steps: [1])
-  loaded = Model.from_bytes(model.to_bytes())
+  loaded = reloaded(model)
   expect loaded.formulas() == model.formulas()
   for bill in sample { expect loaded.decode(model.encode(bill)) == bill }
 }
